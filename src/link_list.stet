@@ -1,0 +1,60 @@
+// Reads a network from text. Each line has two routers' names and perhaps the length of the link
+// between them, as in `library gym 3`. A word that starts with # begins a comment.
+import ./network { Cable, Length, Network, Router }
+
+pub table Problem | message: Str {
+  not_utf8        | "it isn't UTF-8"
+  not_a_link      | "expected two routers, and perhaps a length"
+  bad_name        | "a router's name has a control character"
+  bad_length      | "a length has to be a whole number from 1 to 4,294,967,295"
+}
+
+pub data BadLine { number: Int, problem: Problem }
+
+pub type LinkList {
+  positions: Map<Text, Router> = Map(),
+  cables: List<Cable> = [],
+  line_count: Int = 0,
+}
+
+pub fn LinkList.new() -> LinkList { LinkList {} }
+
+pub fn LinkList.add_line(edit self, line: [u8]) fails BadLine {
+  @line_count += 1
+  @add_link(line) catch problem { fail BadLine { number: @line_count, problem } }
+}
+
+pub fn LinkList.network(self) -> Network { Network(@positions.keys(), @cables) }
+
+fn LinkList.add_link(edit self, line: [u8]) fails Problem {
+  var words = List<Str>()
+  for word in line.words() {
+    if word.starts_with("#") { break }
+    words.push(word.utf8() else fail Problem.not_utf8)
+  }
+
+  length = match words {
+    [] => return
+    [_, _] => Length(1)
+    [_, _, digits] => parse_length(digits) else fail Problem.bad_length
+    else => fail Problem.not_a_link
+  }
+
+  a = @position(words[0])
+  b = @position(words[1])
+  @cables.push(Cable { a, b, length })
+}
+
+fn parse_length(digits: Str) -> Length? { Length.of(try digits.parse_digits(10)) }
+
+// Adds the router if it's new. Names are printed later, so none may hold a terminal's commands.
+fn LinkList.position(edit self, name: Str) -> Router fails Problem {
+  if @positions.get(name) is some(known) { return known }
+  for char in name.chars {
+    if char.is_unsafe_to_print() { fail Problem.bad_name }
+  }
+
+  position = Router(@positions.size)
+  @positions[name] = position
+  position
+}

@@ -1,0 +1,33 @@
+import ./samples { network_of }
+
+test "comments, blank lines, tabs and any printable names" {
+  network = network_of("# a map,, \t, café\tr#2  4294967295 # far")
+  expect network.names == ["café", "r#2"] and network.links(0)[0].length == 4_294_967_295
+}
+
+test "a line that isn't a link is refused, by its number" {
+  expect network_of("a b, # c, {each("a", "a # b", "a b 1 2")}") fails BadLine {
+    number: 3,
+    problem: :not_a_link,
+  }
+}
+
+test "a length is a whole number that fits" {
+  length = each("0", "-1", "+1", "1.5", "c", "4294967296", "99999999999999999999")
+  expect network_of("a b {length}") fails BadLine { number: 1, problem: :bad_length }
+}
+
+test "a name has to be safe to print" {
+  var list = LinkList()
+  expect list.add_line(['a', ' ', 0x1b]) fails BadLine { number: 1, problem: :bad_name }
+  expect list.add_line(['a', ' ', 0xff]) fails BadLine { number: 2, problem: :not_utf8 }
+}
+
+test "no bytes make the reader panic" (lines: List<List<u8>>) {
+  var list = LinkList()
+  for line in lines {
+    list.add_line(line) catch _ {}
+  }
+
+  expect list.network().link_count() <= lines.size
+}
