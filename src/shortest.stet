@@ -1,0 +1,44 @@
+// Shortest paths between one router and all the others in its part of the network.
+import ./frontier { Frontier, Visit }
+import ./network { Network, Port, Router }
+
+pub const unreachable = Int.max_value()
+
+pub type Distances { first: Int, by_router: List<Int> }
+
+pub fn distances_to(network: Network, target: Router) -> Distances {
+  part = network.part_of(target)
+  var by_router = List.filled(part.size(), unreachable)
+  var frontier = Frontier(network.has_equal_lengths)
+  by_router[target - part.first] = 0
+  frontier.add(Visit { distance: 0, router: target })
+  while frontier.take_nearest() is some(visit) {
+    if visit.distance > by_router[visit.router - part.first] { continue }
+    for link in network.links(visit.router) {
+      distance = visit.distance + link.length
+      edit best = by_router[link.to - part.first]
+      if distance < best {
+        best = distance
+        frontier.add(Visit { distance, router: link.to })
+      }
+    }
+  }
+
+  Distances { first: part.first, by_router }
+}
+
+// The router has to be in the target's part.
+pub inline fn Distances.from(self, router: Router) -> Int { @by_router[router - @first] }
+
+// The router's lowest port that starts a shortest path to the target, or 0 at the target itself.
+pub inline fn Distances.port_from(self, network: Network, router: Router) -> Port {
+  distance = @from(router)
+
+  // Which link it is can't be predicted, so looking at them all is faster than stopping at it.
+  var lowest = 0
+  for port, link in reverse network.links(router) {
+    lowest = if @from(link.to) + link.length == distance { port } else { lowest }
+  }
+
+  Port(lowest)
+}
