@@ -1,5 +1,8 @@
 // Thorup and Zwick's scheme, written slowly from its definitions, to test the real code against.
+import ./label { Home }
 import ./network { Network, Port, Router }
+import ./routing_table { Entry }
+import ./samples { routers }
 
 // The distance between every two routers that a path joins.
 pub type Atlas { distances: List<List<Int?>> }
@@ -32,4 +35,22 @@ pub fn Atlas.distance(self, from: Router, to: Router) -> Int? { @distances[from]
 pub fn Atlas.port(self, network: Network, from: Router, to: Router) -> Port? {
   whole = try @distance(from, to)
   Port(try network.links(from).find_where(link => @distance(link.to, to) == whole - link.length))
+}
+
+pub fn Atlas.home(self, network: Network, landmarks: [Router], router: Router) -> Home? {
+  nearest = try landmarks.filter_map(landmark => @distance(landmark, router)).min()
+  landmark = try landmarks.find_where(landmark => @distance(landmark, router) == nearest)
+  Home { landmark, port_down: @port(network, landmarks[landmark], router) else 0 }
+}
+
+// The routers that are closer to this one than to any landmark.
+pub fn Atlas.cluster(self, network: Network, landmarks: [Router], router: Router) -> List<Entry> {
+  routers(network).filter_map(destination => {
+    distance = try @distance(router, destination)
+    if landmarks.any(landmark => @distance(landmark, destination) is some(d) and d <= distance) {
+      return none
+    }
+
+    Entry { destination, port: try @port(network, router, destination) }
+  })
 }

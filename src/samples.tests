@@ -1,4 +1,5 @@
 // Networks for the other tests.
+import random
 import ./link_list { LinkList }
 import ./network { Cable, Length, Network, Router }
 
@@ -34,3 +35,23 @@ pub fn wired(wires: [Wire]) -> Network {
 pub fn routers(network: Network) -> List<Router> {
   List.filled_by(network.size(), number => Router(number))
 }
+
+// A tangle of up to 80 routers that's the same for the same seed, with about one landmark in eight.
+// It's larger and better connected than most generated lists of wires.
+pub fn tangle(seed: u32) -> (Network, List<Router>) {
+  var rng = random.new(seed)
+  size = 2 + rng.below(79)
+  longest = [1, 3, 1000][rng.below(3)]
+  reach = [3, size][rng.below(2)]
+  var cables = List<Cable>()
+  for _ in 0..size * (1 + rng.below(4)) {
+    a = rng.below(size)
+    b = (a + 1 + rng.below(reach)) % size
+    cables.push(Cable { a: Router(a), b: Router(b), length: Length(1 + rng.below(longest)) })
+  }
+
+  network = Network(List.filled_by(size, position => "r{position}"), cables)
+  (network, rng.sample(routers(network), rng.below(size / 4 + 2)).sorted())
+}
+
+pub fn rising(ends: [End]) -> List<Router> { Set.of(ends.map(end => Router(end))).keys().sorted() }
