@@ -1,0 +1,70 @@
+import ./network { Cable, Length }
+import ./plain { Atlas }
+import ./samples { End, Wire, network_of, rising, routers, tangle, wired }
+import ./scheme { Scheme }
+
+// Sends a packet between every two routers, and measures its route on the network itself.
+fn check_every_packet(network: Network, landmarks: [Router]) {
+  atlas = Atlas(network)
+  scheme = Scheme(network, landmarks)
+  for source in routers(network) {
+    for destination in routers(network) {
+      route = follow(network, scheme.tables, source, scheme.labels[destination])
+      shortest = atlas.distance(source, destination) else {
+        expect route == Route { hops: [], length: 0, has_arrived: false }
+        continue
+      }
+
+      var at = source, length = 0
+      for hop in route.hops {
+        expect hop.from == at and hop.link == network.links(at)[hop.port]
+        at = hop.link.to
+        length += hop.link.length
+      }
+
+      expect route.has_arrived and at == destination and route.length == length
+      expect length <= 3 * shortest
+    }
+  }
+}
+
+test "in small networks every packet arrives, within the bound" (
+  wires: List<Wire>,
+  landmarks: List<End>,
+) {
+  check_every_packet(wired(wires), rising(landmarks))
+}
+
+test "in larger networks every packet arrives, within the bound" (seed: u32) {
+  (network, landmarks) = tangle(seed)
+  check_every_packet(network, landmarks)
+}
+
+test "every network of four routers with lengths 1 and 2, and every choice of landmarks" {
+  pairs: List<(Router, Router)> = [(0, 1), (0, 2), (0, 3), (1, 2), (1, 3), (2, 3)]
+  for code in 0..Int(3).pow(pairs.size) {
+    var cables = List<Cable>()
+    for i, (a, b) in pairs {
+      if Length.of(code / Int(3).pow(i) % 3) is some(length) { cables.push(Cable { a, b, length }) }
+    }
+
+    network = Network(["a", "b", "c", "d"], cables)
+    for chosen in 0..16 {
+      check_every_packet(network, routers(network).filter(router => (chosen >> router) & 1 == 1))
+    }
+  }
+}
+
+test "a route can be exactly three times the shortest" {
+  network = network_of("from mark 2, from to 1, to mark 1")
+  scheme = Scheme(network, [1])
+  route = follow(network, scheme.tables, 0, scheme.labels[2])
+  expect route.length == 3 and route.hops.map(hop => hop.reason) == [:up, :down]
+}
+
+test "a packet turns off toward its destination as soon as a router knows it" {
+  network = network_of("from fork 5, fork mark 5, fork to 1")
+  scheme = Scheme(network, [2])
+  route = follow(network, scheme.tables, 0, scheme.labels[3])
+  expect route.length == 6 and route.hops.map(hop => hop.reason) == [:up, :cluster]
+}
