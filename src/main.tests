@@ -26,3 +26,14 @@ test "a network that can't be read is refused" with scenarios {
       == refused("line 2: expected two routers, and perhaps a length")
   })
 }
+
+test "generate" with scenarios {
+  with_tool(() => {
+    expect run_command("generate grid 4")
+      == CommandResult { stdout: "r0 r1\nr0 r2\nr2 r3\nr1 r3\n" }
+    first = run_command("generate internet 50 --longest 9")
+    expect run_command("generate internet 50 --longest 9 --seed 1") == first
+    expect run_command("generate internet 50 --longest 9 --seed 2") != first
+    expect run_command("generate grid 1").exit_code == 2
+  })
+}
