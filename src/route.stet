@@ -8,6 +8,14 @@ pub data Hop { from: Router, port: Port, reason: Reason, link: Link }
 
 pub data Route { hops: List<Hop>, length: Int, has_arrived: Bool }
 
+// Called for each route that's reported, so that a fault in the tables can't pass for a result.
+pub fn Route.check_promise(self, shortest: Int) {
+  if not @has_arrived { panic("a packet was lost") }
+  if @length > 3 * shortest {
+    panic("a route is more than three times as long as the shortest")
+  }
+}
+
 pub fn follow(network: Network, tables: [Table], source: Router, label: Label) -> Route {
   var hops = List<Hop>(), length = 0, at = source
   loop {

@@ -1,0 +1,41 @@
+// Chooses which routers are landmarks.
+import random { Rng }
+import ./clusters { Regions }
+import ./network { Network, Router }
+
+pub type Method = balanced | random | hubs
+
+// The square root of the number of routers, which leaves about as many routers in a typical
+// cluster.
+pub fn usual_count(network: Network) -> Size { network.size().isqrt() }
+
+// Returns `count` routers in rising order. The balanced method may return more.
+pub fn pick(network: Network, method: Method, count: Size, seed: Int) -> List<Router> {
+  require count <= network.size()
+
+  var rng = random.new(seed)
+  everyone = List.filled_by(network.size(), number => Router(number))
+  picked = match method {
+    :balanced => balanced(network, everyone, count, edit rng)
+    :random => rng.sample(everyone, count)
+    :hubs => copy everyone.sorted_by(router => -network.links(router).size)[..count]
+  }
+
+  picked.sorted()
+}
+
+// Thorup and Zwick's method. It draws `count` landmarks from the routers whose clusters are too
+// large, until there are none. A landmark's own cluster is empty, so each round makes progress, and
+// new landmarks only shrink the other clusters, so a router that has passed needn't be looked at
+// again.
+fn balanced(network: Network, everyone: [Router], count: Size, edit rng: Rng) -> List<Router> {
+  if count == 0 { return [] }
+  cluster_limit = 4 * network.size() / count
+  var picked = List<Router>(), crowded = copy everyone
+  while not crowded.is_empty() {
+    picked.append(rng.sample(crowded, count))
+    crowded = Regions(network, picked).crowded(network, crowded, cluster_limit)
+  }
+
+  picked
+}

@@ -1,0 +1,58 @@
+import ./plain { Atlas }
+import ./samples { network_of, routers, tangle }
+
+test "a triangle, worked by hand" {
+  network = network_of("from mark 2, from to 1, to mark 1")
+  scheme = Scheme(network, [1])
+
+  // Numbers take 2 bits and ports 1. Only "to" has a cluster, which holds "from".
+  expect memory(network, scheme) == Memory {
+    all_tables: Footprint { header: 3 * 24, cluster: 3, landmarks: 3 },
+    largest_table: 28,
+    cluster_entries: 1,
+    largest_cluster: 1,
+    label_bits: 3,
+    all_full_tables: 6,
+    largest_full_table: 2,
+  }
+
+  expect detours(network, scheme, packets(network, 6, 1)) == Detours {
+    packet_count: 6,
+    on_shortest_path: 5,
+    mean_length: 10.0 / 6.0,
+    mean_shortest: 8.0 / 6.0,
+    mean_stretch: 8.0 / 6.0,
+    worst: Trip { packet: Packet { source: 0, destination: 2, shortest: 1 }, length: 3 },
+  }
+}
+
+test "the bits that are counted are the bits that are stored" (seed: u32) {
+  (network, landmarks) = tangle(seed)
+  scheme = Scheme(network, landmarks)
+  expect memory(network, scheme).all_tables.total() == scheme.tables.sum(table => table.bit_count())
+}
+
+test "packets join two routers of one part, and know their distance" (seed: u32, wanted: u16) {
+  (network, _) = tangle(seed)
+  atlas = Atlas(network)
+  var pairs = Set<Packet>()
+  for source in routers(network) {
+    for destination in routers(network) {
+      shortest = atlas.distance(source, destination) else continue
+      if source != destination { pairs.add(Packet { source, destination, shortest }) }
+    }
+  }
+
+  count = 1 + Int(wanted) % 8000
+  sent = packets(network, count, seed)
+  expect sent.size == min(count, pairs.size) and sent.all(packet => pairs.has(packet))
+  expect count < pairs.size or Set.of(sent) == pairs
+}
+
+test "random packets reach each part in proportion to its pairs" {
+  small = List.filled_by(299, i => "a{i} a{i + 1}")
+  large = List.filled_by(599, i => "b{i} b{i + 1}")
+  network = network_of((small + ["alone alone"] + large).join(","))
+  in_small = packets(network, 250_000, 1).count(packet => packet.destination < 300)
+  expect 40_000 < in_small < 60_000
+}
