@@ -3,15 +3,32 @@ import cli
 import io
 import system
 import ./generate { RouterCount, Shape }
+import ./landmarks { Method }
 import ./link_list { BadLine, LinkList }
-import ./network { Length, Network }
+import ./measure { PacketCount }
+import ./network { Length, Network, Router }
 import ./report
+import ./scheme { Scheme }
 
 // Builds Thorup-Zwick routing tables, and shows how much memory a bounded detour saves.
 // A NETWORK is a file, or - for standard input, with a line for each link: ROUTER ROUTER [LENGTH].
 type Command =
-  | summary(network: cli.FileOrDash)  // describe the network
-  | generate(Blueprint)               // print a made-up network, whose SHAPE is grid or internet
+  | summary(network: cli.FileOrDash, Choice, Traffic)  // weigh the memory saved against the detours
+  | generate(Blueprint)  // print a made-up network, whose SHAPE is grid or internet
+
+data Choice {
+  landmarks: Size?,  // how many landmarks to pick, by default the root of the router count
+  // how to pick them, by default balanced, which may add more
+  pick: Method?,
+  at: List<Text>,  // make this router a landmark, in place of picking any
+  seed: Int = 1,   // another seed makes other random choices
+}
+  where at.is_empty() or (landmarks is none and pick is none),
+    "--at can't go with --landmarks or --pick"
+
+data Traffic {
+  packets: PacketCount = 10_000,  // how many packets to send, at most
+}
 
 data Blueprint {
   shape: Shape,
@@ -21,6 +38,12 @@ data Blueprint {
 }
 
 Command is cli.Cli
+
+Choice is cli.Cli {
+  landmarks as "-k --landmarks", pick as "--pick", at as "--at ROUTER"
+}
+
+Traffic is cli.Cli
 Blueprint is cli.Cli { shape as "SHAPE", routers as "ROUTERS" }
 
 // Input that the user has to mend.
@@ -42,9 +65,41 @@ fn read_network(file: cli.FileOrDash) -> Network fails Refusal {
   network
 }
 
+fn find_router(network: Network, name: Str) -> Router fails Refusal {
+  network.find(name) else fail Refusal { message: "the network has no router named {name}" }
+}
+
+fn check_landmark_count(network: Network, count: Size) fails Refusal {
+  if count > network.size() {
+    fail Refusal { message: "--landmarks can't be more than the {network.size()} routers" }
+  }
+}
+
+fn build_scheme(network: Network, choice: Choice) -> Scheme fails Refusal {
+  if not choice.at.is_empty() {
+    named = Set.of(choice.at.map(name => find_router(network, name)))
+    return Scheme(network, named.keys().sorted())
+  }
+
+  count = choice.landmarks else landmarks.usual_count(network)
+  check_landmark_count(network, count)
+  Scheme(network, landmarks.pick(network, choice.pick else :balanced, count, choice.seed))
+}
+
+fn summary(network: Network, choice: Choice, traffic: Traffic) -> Text {
+  scheme = build_scheme(network, choice)
+  packets = measure.packets(network, traffic.packets, choice.seed)
+  report.summary(
+    network,
+    scheme,
+    measure.memory(network, scheme),
+    measure.detours(network, scheme, packets),
+  )
+}
+
 fn run(command: Command) {
   match command {
-    :summary(file) => io.write_stdout(report.overview(read_network(file)))
+    :summary(file, choice, traffic) => io.write_stdout(summary(read_network(file), choice, traffic))
     :generate(plan) => {
       cables = generate.cables(plan.shape, plan.routers, plan.longest, plan.seed)
       io.write_stdout(generate.link_list(cables))

@@ -1,9 +1,12 @@
 // These tests run the real main on a simulated machine.
 import server/scenarios { CommandResult, run_command }
 
-const files: [(Str, [u8])] = [("split", "a b\nb c\nx y\n")]
+const campus: [u8] = embed "../networks/campus.txt"
+const files: [(Str, [u8])] = [("split", "a b\nb c\nx y\n"), ("campus", campus)]
 
 fn with_tool(scene: fn()) { scenarios.run(main, autostart: false, files: files, scene) }
+
+fn printed(lines: Str) -> CommandResult { CommandResult { stdout: "{lines}\n" } }
 
 fn refused(message: Str) -> CommandResult {
   CommandResult { exit_code: 2, stderr: "detours: {message}\n" }
@@ -35,5 +38,59 @@ test "generate" with scenarios {
     expect run_command("generate internet 50 --longest 9 --seed 1") == first
     expect run_command("generate internet 50 --longest 9 --seed 2") != first
     expect run_command("generate grid 1").exit_code == 2
+  })
+}
+
+test "summary" with scenarios {
+  with_tool(() => {
+    expect run_command("summary campus --at north --at south --at east --at north") == printed("""
+      Network: 18 routers and 23 links
+      Landmarks: 3 (north, east, south)
+      Clusters: 1.2 routers on average, and 3 at most
+      Labels: 9 bits
+
+      Bits in a table     average  largest  all routers
+      Thorup-Zwick           51.1       60          919
+        header               39.0                   702
+        landmark entries      4.3                    78
+        cluster entries       7.7                   139
+      Every destination      24.6       34          442
+      That saves nothing. It takes a larger network, or other landmarks, to come out ahead.
+
+      Packets: 306, one each way for every joined pair of routers. All arrived.
+      On a shortest path: 75.8%
+      Average length: 8.08, against 7.37 for shortest paths
+      Average stretch: 1.113
+      Worst stretch seen: 2.500, from chem to math (5 against 2)
+      """)
+  })
+}
+
+test "a larger network saves memory, and the same seed repeats a run" with scenarios {
+  with_tool(() => {
+    grid = run_command("generate grid 900").stdout
+    first = run_command("summary - --packets 50", input: grid)
+    expect first.stdout.contains("% of the memory.\n\nPackets: 50, between random routers.")
+    expect run_command("summary - --packets 50 -k 30 --pick balanced --seed 1", input: grid)
+      == first
+    expect run_command("summary - --packets 50 --seed 2", input: grid) != first
+  })
+}
+
+test "with no landmarks, or nothing but landmarks, there are no detours" with scenarios {
+  with_tool(() => {
+    expect run_command("summary campus -k {each(0, 18)}").stdout.contains("shortest path: 100.0%")
+  })
+}
+
+test "landmarks that can't be had are refused" with scenarios {
+  with_tool(() => {
+    expect run_command("summary campus -k 19")
+      == refused("--landmarks can't be more than the 18 routers")
+    expect run_command("summary campus --at moon")
+      == refused("the network has no router named moon")
+    expect run_command("summary campus --at core -k 2")
+      == refused("--at can't go with --landmarks or --pick (see --help)")
+    expect run_command("summary campus --packets 0").exit_code == 2
   })
 }

@@ -56,7 +56,7 @@ pub fn memory(network: Network, scheme: Scheme) -> Memory {
 
 pub data Packet { source: Router, destination: Router, shortest: Int }
 
-pub type PacketCount = Size where it >= 1
+pub type PacketCount = Int where it >= 1
 
 // The ordered pairs of different routers that a path joins.
 pub fn pair_count(network: Network) -> Int {

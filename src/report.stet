@@ -1,15 +1,99 @@
 // Words the results for a student.
-import ./network { Network }
+import unicode
+import ./measure { Detours, Memory }
+import ./network { Network, Router }
+import ./scheme { Scheme }
 
 pub fn overview(network: Network) -> Text {
-  parts = if network.parts.size > 1 {
-    ", in {counted(network.parts.size, "separate part")}"
-  } else {
-    ""
+  var text =
+    "Network: {counted(network.size(), "router")} and {counted(network.link_count(), "link")}"
+  if network.parts.size > 1 {
+    text.add(", in {counted(network.parts.size, "separate part")}")
   }
 
-  "Network: {counted(network.size(), "router")} and {counted(network.link_count(), "link")}{parts}\n"
+  text + "\n"
 }
+
+pub fn summary(network: Network, scheme: Scheme, memory: Memory, detours: Detours) -> Text {
+  overview(network)
+    + "Landmarks: {landmark_list(network, scheme.landmarks)}\n"
+    + "Clusters: {per_router(network, memory.cluster_entries)} routers on average, and {memory.largest_cluster.with_commas()} at most\n"
+    + "Labels: {counted(memory.label_bits, "bit")}\n\n"
+    + memory_section(network, memory)
+    + "\n"
+    + detour_section(network, detours)
+}
+
+const landmarks_worth_naming = 8
+
+fn landmark_list(network: Network, landmarks: [Router]) -> Text {
+  count = landmarks.size.with_commas()
+  if not 1 <= landmarks.size <= landmarks_worth_naming { return count }
+  "{count} ({landmarks.map(landmark => network.names[landmark]).join(", ")})"
+}
+
+fn memory_section(network: Network, memory: Memory) -> Text {
+  all = memory.all_tables
+  rows: List<List<Text>> = [
+    ["Bits in a table", "average", "largest", "all routers"],
+    [
+      "Thorup-Zwick",
+      per_router(network, all.total()),
+      memory.largest_table.with_commas(),
+      all.total().with_commas(),
+    ],
+    ["  header", per_router(network, all.header), "", all.header.with_commas()],
+    ["  landmark entries", per_router(network, all.landmarks), "", all.landmarks.with_commas()],
+    ["  cluster entries", per_router(network, all.cluster), "", all.cluster.with_commas()],
+    [
+      "Every destination",
+      per_router(network, memory.all_full_tables),
+      memory.largest_full_table.with_commas(),
+      memory.all_full_tables.with_commas(),
+    ],
+  ]
+
+  verdict = if all.total() < memory.all_full_tables {
+    "That saves {saving(memory)} of the memory."
+  } else {
+    "That saves nothing. It takes a larger network, or other landmarks, to come out ahead."
+  }
+
+  unicode.format_table(rows, [:left, :right, :right, :right]) + verdict + "\n"
+}
+
+fn detour_section(network: Network, detours: Detours) -> Text {
+  worst = detours.worst
+  "{packets_sent(network, detours.packet_count)}\n"
+    + "On a shortest path: {percent(detours.on_shortest_path, detours.packet_count)}\n"
+    + "Average length: {decimal(detours.mean_length, 2)}, against {decimal(detours.mean_shortest, 2)} for shortest paths\n"
+    + "Average stretch: {decimal(detours.mean_stretch, 3)}\n"
+    + "Worst stretch seen: {decimal(worst.stretch(), 3)}, from {network.names[worst.packet.source]} to {network.names[worst.packet.destination]} ({worst.length.with_commas()} against {worst.packet.shortest.with_commas()})\n"
+}
+
+fn packets_sent(network: Network, count: Int) -> Text {
+  which = if count == measure.pair_count(network) {
+    "one each way for every joined pair of routers"
+  } else {
+    "between random routers"
+  }
+
+  "Packets: {count.with_commas()}, {which}. All arrived."
+}
+
+fn saving(memory: Memory) -> Text {
+  percent(memory.all_full_tables - memory.all_tables.total(), memory.all_full_tables)
+}
+
+// Rounds down, so that 100.0% means all.
+fn percent(share: Int, whole: Int) -> Text {
+  tenths = i128(share) * 1000 / whole
+  "{tenths / 10}.{tenths % 10}%"
+}
+
+fn per_router(network: Network, total: Int) -> Text { decimal(F64(total) / F64(network.size()), 1) }
+
+fn decimal(number: F64, places: Int) -> Text { number.to_fixed(places).with_commas() }
 
 fn counted(count: Int, noun: Str) -> Text {
   "{count.with_commas()} {noun}{if count == 1 { "" } else { "s" }}"
