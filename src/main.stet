@@ -14,6 +14,7 @@ import ./scheme { Scheme }
 // A NETWORK is a file, or - for standard input, with a line for each link: ROUTER ROUTER [LENGTH].
 type Command =
   | summary(network: cli.FileOrDash, Choice, Traffic)  // weigh the memory saved against the detours
+  | trace(network: cli.FileOrDash, from: Text, to: Text, Choice)  // follow one packet, hop by hop
   | generate(Blueprint)  // print a made-up network, whose SHAPE is grid or internet
 
 data Choice {
@@ -97,24 +98,33 @@ fn summary(network: Network, choice: Choice, traffic: Traffic) -> Text {
   )
 }
 
-fn run(command: Command) {
+// The code is 1 if the packet can't be delivered.
+fn print_trace(network: Network, from: Str, to: Str, choice: Choice) -> u8 {
+  source = find_router(network, from)
+  destination = find_router(network, to)
+  io.write_stdout(report.trace(network, build_scheme(network, choice), source, destination))
+  if network.part_of(source) == network.part_of(destination) { 0 } else { 1 }
+}
+
+fn run(command: Command) -> u8 {
   match command {
     :summary(file, choice, traffic) => io.write_stdout(summary(read_network(file), choice, traffic))
+    :trace(file, from, to, choice) => return print_trace(read_network(file), from, to, choice)
     :generate(plan) => {
       cables = generate.cables(plan.shape, plan.routers, plan.longest, plan.seed)
       io.write_stdout(generate.link_list(cables))
     }
   }
+
+  0
 }
 
 fn main() -> u8 {
   command = cli.read<Command>("detours") catch e { return cli.report(e) }
   run(command) catch e {
-    return match e {
+    match e {
       Refusal(refusal) => io.report(2, "detours: {system.unquoted_line(refusal.message)}")
       io.Error(reason) => io.report(3, "detours: the output is incomplete: {reason}")
     }
   }
-
-  0
 }

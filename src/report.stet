@@ -1,8 +1,11 @@
 // Words the results for a student.
 import unicode
+import ./forwarding { Reason }
 import ./measure { Detours, Memory }
 import ./network { Network, Router }
+import ./route { Hop }
 import ./scheme { Scheme }
+import ./shortest
 
 pub fn overview(network: Network) -> Text {
   var text =
@@ -22,6 +25,62 @@ pub fn summary(network: Network, scheme: Scheme, memory: Memory, detours: Detour
     + memory_section(network, memory)
     + "\n"
     + detour_section(network, detours)
+}
+
+pub fn trace(network: Network, scheme: Scheme, source: Router, destination: Router) -> Text {
+  taken = route.follow(network, scheme.tables, source, scheme.labels[destination])
+  heading = "Landmarks: {landmark_list(network, scheme.landmarks)}\n"
+    + label_line(network, scheme, destination)
+    + "\n"
+  if not taken.has_arrived and network.part_of(source) != network.part_of(destination) {
+    return heading
+      + "Dropped at {network.names[source]}, which has no path to {network.names[destination]}.\n"
+  }
+
+  distances = shortest.distances_to(network, destination)
+  best = distances.from(source)
+  taken.check_promise(best)
+  if taken.hops.is_empty() { return heading + "The packet is already there.\n" }
+
+  best_path = distances.path_from(network, source).map(router => network.names[router])
+  heading
+    + hop_table(network, taken.hops)
+    + "\nArrived after {counted(taken.hops.size, "hop")}, with length {taken.length.with_commas()}.\n"
+    + "A shortest path has length {best.with_commas()}: {best_path.join(" ")}\n"
+    + "Stretch: {decimal(F64(taken.length) / F64(best), 3)}\n"
+}
+
+fn label_line(network: Network, scheme: Scheme, router: Router) -> Text {
+  way = match scheme.labels[router].home {
+    none => "with no landmark in reach"
+    some(home) if scheme.landmarks[home.landmark] == router => "landmark {home.landmark} (itself)"
+    some(home) => "landmark {home.landmark} ({network.names[scheme.landmarks[home.landmark]]}), down port {home.port_down}"
+  }
+
+  "Label of {network.names[router]}: router {router}, {way}\n"
+}
+
+table explanation(reason: Reason) -> Str {
+  :cluster => "the destination is in its cluster"
+  :up      => "not in its cluster, so head for the label's landmark"
+  :down    => "it's the label's landmark, so take the label's port"
+}
+
+fn hop_table(network: Network, hops: [Hop]) -> Text {
+  var rows: List<List<Text>> = [["Hop", "At", "Port", "To", "So far", "Why"]], length = 0
+  for i, hop in hops {
+    length += hop.link.length
+    rows.push([
+      "{i + 1}",
+      network.names[hop.from],
+      "{hop.port}",
+      network.names[hop.link.to],
+      length.with_commas(),
+      explanation(hop.reason),
+    ])
+  }
+
+  unicode.format_table(rows, [:right, :left, :right, :left, :right])
 }
 
 const landmarks_worth_naming = 8

@@ -42,3 +42,14 @@ pub inline fn Distances.port_from(self, network: Network, router: Router) -> Por
 
   Port(lowest)
 }
+
+// The routers on a shortest path, from `source` to the target.
+pub fn Distances.path_from(self, network: Network, source: Router) -> List<Router> {
+  var path: List<Router> = [source], at = source
+  while @from(at) > 0 {
+    at = network.links(at)[@port_from(network, at)].to
+    path.push(at)
+  }
+
+  path
+}
