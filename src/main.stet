@@ -15,6 +15,7 @@ import ./scheme { Scheme }
 type Command =
   | summary(network: cli.FileOrDash, Choice, Traffic)  // weigh the memory saved against the detours
   | trace(network: cli.FileOrDash, from: Text, to: Text, Choice)  // follow one packet, hop by hop
+  | table(network: cli.FileOrDash, router: Text, Choice)  // print one router's label and table
   | generate(Blueprint)  // print a made-up network, whose SHAPE is grid or internet
 
 data Choice {
@@ -98,6 +99,11 @@ fn summary(network: Network, choice: Choice, traffic: Traffic) -> Text {
   )
 }
 
+fn router_table(network: Network, name: Str, choice: Choice) -> Text {
+  router = find_router(network, name)
+  report.router_table(network, build_scheme(network, choice), router)
+}
+
 // The code is 1 if the packet can't be delivered.
 fn print_trace(network: Network, from: Str, to: Str, choice: Choice) -> u8 {
   source = find_router(network, from)
@@ -110,6 +116,7 @@ fn run(command: Command) -> u8 {
   match command {
     :summary(file, choice, traffic) => io.write_stdout(summary(read_network(file), choice, traffic))
     :trace(file, from, to, choice) => return print_trace(read_network(file), from, to, choice)
+    :table(file, name, choice) => io.write_stdout(router_table(read_network(file), name, choice))
     :generate(plan) => {
       cables = generate.cables(plan.shape, plan.routers, plan.longest, plan.seed)
       io.write_stdout(generate.link_list(cables))

@@ -129,3 +129,54 @@ test "a packet that has nowhere to go, or can't get there" with scenarios {
     expect run_command("trace split a z") == refused("the network has no router named z")
   })
 }
+
+test "table" with scenarios {
+  with_tool(() => {
+    expect run_command("table campus library --at north --at south --at east") == printed("""
+      Label of library: router 3, landmark 0 (north), down port 2
+
+      Entry       Name     Port  Next   Bits
+      landmark 0  north       0  north  0
+      landmark 1  east        0  north  0
+      landmark 2  south       0  north  0
+      router 8    arts        1  arts   01000 1
+      router 14   music       1  arts   01110 1
+      router 17   theater     1  arts   10001 1
+
+      Header: 39 bits
+      Landmarks: 3 x 1 = 3 bits
+      Cluster: 3 x (5 + 1) = 18 bits
+      In all: 60 bits, against 17 with an entry for every destination
+      """)
+  })
+}
+
+test "a landmark has no cluster, and a router with one link needs no bits for a port"
+    with scenarios {
+  with_tool(() => {
+    expect run_command("table campus east --at north --at east") == printed("""
+      Label of east: router 2, landmark 1 (itself)
+
+      Entry       Name   Port  Next    Bits
+      landmark 0  north     0  north   00
+      landmark 1  east      -  (here)  00
+
+      Header: 39 bits
+      Landmarks: 2 x 2 = 4 bits
+      Cluster: 0 x (5 + 2) = 0 bits
+      In all: 43 bits, against 34 with an entry for every destination
+      """)
+
+    expect run_command("table split x --at b") == printed("""
+      Label of x: router 3, with no landmark in reach
+
+      Entry     Name  Port  Next  Bits
+      router 4  y        0  y     100
+
+      Header: 29 bits
+      Landmarks: 0 x 0 = 0 bits
+      Cluster: 1 x (3 + 0) = 3 bits
+      In all: 32 bits, against 0 with an entry for every destination
+      """)
+  })
+}

@@ -1,8 +1,9 @@
 // Words the results for a student.
 import unicode
+import ./bits { Width }
 import ./forwarding { Reason }
 import ./measure { Detours, Memory }
-import ./network { Network, Router }
+import ./network { Network, Port, Router }
 import ./route { Hop }
 import ./scheme { Scheme }
 import ./shortest
@@ -81,6 +82,49 @@ fn hop_table(network: Network, hops: [Hop]) -> Text {
   }
 
   unicode.format_table(rows, [:right, :left, :right, :left, :right])
+}
+
+// Reads every entry back from the router's packed bits.
+pub fn router_table(network: Network, scheme: Scheme, router: Router) -> Text {
+  table = scheme.tables[router]
+  header = table.header()
+  var rows: List<List<Text>> = [["Entry", "Name", "Port", "Next", "Bits"]]
+  for landmark in header.landmarks.first..header.landmarks.first + header.landmarks.count {
+    port = table.landmark_port(landmark)
+    way = if port is some(out) { way_out(network, router, out) } else { ["-", "(here)"] }
+    rows.push(
+      ["landmark {landmark}", network.names[scheme.landmarks[landmark]]]
+        + way
+        + [binary(port else 0, header.port_width)]
+    )
+  }
+
+  for entry in table.cluster() {
+    bits =
+      "{binary(entry.destination, header.number_width)} {binary(entry.port, header.port_width)}"
+    rows.push(
+      ["router {entry.destination}", network.names[entry.destination]]
+        + way_out(network, router, entry.port)
+        + [bits.trim()]
+    )
+  }
+
+  footprint = header.footprint()
+  label_line(network, scheme, router)
+    + "\n"
+    + unicode.format_table(rows, [:left, :left, :right])
+    + "\nHeader: {counted(footprint.header, "bit")}\n"
+    + "Landmarks: {header.landmarks.count.with_commas()} x {header.port_width} = {counted(footprint.landmarks, "bit")}\n"
+    + "Cluster: {header.cluster_size.with_commas()} x ({header.number_width} + {header.port_width}) = {counted(footprint.cluster, "bit")}\n"
+    + "In all: {counted(table.bit_count(), "bit")}, against {measure.full_table_bits(network, router).with_commas()} with an entry for every destination\n"
+}
+
+fn way_out(network: Network, router: Router, port: Port) -> List<Text> {
+  ["{port}", network.names[network.links(router)[port].to]]
+}
+
+fn binary(value: Int, width: Width) -> Text {
+  if width == 0 { "" } else { value.to_radix(2, width) }
 }
 
 const landmarks_worth_naming = 8
