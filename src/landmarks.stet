@@ -9,6 +9,14 @@ pub type Method = balanced | random | hubs
 // cluster.
 pub fn usual_count(network: Network) -> Size { network.size().isqrt() }
 
+// These lean above the usual count. A landmark's entry is only a port, where a cluster's needs a
+// router's number too, so more landmarks often make for smaller tables.
+pub fn counts_to_compare(network: Network) -> List<Size> {
+  usual = usual_count(network)
+  counts: List<Size> = [usual / 2, usual, 2 * usual, 4 * usual, 8 * usual]
+  counts.filter(count => 1 <= count <= network.size())
+}
+
 // Returns `count` routers in rising order. The balanced method may return more.
 pub fn pick(network: Network, method: Method, count: Size, seed: Int) -> List<Router> {
   require count <= network.size()

@@ -7,13 +7,14 @@ import ./landmarks { Method }
 import ./link_list { BadLine, LinkList }
 import ./measure { PacketCount }
 import ./network { Length, Network, Router }
-import ./report
+import ./report { Trial }
 import ./scheme { Scheme }
 
 // Builds Thorup-Zwick routing tables, and shows how much memory a bounded detour saves.
 // A NETWORK is a file, or - for standard input, with a line for each link: ROUTER ROUTER [LENGTH].
 type Command =
   | summary(network: cli.FileOrDash, Choice, Traffic)  // weigh the memory saved against the detours
+  | compare(network: cli.FileOrDash, Sweep, Traffic)  // do that for several choices of landmarks
   | trace(network: cli.FileOrDash, from: Text, to: Text, Choice)  // follow one packet, hop by hop
   | table(network: cli.FileOrDash, router: Text, Choice)  // print one router's label and table
   | generate(Blueprint)  // print a made-up network, whose SHAPE is grid or internet
@@ -27,6 +28,12 @@ data Choice {
 }
   where at.is_empty() or (landmarks is none and pick is none),
     "--at can't go with --landmarks or --pick"
+
+data Sweep {
+  landmarks: List<Size>,  // a number of landmarks to try, by default a range of them
+  pick: List<Method>,     // a way of picking them to try, by default balanced
+  seed: Int = 1,          // another seed makes other random choices
+}
 
 data Traffic {
   packets: PacketCount = 10_000,  // how many packets to send, at most
@@ -45,6 +52,7 @@ Choice is cli.Cli {
   landmarks as "-k --landmarks", pick as "--pick", at as "--at ROUTER"
 }
 
+Sweep is cli.Cli { landmarks as "-k --landmarks", pick as "--pick" }
 Traffic is cli.Cli
 Blueprint is cli.Cli { shape as "SHAPE", routers as "ROUTERS" }
 
@@ -99,6 +107,35 @@ fn summary(network: Network, choice: Choice, traffic: Traffic) -> Text {
   )
 }
 
+// Only one set of tables is in memory at a time.
+fn comparison(network: Network, sweep: Sweep, traffic: Traffic) -> Text {
+  counts = if sweep.landmarks.is_empty() {
+    landmarks.counts_to_compare(network)
+  } else {
+    sweep.landmarks
+  }
+
+  methods: List<Method> = if sweep.pick.is_empty() { [:balanced] } else { sweep.pick }
+  for count in counts { check_landmark_count(network, count) }
+
+  packets = measure.packets(network, traffic.packets, sweep.seed)
+  var trials = List<Trial>()
+  for method in methods {
+    for count in counts {
+      scheme = Scheme(network, landmarks.pick(network, method, count, sweep.seed))
+      trials.push(Trial {
+        method,
+        asked_for: count,
+        landmark_count: scheme.landmarks.size,
+        memory: measure.memory(network, scheme),
+        detours: measure.detours(network, scheme, packets),
+      })
+    }
+  }
+
+  report.comparison(network, trials)
+}
+
 fn router_table(network: Network, name: Str, choice: Choice) -> Text {
   router = find_router(network, name)
   report.router_table(network, build_scheme(network, choice), router)
@@ -115,6 +152,8 @@ fn print_trace(network: Network, from: Str, to: Str, choice: Choice) -> u8 {
 fn run(command: Command) -> u8 {
   match command {
     :summary(file, choice, traffic) => io.write_stdout(summary(read_network(file), choice, traffic))
+    :compare(file, sweep, traffic) =>
+      io.write_stdout(comparison(read_network(file), sweep, traffic))
     :trace(file, from, to, choice) => return print_trace(read_network(file), from, to, choice)
     :table(file, name, choice) => io.write_stdout(router_table(read_network(file), name, choice))
     :generate(plan) => {

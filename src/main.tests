@@ -54,7 +54,7 @@ test "summary" with scenarios {
         header               39.0                   702
         landmark entries      4.3                    78
         cluster entries       7.7                   139
-      Every destination      24.6       34          442
+      Full table             24.6       34          442
       That saves nothing. It takes a larger network, or other landmarks, to come out ahead.
 
       Packets: 306, one each way for every joined pair of routers. All arrived.
@@ -146,7 +146,7 @@ test "table" with scenarios {
       Header: 39 bits
       Landmarks: 3 x 1 = 3 bits
       Cluster: 3 x (5 + 1) = 18 bits
-      In all: 60 bits, against 17 with an entry for every destination
+      In all: 60 bits, against 17 for a full table
       """)
   })
 }
@@ -164,7 +164,7 @@ test "a landmark has no cluster, and a router with one link needs no bits for a 
       Header: 39 bits
       Landmarks: 2 x 2 = 4 bits
       Cluster: 0 x (5 + 2) = 0 bits
-      In all: 43 bits, against 34 with an entry for every destination
+      In all: 43 bits, against 34 for a full table
       """)
 
     expect run_command("table split x --at b") == printed("""
@@ -176,7 +176,34 @@ test "a landmark has no cluster, and a router with one link needs no bits for a 
       Header: 29 bits
       Landmarks: 0 x 0 = 0 bits
       Cluster: 1 x (3 + 0) = 3 bits
-      In all: 32 bits, against 0 with an entry for every destination
+      In all: 32 bits, against 0 for a full table
       """)
+  })
+}
+
+test "compare" with scenarios {
+  with_tool(() => {
+    expect run_command("compare campus --pick hubs --pick balanced -k 1 -k 4") == printed("""
+      Network: 18 routers and 23 links
+      Packets: 306, one each way for every joined pair of routers. All arrived.
+
+                  Landmarks  Landmarks     Average     Largest  Memory  Label  Average  Average    Worst
+      Pick        asked for     picked  table bits  table bits   saved   bits   length  stretch  stretch
+      hubs                1          1        77.4         118    none      7     8.15    1.103    2.333
+      hubs                4          4        52.5          61    none      9     7.98    1.098    2.500
+      balanced            1          1        93.8         118    none      6     8.02    1.064    2.125
+      balanced            4          4        49.1          61    none      9     7.79    1.058    2.200
+      full table                              24.6          34              5     7.37    1.000    1.000
+      """)
+
+    expect run_command("compare campus -k 4 -k 19")
+      == refused("--landmarks can't be more than the 18 routers")
+  })
+}
+
+test "compare has counts to try in even the smallest network" with scenarios {
+  with_tool(() => {
+    expect run_command("compare -", input: "a b").stdout.count("balanced") == 2
+    expect run_command("compare campus").stdout.count("balanced") == 4
   })
 }

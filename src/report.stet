@@ -1,7 +1,8 @@
 // Words the results for a student.
-import unicode
+import unicode { Align }
 import ./bits { Width }
 import ./forwarding { Reason }
+import ./landmarks { Method }
 import ./measure { Detours, Memory }
 import ./network { Network, Port, Router }
 import ./route { Hop }
@@ -26,6 +27,64 @@ pub fn summary(network: Network, scheme: Scheme, memory: Memory, detours: Detour
     + memory_section(network, memory)
     + "\n"
     + detour_section(network, detours)
+}
+
+// How one choice of landmarks did.
+pub data Trial {
+  method: Method,
+  asked_for: Size,
+  landmark_count: Size,
+  memory: Memory,
+  detours: Detours,
+}
+
+// The trials have to share their packets.
+pub fn comparison(network: Network, trials: [Trial]) -> Text {
+  require not trials.is_empty()
+
+  var rows: List<List<Text>> = [
+    [
+      "", "Landmarks", "Landmarks", "Average", "Largest", "Memory", "Label", "Average", "Average",
+      "Worst",
+    ],
+    [
+      "Pick", "asked for", "picked", "table bits", "table bits", "saved", "bits", "length",
+      "stretch", "stretch",
+    ],
+  ]
+
+  for Trial { method, asked_for, landmark_count, memory, detours } in trials {
+    rows.push([
+      method.name,
+      asked_for.with_commas(),
+      landmark_count.with_commas(),
+      per_router(network, memory.all_tables.total()),
+      memory.largest_table.with_commas(),
+      saving(memory) else "none",
+      "{memory.label_bits}",
+      decimal(detours.mean_length, 2),
+      decimal(detours.mean_stretch, 3),
+      decimal(detours.worst.stretch(), 3),
+    ])
+  }
+
+  Trial { memory, detours, .. } = trials[0]
+  rows.push([
+    "full table",
+    "",
+    "",
+    per_router(network, memory.all_full_tables),
+    memory.largest_full_table.with_commas(),
+    "",
+    "{bits.width_for(network.size())}",
+    decimal(detours.mean_shortest, 2),
+    "1.000",
+    "1.000",
+  ])
+
+  overview(network)
+    + "{packets_sent(network, detours.packet_count)}\n\n"
+    + unicode.format_table(rows, [Align.left] + List.filled(9, Align.right))
 }
 
 pub fn trace(network: Network, scheme: Scheme, source: Router, destination: Router) -> Text {
@@ -116,7 +175,7 @@ pub fn router_table(network: Network, scheme: Scheme, router: Router) -> Text {
     + "\nHeader: {counted(footprint.header, "bit")}\n"
     + "Landmarks: {header.landmarks.count.with_commas()} x {header.port_width} = {counted(footprint.landmarks, "bit")}\n"
     + "Cluster: {header.cluster_size.with_commas()} x ({header.number_width} + {header.port_width}) = {counted(footprint.cluster, "bit")}\n"
-    + "In all: {counted(table.bit_count(), "bit")}, against {measure.full_table_bits(network, router).with_commas()} with an entry for every destination\n"
+    + "In all: {counted(table.bit_count(), "bit")}, against {measure.full_table_bits(network, router).with_commas()} for a full table\n"
 }
 
 fn way_out(network: Network, router: Router, port: Port) -> List<Text> {
@@ -149,15 +208,15 @@ fn memory_section(network: Network, memory: Memory) -> Text {
     ["  landmark entries", per_router(network, all.landmarks), "", all.landmarks.with_commas()],
     ["  cluster entries", per_router(network, all.cluster), "", all.cluster.with_commas()],
     [
-      "Every destination",
+      "Full table",
       per_router(network, memory.all_full_tables),
       memory.largest_full_table.with_commas(),
       memory.all_full_tables.with_commas(),
     ],
   ]
 
-  verdict = if all.total() < memory.all_full_tables {
-    "That saves {saving(memory)} of the memory."
+  verdict = if saving(memory) is some(share) {
+    "That saves {share} of the memory."
   } else {
     "That saves nothing. It takes a larger network, or other landmarks, to come out ahead."
   }
@@ -184,8 +243,9 @@ fn packets_sent(network: Network, count: Int) -> Text {
   "Packets: {count.with_commas()}, {which}. All arrived."
 }
 
-fn saving(memory: Memory) -> Text {
-  percent(memory.all_full_tables - memory.all_tables.total(), memory.all_full_tables)
+fn saving(memory: Memory) -> Text? {
+  saved = memory.all_full_tables - memory.all_tables.total()
+  if saved > 0 { percent(saved, memory.all_full_tables) } else { none }
 }
 
 // Rounds down, so that 100.0% means all.
