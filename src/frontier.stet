@@ -34,6 +34,11 @@ pub inline fn Frontier.take_nearest(edit self) -> Visit? {
   @buckets[0][@taken - 1]
 }
 
+// The router that will be taken after `skipped` others, if that's known yet.
+pub inline fn Frontier.upcoming(self, skipped: Size) -> Router? {
+  @buckets[0].get(@taken + skipped)?.router
+}
+
 // Makes it ready for a new search, and keeps its memory.
 pub fn Frontier.clear(edit self) {
   for edit bucket in @buckets { bucket.clear() }

@@ -53,6 +53,9 @@ pub fn Network.link_count(self) -> Int { @adjacency.links.size / 2 }
 // The router's links, by port.
 pub fn Network.links(self, router: Router) -> [Link] { @adjacency.of_router(router) }
 
+// A hint that `links` will soon be called for this router.
+pub inline fn Network.prefetch(self, router: Router) { @adjacency.starts.prefetch(router) }
+
 pub fn Network.find(self, name: Str) -> Router? { Router(try @names.find_where(it => it == name)) }
 
 pub fn Network.part_of(self, router: Router) -> Part {

@@ -13,6 +13,17 @@ pub fn distances_to(network: Network, target: Router) -> Distances {
   by_router[target - part.first] = 0
   frontier.add(Visit { distance: 0, router: target })
   while frontier.take_nearest() is some(visit) {
+    // In a large network the search mostly waits for memory, so it asks ahead, in three stages.
+    if frontier.upcoming(12) is some(router) {
+      network.prefetch(router)
+      by_router.prefetch(router - part.first)
+    }
+
+    if frontier.upcoming(8) is some(router) { network.links(router).prefetch(0) }
+    if frontier.upcoming(4) is some(router) {
+      for link in network.links(router) { by_router.prefetch(link.to - part.first) }
+    }
+
     if visit.distance > by_router[visit.router - part.first] { continue }
     for link in network.links(visit.router) {
       distance = visit.distance + link.length
