@@ -2,6 +2,7 @@
 import parallel
 import ./bits { width_for }
 import ./clusters { Regions }
+import ./flood
 import ./label { Label }
 import ./network { Network, Part, Port, Router }
 import ./routing_table { Header, LandmarkRange, Table }
@@ -9,7 +10,7 @@ import ./shortest
 
 // A search gives one landmark's entry in every table. Doing this many searches before writing means
 // that each table is fetched from memory once for all of them.
-const landmarks_per_batch = 64
+const landmarks_per_batch = flood.max_landmarks
 const tables_per_chunk = 1024
 
 pub type Scheme {
@@ -29,9 +30,12 @@ pub fn Scheme.new(network: Network, landmarks: [Router]) -> Scheme {
 
   for part in network.parts {
     range = landmarks_in(part, landmarks)
-    for batch in landmarks[range.first..range.first + range.count].chunks(landmarks_per_batch) {
-      add_landmark_entries(edit tables[part.first..part.end], network, part, batch)
-    }
+    add_landmark_entries(
+      edit tables[part.first..part.end],
+      network,
+      part,
+      landmarks[range.first..range.first + range.count],
+    )
   }
 
   Scheme { landmarks: copy landmarks, tables, labels: regions.labels }
@@ -55,11 +59,24 @@ fn header_for(network: Network, landmarks: [Router], router: Router, cluster_siz
   }
 }
 
-fn add_landmark_entries(edit tables: [Table], network: Network, part: Part, batch: [Router]) {
-  columns = parallel.map(batch, landmark => ports_toward(network, part, landmark))
+fn add_landmark_entries(edit tables: [Table], network: Network, part: Part, landmarks: [Router]) {
+  if landmarks.is_empty() { return }
+  should_flood = flood.is_worthwhile(network, part)
+  for batch in landmarks.chunks(landmarks_per_batch) {
+    if should_flood {
+      rows = flood.ports_toward(network, part, batch)
+      add_batch(edit tables, batch.size, (row, column) => rows[row].ports[column])
+    } else {
+      columns = parallel.map(batch, landmark => ports_toward(network, part, landmark))
+      add_batch(edit tables, batch.size, (row, column) => columns[column][row])
+    }
+  }
+}
+
+inline fn add_batch(edit tables: [Table], batch_size: Size, port_at: pure fn(Int, Int) -> Port) {
   tables.parallel_chunks(tables_per_chunk, (start, edit chunk) => {
-    for row, edit table in chunk {
-      table.add_landmark_ports(columns.size, column => columns[column][start + row])
+    for i, edit table in chunk {
+      table.add_landmark_ports(batch_size, column => port_at(start + i, column))
     }
   })
 }
