@@ -9,12 +9,28 @@ pub type Reason = cluster | up | down
 
 pub type Decision = deliver | send(port: Port, reason: Reason) | drop
 
+// What a table has to say about one label. The destination's landmark is called its home.
+pub data Lookup { is_destination: Bool, cluster_port: Port?, is_home: Bool, home_port: Port? }
+
 pub fn decide(table: Table, label: Label) -> Decision uses nothing {
-  header = table.header()
-  if header.router == label.router { return :deliver }
-  if table.cluster_port(label.router) is some(port) { return :send(port, :cluster) }
+  choose(look_up(table, label), label)
+}
+
+pub fn choose(lookup: Lookup, label: Label) -> Decision {
+  if lookup.is_destination { return :deliver }
+  if lookup.cluster_port is some(port) { return :send(port, :cluster) }
   home = label.home else return :drop
-  if header.own_landmark == home.landmark { return :send(home.port_down, :down) }
-  port = table.landmark_port(home.landmark) else return :drop
+  if lookup.is_home { return :send(home.port_down, :down) }
+  port = lookup.home_port else return :drop
   :send(port, :up)
+}
+
+pub fn look_up(table: Table, label: Label) -> Lookup {
+  header = table.header()
+  Lookup {
+    is_destination: header.router == label.router,
+    cluster_port: table.cluster_port(label.router),
+    is_home: label.home is some(home) and header.own_landmark == home.landmark,
+    home_port: if label.home is some(home) { table.landmark_port(home.landmark) } else { none },
+  }
 }
