@@ -11,6 +11,9 @@ pub fn width_for(choices: Size) -> Width {
 }
 
 pub type Bits { words: List<u64> = [], pub readonly size: Size = 0 }
+  // No word is wasted, and the bits past the end are 0.
+  claim @words.size == (@size + 63) / 64
+  claim @size % 64 == 0 or @words[@size / 64] >> (@size % 64) == 0
 
 // Has room for `capacity` bits, so that a string of known size wastes no memory as it grows.
 pub fn Bits.new(capacity: Size) -> Bits {
@@ -21,6 +24,8 @@ pub fn Bits.new(capacity: Size) -> Bits {
 
 pub inline fn Bits.push(edit self, value: Int, width: Width) {
   require 0 <= value < 1 << width
+  claim @size == old @size + width
+  tested claim @field(old @size, width) == value
 
   if width == 0 { return }
   used = @size % 64
