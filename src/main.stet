@@ -83,11 +83,16 @@ fn check_landmark_count(network: Network, count: Size) fails Refusal {
   if count > network.size() {
     fail Refusal { message: "--landmarks can't be more than the {network.size()} routers" }
   }
+
+  if report.memory_warning(network, count) is some(warning) {
+    Log.line("detours: {system.unquoted_line(warning)}")
+  }
 }
 
 fn build_scheme(network: Network, choice: Choice) -> Scheme fails Refusal {
   if not choice.at.is_empty() {
     named = Set.of(choice.at.map(name => find_router(network, name)))
+    check_landmark_count(network, named.size)
     return Scheme(network, named.keys().sorted())
   }
 

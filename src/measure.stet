@@ -54,6 +54,21 @@ pub fn memory(network: Network, scheme: Scheme) -> Memory {
   }
 }
 
+// A forecast of all the tables' size, for landmarks that are picked at random. With k of them among
+// n routers, a cluster holds n / (k + 1) routers on average.
+pub fn expected_bytes(network: Network, landmark_count: Size) -> F64 {
+  var total = 0.0
+  for number in 0..network.size() {
+    part_size = F64(network.part_of(Router(number)).size())
+    landmarks = F64(landmark_count) * part_size / F64(network.size())
+    port_bits = F64(width_for(network.links(Router(number)).size))
+    entry_bits = F64(width_for(network.size())) + port_bits
+    total += landmarks * port_bits + part_size / (landmarks + 1.0) * entry_bits
+  }
+
+  total / 8.0
+}
+
 pub data Packet { source: Router, destination: Router, shortest: Int }
 
 pub type PacketCount = Int where it >= 1
