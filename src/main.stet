@@ -79,6 +79,7 @@ fn find_router(network: Network, name: Str) -> Router fails Refusal {
   network.find(name) else fail Refusal { message: "the network has no router named {name}" }
 }
 
+// Refuses an impossible count, and warns of a costly one before the long wait.
 fn check_landmark_count(network: Network, count: Size) fails Refusal {
   if count > network.size() {
     fail Refusal { message: "--landmarks can't be more than the {network.size()} routers" }

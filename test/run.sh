@@ -22,6 +22,15 @@ printf 'a b\nb c\n' > line
 expect_exit 0 "$PROGRAM" summary line
 expect_text out '3 routers and 2 links'
 
+printf 'x y\n' >> line
+expect_exit 1 "$PROGRAM" trace line a y
+expect_text out 'Dropped at a'
+
+if [ -w /dev/full ]; then
+  expect_exit 3 sh -c '"$0" summary line > /dev/full' "$PROGRAM"
+  expect_text err 'the output is incomplete'
+fi
+
 expect_exit 2 "$PROGRAM" summary missing
 expect_text err 'no such file or folder'
 

@@ -1,0 +1,31 @@
+#!/bin/sh
+# Runs each command of the built program, $PROGRAM, on networks of SIDE x SIDE routers.
+# The program stops by itself if a packet is lost or takes too long a detour.
+set -eu
+side=${SIDE:-300}
+routers=$((side * side))
+
+expect_match() {
+  grep -qE -- "$1" out || { echo "expected '$1', but got: $(cat out)"; exit 1; }
+}
+
+for shape in grid internet; do
+  for longest in 1 100; do
+    "$PROGRAM" generate $shape $routers --longest $longest > $shape-$longest
+    "$PROGRAM" summary $shape-$longest > out
+    expect_match '^That saves 9[5-9]\.[0-9]% of the memory'
+    expect_match '^Packets: 10,000, between random routers. All arrived'
+  done
+done
+
+# Opposite corners of a square grid are two sides apart.
+"$PROGRAM" trace grid-1 r0 r$((routers - 1)) | tr -d , > out
+expect_match "^A shortest path has length $((2 * (side - 1))):"
+
+"$PROGRAM" table internet-1 r0 --pick hubs -k 200 > out
+expect_match '^Landmarks: 200 x '
+
+# The work is shared among threads, which mustn't show in the results.
+"$PROGRAM" compare internet-1 -k $side --pick balanced --pick hubs > out
+"$PROGRAM" compare - -k $side --pick balanced --pick hubs < internet-1 | diff out -
+expect_match '^hubs +[0-9,]+ .* 9[5-9]\.[0-9]%'
