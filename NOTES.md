@@ -13,3 +13,21 @@
 4. A router has entries for only the landmarks and its own cluster.
 5. The table bits that I'm shown are the bits that the routers really use, with nothing left out.
 6. The same network, options and seed always give me the same output.
+
+## Other rules that a user would notice
+- A length is a whole number from 1 to 4,294,967,295.
+- A name is any printable UTF-8 word that doesn't start with `#`. Case matters.
+- Of several links between two routers, only the shortest counts. A link from a router to itself
+  adds the router and no link. A network with no links is refused.
+- Routers are numbered breadth first from the first one in the file, and landmarks in the same order.
+  A router's ports are numbered from 0 in the order of its neighbors' numbers.
+- Between equally near landmarks the lowest number wins, and between equally short paths the lowest
+  port. A router that's exactly as far from a destination as its landmark is has no entry for it.
+- `-k 0` is allowed. Where a part of the network has no landmark, its clusters hold the whole part.
+- Both kinds of table have entries only for their own part of the network.
+- A table's size includes its header. Labels are counted separately, at one size for the network.
+- Random packets share about √N destinations, so the worst stretch seen may not be the worst there is.
+  All rows of `compare` use the same packets.
+- Percentages are rounded down, so 100.0% means all.
+- If the tables are forecast to take 4 GB or more, a warning goes to standard error and the work goes
+  on. The forecast is for random landmarks, so it's too high for well-placed hubs.
