@@ -107,11 +107,8 @@ proof fn budget_is_enough(
   claim arrives_within(sites, label, at, allowance)
   decreases max(allowance + 1, 0)
 
-  prove is_set_up(sites, label, home, radius, at)
-
   if forwarding.choose(sites[at].lookup, label) is :send(port, _) {
     link = sites[at].links[port]
-    prove is_set_up(sites, label, home, radius, link.to)
     budget_is_enough(sites, label, home, radius, link.to, allowance - link.length)
   }
 }

@@ -1,4 +1,3 @@
-import ./network { Network, Router }
 import ./plain { Atlas }
 import ./samples { routers, tangle }
 import ./scheme { Scheme }
