@@ -31,3 +31,4 @@
 - Percentages are rounded down, so 100.0% means all.
 - If the tables are forecast to take 4 GB or more, a warning goes to standard error and the work goes
   on. The forecast is for random landmarks, so it's too high for well-placed hubs.
+- A closed output pipe, as with `| head`, ends the program quietly with 141.

@@ -176,6 +176,7 @@ fn main() -> u8 {
   run(command) catch e {
     match e {
       Refusal(refusal) => io.report(2, "detours: {system.unquoted_line(refusal.message)}")
+      io.Error(error) if error.reason is :closed => 141  // as after `| head`
       io.Error(reason) => io.report(3, "detours: the output is incomplete: {reason}")
     }
   }

@@ -1,5 +1,5 @@
 // These tests run the real main on a simulated machine.
-import server/scenarios { CommandResult, run_command }
+import server/scenarios { CommandResult, run_command, start_command }
 
 const campus: [u8] = embed "../networks/campus.txt"
 const files: [(Str, [u8])] = [("split", "a b\nb c\nx y\n"), ("campus", campus)]
@@ -205,5 +205,13 @@ test "compare has counts to try in even the smallest network" with scenarios {
   with_tool(() => {
     expect run_command("compare -", input: "a b").stdout.count("balanced") == 2
     expect run_command("compare campus").stdout.count("balanced") == 4
+  })
+}
+
+test "a reader that goes away ends the tool with 141" with scenarios {
+  with_tool(() => {
+    process = start_command("summary campus")
+    process.close_output()
+    expect process.wait_for_exit(1m) == 141
   })
 }
