@@ -84,8 +84,8 @@ fewer landmarks, or far more, take much more memory.
 - If the tables and the label hold the right entries, the forwarding rule brings every packet in a
   connected network to its destination, by a route at most three times as long as the shortest
   (src/guarantee.stet). That the packed tables do hold them is only tested.
-- A field's width is the fewest bits that can number its choices, and a string of bits fills no more
-  64-bit words than it needs (src/bits.stet).
+- The function that sizes numbers and ports returns the fewest bits that will do, and a string of bits
+  fills no more 64-bit words than it needs (src/bits.stet). That a field reads back is only tested.
 
 **Enforced by the compiler:** the function that decides a hop is given one table and one label, and
 can reach nothing else (src/forwarding.stet).
