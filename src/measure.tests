@@ -1,3 +1,4 @@
+import ./panics { panic_message }
 import ./plain { Atlas }
 import ./samples { network_of, routers, tangle }
 
@@ -55,4 +56,21 @@ test "random packets reach each part in proportion to its pairs" {
   network = network_of((small + ["alone alone"] + large).join(","))
   in_small = packets(network, 250_000, 1).count(packet => packet.destination < 300)
   expect 40_000 < in_small < 60_000
+}
+
+test "one lost packet or long detour, anywhere among the packets, stops the measurement" {
+  network = network_of("a b 4, x y")
+  scheme = Scheme(network, [0])
+  (bad, message) = each(
+    (Packet { source: 0, destination: 2, shortest: 1 }, "a packet was lost"),
+    (
+      Packet { source: 0, destination: 1, shortest: 1 },
+      "a route is more than three times as long as the shortest",
+    ),
+  )
+
+  var sent = packets(network, 4, 1)
+  expect panic_message(() => { _ = detours(network, scheme, sent) }) is none
+  sent.insert(each(0..=4), bad)
+  expect panic_message(() => { _ = detours(network, scheme, sent) }) == message
 }

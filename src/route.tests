@@ -1,4 +1,5 @@
 import ./network { Cable, Length }
+import ./panics { panic_message }
 import ./plain { Atlas }
 import ./samples { End, Wire, network_of, rising, routers, tangle, wired }
 import ./scheme { Scheme }
@@ -67,4 +68,14 @@ test "a packet turns off toward its destination as soon as a router knows it" {
   scheme = Scheme(network, [2])
   route = follow(network, scheme.tables, 0, scheme.labels[3])
   expect route.length == 6 and route.hops.map(hop => hop.reason) == [:up, :cluster]
+}
+
+test "a route passes the check at three times the shortest, and not at any more" {
+  shortest = each(0, 1, 7, 1 << 40)
+  longest = Route { hops: [], length: 3 * shortest, has_arrived: true }
+  expect panic_message(() => longest.check_promise(shortest)) is none
+  expect panic_message(() => Route { ..longest, length: 3 * shortest + 1 }.check_promise(shortest))
+    == "a route is more than three times as long as the shortest"
+  expect panic_message(() => Route { ..longest, has_arrived: false }.check_promise(shortest))
+    == "a packet was lost"
 }
