@@ -54,3 +54,9 @@ pub fn Atlas.cluster(self, network: Network, landmarks: [Router], router: Router
     Entry { destination, port: try @port(network, router, destination) }
   })
 }
+
+pub fn bits_to_number(choices: Int) -> Int {
+  var width = 0
+  while 1 << width < choices { width += 1 }
+  width
+}

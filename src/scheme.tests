@@ -1,12 +1,6 @@
 import ./network { Cable }
-import ./plain { Atlas }
+import ./plain { Atlas, bits_to_number }
 import ./samples { End, Wire, rising, routers, tangle, wired }
-
-fn bits_to_number(choices: Int) -> Int {
-  var width = 0
-  while 1 << width < choices { width += 1 }
-  width
-}
 
 fn check_against_plain(network: Network, landmarks: [Router]) {
   atlas = Atlas(network)
