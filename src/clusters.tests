@@ -1,5 +1,5 @@
 import ./plain { Atlas }
-import ./samples { End, Wire, rising, routers, tangle, wired }
+import ./samples { End, Wire, rising, routers, star, tangle, wired }
 
 fn check_against_plain(network: Network, landmarks: [Router]) {
   atlas = Atlas(network)
@@ -24,4 +24,13 @@ test "small networks match the plain version" (wires: List<Wire>, landmarks: Lis
 test "larger networks match the plain version" (seed: u32) {
   (network, landmarks) = tangle(seed)
   check_against_plain(network, landmarks)
+}
+
+test "a label holds a port or a landmark's number that takes over 16 bits" {
+  network = star(70_000)
+  everyone = routers(network)
+  expect Regions(network, [0]).labels.map(label => label.home)
+    == everyone.map(router => some(Home { landmark: 0, port_down: max(router, 1) - 1 }))
+  expect Regions(network, everyone).labels.map(label => label.home)
+    == everyone.map(router => some(Home { landmark: router, port_down: 0 }))
 }

@@ -1,7 +1,7 @@
 import ./network { Cable, Length }
 import ./panics { panic_message }
 import ./plain { Atlas }
-import ./samples { End, Wire, network_of, rising, routers, tangle, wired }
+import ./samples { End, Wire, network_of, rising, routers, star, tangle, wired }
 import ./scheme { Scheme }
 
 // Sends a packet between every two routers, and measures its route on the network itself.
@@ -78,4 +78,14 @@ test "a route passes the check at three times the shortest, and not at any more"
     == "a route is more than three times as long as the shortest"
   expect panic_message(() => Route { ..longest, has_arrived: false }.check_promise(shortest))
     == "a packet was lost"
+}
+
+// The middle finds the tips by their labels if it's the landmark, and else in its cluster.
+test "packets cross a router whose ports take over 16 bits" {
+  network = star(70_000)
+  scheme = Scheme(network, [each(0, 69_999)])
+  for destination in [Router(2), 65_536, 65_537, 65_538, 69_998, 69_999] {
+    route = follow(network, scheme.tables, 1, scheme.labels[destination])
+    expect route.has_arrived and route.hops.map(hop => hop.link.to) == [0, destination]
+  }
 }

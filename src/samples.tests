@@ -32,6 +32,14 @@ pub fn wired(wires: [Wire]) -> Network {
   )
 }
 
+// Router 0 is the middle, and its port p leads to router p + 1.
+pub fn star(size: Size) -> Network {
+  Network(
+    List.filled_by(size, position => "r{position}"),
+    List.filled_by(size - 1, i => Cable { a: 0, b: Router(i + 1), length: 1 }),
+  )
+}
+
 pub fn routers(network: Network) -> List<Router> {
   List.filled_by(network.size(), number => Router(number))
 }

@@ -25,6 +25,13 @@ expect_match "^A shortest path has length $((2 * (side - 1))):"
 "$PROGRAM" table internet-1 r0 --pick hubs -k 200 > out
 expect_match '^Landmarks: 200 x '
 
+# The middle of a star needs over 16 bits for a port, in its labels or in its own table.
+awk 'BEGIN { for (i = 1; i < 100000; i++) print "middle", "tip" i }' > star
+for landmark in middle tip99999; do
+  "$PROGRAM" summary star --at $landmark > out
+  expect_match '^On a shortest path: 100\.0%'
+done
+
 # The work is shared among threads, which mustn't show in the results.
 "$PROGRAM" compare internet-1 -k $side --pick balanced --pick hubs > out
 "$PROGRAM" compare - -k $side --pick balanced --pick hubs < internet-1 | diff out -
