@@ -8,7 +8,7 @@ import ./frontier { Frontier, Visit }
 import ./label { Home, Label }
 import ./network { Network, Port, Router }
 import ./routing_table { Entry }
-import ./shortest { unreachable }
+import ./paths { unreachable }
 
 // Routers are shared out to the cores in this many runs, each with its own scratch space.
 const run_count = 32

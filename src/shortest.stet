@@ -1,8 +1,7 @@
 // Shortest paths between one router and all the others in its part of the network.
 import ./frontier { Frontier, Visit }
 import ./network { Network, Port, Router }
-
-pub const unreachable = Int.max_value()
+import ./paths { unreachable }
 
 pub type Distances { first: Int, by_router: List<Int> }
 
