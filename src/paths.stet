@@ -1,5 +1,5 @@
 // What a path and a distance are, for claims to name. Nothing here runs.
-import ./network { Link, Network, Port, has_link, is_two_way }
+import ./network { Link, Network, Part, Port, is_split, is_two_way, no_link_crosses }
 
 // Whether some path from one router to the other is no longer than `allowance`.
 pub spec fn has_path(network: Network, from: Int, to: Int, allowance: Int) -> Bool {
@@ -193,5 +193,36 @@ pub proof fn relaxed_is_shortest(
     relaxed_is_shortest(network, distances, first, source, link.to)
     prove is_relaxed(network, distances, first, link.to)
     prove network.rows()[link.to].has(back_link(network, router, link))
+  }
+}
+
+// Whether the part is in the network, and no link leaves it.
+pub spec fn is_closed(network: Network, part: Part) -> Bool {
+  0 <= part.first < part.end <= network.size() and every router in part.first..part.end {
+    every link in network.rows()[router] { part.first <= link.to < part.end }
+  }
+}
+
+pub proof fn part_is_closed(network: Network, part: Part) {
+  require network.parts.has(part)
+  claim is_closed(network, part)
+
+  unfold is_split(network.parts, network.size())
+  index = network.parts.find(part) else never
+  unfold no_link_crosses(network.rows(), part.end)
+  if index > 0 {
+    unfold no_link_crosses(network.rows(), network.parts[index - 1].end)
+  }
+}
+
+pub proof fn no_path_leaves(network: Network, part: Part, from: Int, to: Int) {
+  require is_closed(network, part),
+    part.first <= from < part.end,
+    distance(network, from, to) < unreachable
+  claim part.first <= to < part.end
+  decreases distance(network, from, to)
+
+  if from != to {
+    no_path_leaves(network, part, first_link(network, from, to).to, to)
   }
 }
