@@ -3,7 +3,11 @@
 // Each landmark has one bit of a word. In each round, every router takes the bits that its
 // neighbors had, so a bit first arrives along a shortest path. A round costs less than one ordinary
 // search.
-import ./network { Network, Part, Port, Router }
+part proofs/flood
+
+import masks
+import ./network { Link, Network, Part, Port, Router }
+import ./paths { distance, is_way, unreachable }
 import ./shortest
 
 pub const max_landmarks = 64
@@ -25,30 +29,90 @@ pub type Row { heard: u64 = 0, pub readonly ports: [Port; max_landmarks] = [0; m
 // Returns a row for each router of the part, which has to hold the landmarks.
 pub fn ports_toward(network: Network, part: Part, landmarks: [Router]) -> List<Row> {
   require network.has_equal_lengths, 1 <= landmarks.size <= max_landmarks
+  proved require network.parts.has(part)
+  claim result.size == part.size()
+  claim every i in 0..result.size {
+    every bit in 0..landmarks.size {
+      is_way(network, part.first + i, result[i].ports[bit], landmarks[bit])
+    }
+  }
 
   var rows = List.filled(part.size(), Row {})
-  for bit, landmark in landmarks { rows[landmark - part.first].heard = u64(1) << bit }
+  for bit, landmark in landmarks {
+    invariant rows.size == part.size() and is_seeded(rows, part, landmarks[..bit])
+
+    rows[landmark - part.first].heard |= u64(1) << bit
+  }
 
   all_bits = u64.max_value() >> (max_landmarks - landmarks.size)
+  spec var reach = 0
+  proof flood_starts(network, part, landmarks, rows)
   loop {
+    invariant rows.size == part.size() and has_spread(network, part, landmarks, rows, reach)
+
     heard_before = rows.map(row => row.heard)
-    if heard_before.all(heard => heard == all_bits) { return rows }
-    rows.parallel_chunks(rows_per_chunk, (start, edit chunk) => {
-      for i, edit row in chunk {
-        if row.heard == all_bits { continue }
-        for port, link in network.links(Router(part.first + start + i)) {
-          row.hear(heard_before[link.to - part.first], Port(port))
-        }
+    if heard_before.all(heard => heard == all_bits) {
+      proof flood_ends(network, part, landmarks, rows, reach, all_bits)
+      return rows
+    }
+
+    spec before = rows
+    run_round(edit rows, network, part, heard_before, all_bits)
+    proof flood_spreads(network, part, landmarks, before, heard_before, rows, reach, all_bits)
+    spec reach += network.common_length()
+  }
+}
+
+fn run_round(edit rows: [Row], network: Network, part: Part, heard_before: [u64], all_bits: u64) {
+  claim is_next_round(network, part, old rows, heard_before, rows, all_bits)
+
+  rows.parallel_chunks(rows_per_chunk, (start, edit chunk) => {
+    invariant rows.size == old rows.size
+    invariant every i in 0..min(start, rows.size) {
+      is_next_row(network, part.first + i, part, (old rows)[i], heard_before, rows[i], all_bits)
+    }
+
+    invariant every i in start..rows.size { rows[i] == (old rows)[i] }
+
+    spec was = chunk
+    for i, edit row in chunk {
+      invariant every j in 0..i {
+        is_next_row(network, part.first + start + j, part, was[j], heard_before, chunk[j], all_bits)
       }
-    })
+
+      invariant every j in i..chunk.size { chunk[j] == was[j] }
+
+      if row.heard == all_bits { continue }
+      row.listen(network.links(Router(part.first + start + i)), heard_before, part)
+    }
+  })
+}
+
+inline fn Row.listen(edit self, links: [Link], heard_before: [u64], part: Part) {
+  claim has_listened(old self, self, links, heard_before, part)
+
+  for port, link in links {
+    invariant has_listened(old self, self, links[..port], heard_before, part)
+
+    spec before = self
+    @hear(heard_before[link.to - part.first], Port(port))
+    proof link_is_heard(old self, before, self, links, Port(port), heard_before, part)
   }
 }
 
 inline fn Row.hear(edit self, bits: u64, port: Port) {
+  claim has_heard(old self, self, bits, port)
+
   var fresh = bits & ~@heard
   @heard |= fresh
   while fresh != 0 {
-    @ports[fresh.trailing_zeros()] = port
-    fresh &= fresh - 1
+    invariant every bit in 0..64 {
+      is_new = has_bit(bits, bit) and not has_bit(old @heard, bit)
+      (is_new or not has_bit(fresh, bit))
+        and @ports[bit] == if is_new and not has_bit(fresh, bit) { port } else { (old @ports)[bit] }
+    }
+
+    @ports[masks.first_set_bit(fresh)] = port
+    fresh = masks.clear_first_set_bit(fresh)
   }
 }

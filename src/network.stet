@@ -33,7 +33,7 @@ pub type Network {
   claim is_two_way(@adjacency.rows)
   claim is_split(@parts, @names.size)
   claim every part in @parts { no_link_crosses(@adjacency.rows, part.end) }
-  claim if @has_equal_lengths { has_one_length(@adjacency.rows) }
+  claim if @has_equal_lengths { has_one_length(@adjacency.rows, @adjacency.first_length()) }
 
 // Each router's links, for claims to name.
 pub spec fn Network.rows(self) -> [List<Link>] { @adjacency.rows }
@@ -76,13 +76,21 @@ pub spec fn no_link_crosses(rows: [List<Link>], border: Int) -> Bool {
   }
 }
 
-pub spec fn has_one_length(rows: [List<Link>]) -> Bool {
+spec fn has_one_length(rows: [List<Link>], length: Length) -> Bool {
   opaque
-  any length: Length {
-    every from in 0..rows.size {
-      every link in rows[from] { link.length == length }
-    }
+  every from in 0..rows.size {
+    every link in rows[from] { link.length == length }
   }
+}
+
+// The length of every link, if they're equal.
+pub spec fn Network.common_length(self) -> Length { @adjacency.first_length() }
+
+pub proof fn Network.link_has_common_length(self, from: Int, link: Link) {
+  require @has_equal_lengths, 0 <= from < @size(), @rows()[from].has(link)
+  claim link.length == @common_length()
+
+  unfold has_one_length(@rows(), @common_length())
 }
 
 // The cables' ends are positions in `names`. A cable from a router to itself is left out, and of
@@ -229,9 +237,9 @@ fn Adjacency.of_router(self, router: Router) -> [Link] {
 }
 
 fn Adjacency.has_equal_lengths(self) -> Bool {
-  claim if result { has_one_length(@rows) }
+  claim if result { has_one_length(@rows, @first_length()) }
 
-  proof one_length_in_every_row(self, if @links.is_empty() { Length(1) } else { @links[0].length })
+  proof one_length_in_every_row(self, @first_length())
   @links.all(link => link.length == @links[0].length)
 }
 

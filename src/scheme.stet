@@ -60,6 +60,8 @@ fn header_for(network: Network, landmarks: [Router], router: Router, cluster_siz
 }
 
 fn add_landmark_entries(edit tables: [Table], network: Network, part: Part, landmarks: [Router]) {
+  proved require network.parts.has(part)
+
   if landmarks.is_empty() { return }
   should_flood = flood.is_worthwhile(network, part)
   for batch in landmarks.chunks(landmarks_per_batch) {

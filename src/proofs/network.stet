@@ -136,9 +136,11 @@ proof fn cables_are_two_way(rows: [List<Link>], cables: [Cable]) {
   unfold is_two_way(rows)
 }
 
+spec fn Adjacency.first_length(self) -> Length { @links.first()?.length else 1 }
+
 proof fn one_length_in_every_row(adjacency: Adjacency, length: Length) {
   claim if every link in adjacency.links { link.length == length } {
-    has_one_length(adjacency.rows)
+    has_one_length(adjacency.rows, length)
   }
 
   unfold is_laid_out(adjacency.starts, adjacency.links, adjacency.rows)
