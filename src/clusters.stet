@@ -3,151 +3,333 @@
 // A router's radius is its distance from its nearest landmark. The cluster of w is every other
 // router v that's strictly closer to w than v's radius. Any router on a shortest path from w to v
 // is then in that cluster too, so a search from w can stop at the cluster's edge.
+part proofs/clusters
+
 import parallel
+import ./definitions { is_cluster, is_label }
 import ./frontier { Frontier, Visit }
 import ./label { Home, Label }
-import ./network { Network, Port, Router }
-import ./routing_table { Entry }
-import ./paths { unreachable }
+import ./network { Link, Network, Port, Router }
+import ./routing_table { Entry, is_rising }
+import ./paths { distance, is_relaxed, leads, unreachable }
 
 // Routers are shared out to the cores in this many runs, each with its own scratch space.
 const run_count = 32
 
-pub type Regions { radii: List<Int>, pub readonly labels: List<Label> }
+pub type Cluster { pub readonly entries: List<Entry> }
+  claim is_rising(@entries)
+
+pub type Regions {
+  radii: List<Int>,
+  pub readonly labels: List<Label>,
+  pub readonly landmarks: ProofOnly<List<Router>>,
+}
+
+// Whether these regions were found in this network.
+pub spec fn Regions.are_for(self, network: Network) -> Bool {
+  are_radii(network, @landmarks, @radii)
+}
 
 // A tie goes to the landmark that comes first, and then to its lowest port.
 pub fn Regions.new(network: Network, landmarks: [Router]) -> Regions {
-  var search = Search(network, List.filled(network.size(), unreachable))
-  for number, landmark in landmarks { search.mark_source(landmark, number) }
-  for number, landmark in landmarks { search.leave_source(network, landmark, number) }
-  _ = search.spread(network, network.size())
+  claim result.landmarks == landmarks and result.are_for(network)
+  claim result.labels.size == network.size()
+  claim every router, label in result.labels { is_label(network, landmarks, router, label) }
 
-  labels = List.filled_by(network.size(), number => {
-    mark = search.marks[number]
-    Label {
-      router: Router(number),
-      home: if mark.distance == unreachable { none } else { mark.home() },
-    }
-  })
+  bounds = List.filled(network.size(), unreachable)
+  proof nothing_is_in_reach(network, bounds)
+  var search = Search(network, bounds)
+  if not search.run(network, landmarks, network.size()) { panic("a search reached a router twice") }
 
-  Regions { radii: search.marks.map(mark => mark.distance), labels }
+  labels = List.filled_by(network.size(), number => search.marks[number].label(Router(number)))
+  radii = search.marks.map(mark => mark.distance)
+  proof marks_give_regions(network, search, labels, radii)
+  Regions { radii, labels, landmarks: proof_only(landmarks) }
 }
 
 // Calls `f` with each router and its cluster, in rising order, and returns the results by router.
 pub fn Regions.map_clusters<T: Owned>(
   self,
   network: Network,
-  f: pure fn(Router, [Entry]) -> T,
+  f: pure fn(Router, Cluster) -> T,
 ) -> List<T> {
-  @map_with_search(network, network.size(), (number, edit search) => {
-    router = Router(number)
-    _ = search.explore_cluster(network, router, network.size())
-    var cluster = search.reached.map(member => {
-      Entry { destination: member, port: search.marks[member].home().port_down }
-    })
+  proved require @are_for(network)
+  claim result.size == network.size() and are_made_from_clusters(network, @landmarks, 0, result, f)
 
-    cluster.sort_by_int(entry => entry.destination)
-    search.forget(router, @radii)
-    f(router, cluster)
+  size = run_size(network.size())
+  runs = parallel.filled_by(network.size().ceil_div(size), run => {
+    @map_run(network, run * size, min((run + 1) * size, network.size()), f)
   })
+
+  spec pieces = runs
+  var all = List<T>()
+  for done, run in take runs {
+    invariant all.size == min(done * size, network.size())
+    invariant are_made_from_clusters(network, @landmarks, 0, all, f)
+
+    all.append(run)
+  }
+
+  all
+}
+
+// Whether the results, for the routers from `first` on, are what `f` makes of their true clusters.
+pub spec fn are_made_from_clusters<T: Owned>(
+  network: Network,
+  landmarks: [Router],
+  first: Int,
+  results: [T],
+  f: pure fn(Router, Cluster) -> T,
+) -> Bool {
+  0 <= first and first + results.size <= network.size() and every i in 0..results.size {
+    any cluster: Cluster {
+      is_cluster(network, landmarks, first + i, cluster.entries)
+        and identical(results[i], f(Router(first + i), cluster))
+    }
+  }
+}
+
+fn Regions.map_run<T: Owned>(
+  self,
+  network: Network,
+  first: Int,
+  end: Int,
+  f: pure fn(Router, Cluster) -> T,
+) -> List<T> {
+  proved require @are_for(network) and 0 <= first <= end <= network.size()
+  claim result.size == end - first and are_made_from_clusters(network, @landmarks, first, result, f)
+
+  var search = Search(network, @radii), results = List<T>()
+  for number in first..end {
+    invariant search.is_idle(@radii) and results.size == number - first
+    invariant are_made_from_clusters(network, @landmarks, first, results, f)
+
+    results.push(f(Router(number), @cluster(network, Router(number), edit search)))
+  }
+
+  results
+}
+
+fn Regions.cluster(self, network: Network, router: Router, edit search: Search) -> Cluster {
+  proved require @are_for(network) and search.is_idle(@radii)
+  claim is_cluster(network, @landmarks, router, result.entries) and search.is_idle(@radii)
+
+  proof radii_are_bounds(network, @landmarks, @radii)
+  if not search.run(network, [router], network.size()) { panic("a search reached a router twice") }
+  var entries = search.reached.map(member => {
+    Entry { destination: member, port: search.marks[member].home().port_down }
+  })
+
+  spec unsorted = entries
+  entries.sort_by_int(entry => entry.destination)
+  proof marks_give_cluster(network, @landmarks, search, router, unsorted, entries)
+  search.forget(router, @radii)
+  Cluster { entries }
 }
 
 // Returns those of the suspects whose clusters have more than `limit` routers.
 pub fn Regions.crowded(self, network: Network, suspects: [Router], limit: Size) -> List<Router> {
-  verdicts = @map_with_search(network, suspects.size, (i, edit search) => {
-    fits = search.explore_cluster(network, suspects[i], limit)
-    search.forget(suspects[i], @radii)
-    if fits { none } else { some(suspects[i]) }
+  proved require @are_for(network)
+
+  runs = parallel.map(suspects.chunks(run_size(suspects.size)).list(), run => {
+    var search = Search(network, @radii), crowded = List<Router>()
+    proof radii_are_bounds(network, @landmarks, @radii)
+    for suspect in run {
+      invariant search.is_idle(@radii)
+
+      if not search.run(network, [suspect], limit) { crowded.push(suspect) }
+      search.forget(suspect, @radii)
+    }
+
+    crowded
   })
 
-  verdicts.filter_map(verdict => verdict)
+  runs.flat_map(crowded => crowded)
 }
 
-fn Regions.map_with_search<T: Owned>(
-  self,
-  network: Network,
-  count: Size,
-  f: pure fn(Int, edit Search) -> T,
-) -> List<T> {
-  run_size = max(count.ceil_div(run_count), 1)
-  runs = parallel.filled_by(count.ceil_div(run_size), run => {
-    var search = Search(network, @radii), results = List<T>()
-    for i in run * run_size..min((run + 1) * run_size, count) { results.push(f(i, edit search)) }
-    results
-  })
-
-  var all = List<T>()
-  for run in take runs { all.append(run) }
-  all
-}
+fn run_size(router_count: Size) -> Size { max(router_count.ceil_div(run_count), 1) }
 
 // The best path so far to a router. Its origin has the number of its source in the high half and
 // the port by which it leaves there in the low half, so that one `min` breaks a tie.
 data Mark { distance: Int, origin: u64 = 0 }
 
-fn origin_at(source_number: Int, port: Int) -> u64 { (u64(source_number) << 32) | u64(port) }
+fn origin_at(source_number: u32, port: Port) -> u64 {
+  claim source_in(result) == source_number and port_in(result) == port
+
+  (u64(source_number) << 32) | u64(port)
+}
 
 fn Mark.home(self) -> Home {
+  claim result.landmark == source_in(@origin) and result.port_down == port_in(@origin)
+
   Home { landmark: Int(@origin >> 32), port_down: Port.wrap(@origin) }
+}
+
+fn Mark.label(self, router: Router) -> Label {
+  Label { router, home: if @distance == unreachable { none } else { @home() } }
 }
 
 // Dijkstra's algorithm. A router's mark starts at its bound, so it's only reached by a shorter
 // path.
-type Search { marks: List<Mark>, frontier: Frontier, reached: List<Router> = [] }
+type Search {
+  marks: List<Mark>,
+  frontier: Frontier,
+  reached: List<Router> = [],
+  bounds: ProofOnly<List<Int>>,
+  sources: ProofOnly<List<Router>> = proof_only([]),
+}
 
 fn Search.new(network: Network, bounds: [Int]) -> Search {
+  claim result.is_idle(bounds)
+
   Search {
     marks: bounds.map(bound => Mark { distance: bound }),
     frontier: Frontier(network.has_equal_lengths),
+    bounds: proof_only(bounds),
   }
 }
 
-// Lists the router's cluster in `reached`. Gives up and returns false if it's larger than `limit`.
-fn Search.explore_cluster(edit self, network: Network, router: Router, limit: Size) -> Bool {
-  @mark_source(router, 0)
-  @leave_source(network, router, 0)
+// Lists in `reached` the other routers that are closer to a source than their bounds. Gives up and
+// returns false if there are more than `limit`.
+fn Search.run(edit self, network: Network, sources: [Router], limit: Size) -> Bool {
+  proved require @is_idle(@bounds) and are_bounds(network, @bounds)
+  claim @bounds == old @bounds and @sources == sources and @is_tracked()
+  claim if result { @is_finished(network) }
+
+  @mark_sources(sources)
+  proof sources_are_marked(network, self)
+  for number, source in sources {
+    invariant @bounds == old @bounds and @sources == sources and @is_sound(network)
+    invariant @has_in_hand_all_but(network, sources[number..])
+
+    spec before = self
+    @leave_source(network, source, u32(number))
+    proof source_is_left(network, before, self, number)
+  }
+
   @spread(network, limit)
 }
 
-fn Search.mark_source(edit self, source: Router, number: Int) {
-  @marks[source] = Mark { distance: 0, origin: origin_at(number, 0) }
+fn Search.mark_sources(edit self, sources: [Router]) {
+  proved require @is_idle(@bounds)
+  claim @bounds == old @bounds and @sources == sources and @has_marked(sources)
+
+  for number, source in sources {
+    invariant @bounds == old @bounds and @has_marked(sources[..number])
+
+    @marks[source] = Mark { distance: 0, origin: origin_at(u32(number), 0) }
+  }
+
+  @sources = proof_only(sources)
 }
 
-fn Search.leave_source(edit self, network: Network, source: Router, number: Int) {
-  for port, link in network.links(source) {
-    @offer(link.to, Mark { distance: link.length, origin: origin_at(number, port) })
+fn Search.leave_source(edit self, network: Network, source: Router, number: u32) {
+  proved require @is_sound(network) and @sources.get(number) == source
+  claim @is_sound(network) and @follows(old self)
+  claim source < network.size() and @has_tried(network.rows()[source], 0)
+
+  links = network.links(source)
+  proof follows_itself(self)
+  for port, link in links {
+    invariant @is_sound(network) and @follows(old self) and @has_tried(links[..port], 0)
+
+    path = Mark { distance: link.length, origin: origin_at(number, Port(port)) }
+    proof path_starts(network, @sources, source, link, path)
+    spec before = self
+    @offer(network, link.to, path)
+    proof link_is_tried(old self, before, self, links, port, 0)
   }
 }
 
 fn Search.spread(edit self, network: Network, limit: Size) -> Bool {
-  while @frontier.take_nearest() is some(visit) {
-    mark = @marks[visit.router]
-    if visit.distance > mark.distance { continue }
-    @reached.push(visit.router)
-    if @reached.size > limit { return false }
-    for link in network.links(visit.router) {
-      @offer(link.to, Mark { ..mark, distance: mark.distance + link.length })
-    }
-  }
+  proved require @is_sound(network) and @has_in_hand_all_but(network, [])
+  claim @bounds == old @bounds and @sources == old @sources and @is_tracked()
+  claim if result { @is_finished(network) }
 
-  true
+  loop {
+    invariant @bounds == old @bounds and @sources == old @sources
+    invariant @is_sound(network) and @has_in_hand_all_but(network, [])
+
+    spec before = self
+    visit = @frontier.take_nearest() else {
+      proof search_ends(network, before, self)
+      return true
+    }
+
+    mark = @marks[visit.router]
+    if visit.distance > mark.distance {
+      proof stale_visit_is_dropped(network, before, self, visit)
+      continue
+    }
+
+    @reached.push(visit.router)
+    proof router_is_reached(network, before, self, visit)
+    if @reached.size > limit { return false }
+    spec taken = self
+    @pass_on(network, visit.router, mark)
+    proof router_is_done(network, taken, self, visit.router, [visit.router], [])
+  }
 }
 
-inline fn Search.offer(edit self, router: Router, path: Mark) {
+inline fn Search.pass_on(edit self, network: Network, router: Router, mark: Mark) {
+  proved require @is_sound(network) and is_path(network, @sources, router, mark)
+  claim @is_sound(network) and @follows(old self)
+  claim router < network.size() and @has_tried(network.rows()[router], mark.distance)
+
+  links = network.links(router)
+  proof follows_itself(self)
+  for port, link in links {
+    invariant @is_sound(network) and @follows(old self) and @has_tried(links[..port], mark.distance)
+
+    path = Mark { ..mark, distance: mark.distance + link.length }
+    proof path_goes_on(network, @sources, router, mark, link, path)
+    spec before = self
+    @offer(network, link.to, path)
+    proof link_is_tried(old self, before, self, links, port, mark.distance)
+  }
+}
+
+inline fn Search.offer(edit self, _network: Network, router: Router, path: Mark) {
+  proved require @is_sound(_network) and is_path(_network, @sources, router, path)
+  claim @is_sound(_network) and @follows(old self) and @is_at_most(router, path.distance)
+
+  spec before = self
   edit mark = @marks[router]
   if path.distance < mark.distance {
     mark = path
     @frontier.add(Visit { distance: path.distance, router })
-  } else if path.distance == mark.distance {
-    mark.origin = min(mark.origin, path.origin)
+    proof path_is_shortened(_network, before, self, router, path)
+  } else {
+    if path.distance == mark.distance { mark.origin = min(mark.origin, path.origin) }
+    proof distance_stays(_network, before, self, router, path)
   }
 }
 
 // Undoes a search from `source`, in time that depends only on how far it got.
 fn Search.forget(edit self, source: Router, bounds: [Int]) {
-  while @frontier.take_nearest() is some(visit) { @reached.push(visit.router) }
+  proved require @is_tracked() and @sources == [source] and @bounds == bounds
+  claim @is_idle(bounds)
+
+  proof changes_are_known(self, source)
+  loop {
+    invariant @bounds == bounds and @marks.size == bounds.size and @knows_changes(source)
+
+    visit = @frontier.take_nearest() else break
+    @reached.push(visit.router)
+  }
+
   @reached.push(source)
-  for router in @reached { @marks[router].distance = bounds[router] }
+  for done, router in @reached {
+    invariant @marks.size == bounds.size
+    invariant every other in 0..bounds.size {
+      @marks[other].distance == bounds[other]
+        or any i in done..@reached.size { @reached[i] == other }
+    }
+
+    @marks[router].distance = bounds[router]
+  }
+
   @reached.clear()
   @frontier.clear()
+  @sources = proof_only([])
 }

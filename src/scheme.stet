@@ -25,7 +25,7 @@ pub fn Scheme.new(network: Network, landmarks: [Router]) -> Scheme {
 
   regions = Regions(network, landmarks)
   var tables = regions.map_clusters(network, (router, cluster) => {
-    Table(header_for(network, landmarks, router, cluster.size), cluster)
+    Table(header_for(network, landmarks, router, cluster.entries.size), cluster.entries)
   })
 
   for part in network.parts {

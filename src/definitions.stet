@@ -1,0 +1,48 @@
+// Thorup and Zwick's definitions, for claims to name. Nothing here runs.
+import ./label { Label }
+import ./network { Network, Router }
+import ./paths { distance, is_way, leads, unreachable }
+import ./routing_table { Entry }
+
+// Whether `member` is closer to the router than to any landmark.
+pub spec fn is_in_cluster(network: Network, landmarks: [Router], router: Int, member: Int) -> Bool {
+  far = distance(network, router, member)
+  member != router
+    and far < unreachable
+    and every landmark in landmarks { far < distance(network, landmark, member) }
+}
+
+// Whether the entries are for all of the router's cluster and nothing else, each by a shortest
+// path.
+pub spec fn is_cluster(
+  network: Network,
+  landmarks: [Router],
+  router: Int,
+  entries: [Entry],
+) -> Bool {
+  opaque
+  (every entry in entries {
+    is_in_cluster(network, landmarks, router, entry.destination)
+      and leads(network, router, entry.port, entry.destination)
+  })
+    and every member in 0..network.size() {
+      if is_in_cluster(network, landmarks, router, member) {
+        any entry in entries { entry.destination == member }
+      }
+    }
+}
+
+// Whether the label names the router, a nearest landmark if it has any, and the way down from
+// there.
+pub spec fn is_label(network: Network, landmarks: [Router], router: Int, label: Label) -> Bool {
+  opaque
+  label.router == router and match label.home {
+    none => every landmark in landmarks { distance(network, landmark, router) == unreachable }
+    some(home) => landmarks.get(home.landmark) is some(nearest)
+      and distance(network, nearest, router) < unreachable
+      and (every landmark in landmarks {
+        distance(network, nearest, router) <= distance(network, landmark, router)
+      })
+      and is_way(network, nearest, home.port_down, router)
+  }
+}
