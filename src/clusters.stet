@@ -16,9 +16,6 @@ import ./paths { distance, is_relaxed, leads, unreachable }
 // Routers are shared out to the cores in this many runs, each with its own scratch space.
 const run_count = 32
 
-pub type Cluster { pub readonly entries: List<Entry> }
-  claim is_rising(@entries)
-
 pub type Regions {
   radii: List<Int>,
   pub readonly labels: List<Label>,
@@ -47,72 +44,18 @@ pub fn Regions.new(network: Network, landmarks: [Router]) -> Regions {
   Regions { radii, labels, landmarks: proof_only(landmarks) }
 }
 
-// Calls `f` with each router and its cluster, in rising order, and returns the results by router.
-pub fn Regions.map_clusters<T: Owned>(
-  self,
-  network: Network,
-  f: pure fn(Router, Cluster) -> T,
-) -> List<T> {
-  proved require @are_for(network)
-  claim result.size == network.size() and are_made_from_clusters(network, @landmarks, 0, result, f)
+// Scratch space, in which any number of clusters can be found one after another.
+pub fn Regions.new_search(self, network: Network) -> Search {
+  claim @is_ready(result)
 
-  size = run_size(network.size())
-  runs = parallel.filled_by(network.size().ceil_div(size), run => {
-    @map_run(network, run * size, min((run + 1) * size, network.size()), f)
-  })
-
-  spec pieces = runs
-  var all = List<T>()
-  for done, run in take runs {
-    invariant all.size == min(done * size, network.size())
-    invariant are_made_from_clusters(network, @landmarks, 0, all, f)
-
-    all.append(run)
-  }
-
-  all
+  Search(network, @radii)
 }
 
-// Whether the results, for the routers from `first` on, are what `f` makes of their true clusters.
-pub spec fn are_made_from_clusters<T: Owned>(
-  network: Network,
-  landmarks: [Router],
-  first: Int,
-  results: [T],
-  f: pure fn(Router, Cluster) -> T,
-) -> Bool {
-  0 <= first and first + results.size <= network.size() and every i in 0..results.size {
-    any cluster: Cluster {
-      is_cluster(network, landmarks, first + i, cluster.entries)
-        and identical(results[i], f(Router(first + i), cluster))
-    }
-  }
-}
+pub spec fn Regions.is_ready(self, search: Search) -> Bool { search.is_idle(@radii) }
 
-fn Regions.map_run<T: Owned>(
-  self,
-  network: Network,
-  first: Int,
-  end: Int,
-  f: pure fn(Router, Cluster) -> T,
-) -> List<T> {
-  proved require @are_for(network) and 0 <= first <= end <= network.size()
-  claim result.size == end - first and are_made_from_clusters(network, @landmarks, first, result, f)
-
-  var search = Search(network, @radii), results = List<T>()
-  for number in first..end {
-    invariant search.is_idle(@radii) and results.size == number - first
-    invariant are_made_from_clusters(network, @landmarks, first, results, f)
-
-    results.push(f(Router(number), @cluster(network, Router(number), edit search)))
-  }
-
-  results
-}
-
-fn Regions.cluster(self, network: Network, router: Router, edit search: Search) -> Cluster {
-  proved require @are_for(network) and search.is_idle(@radii)
-  claim is_cluster(network, @landmarks, router, result.entries) and search.is_idle(@radii)
+pub fn Regions.cluster(self, network: Network, router: Router, edit search: Search) -> List<Entry> {
+  proved require @are_for(network) and @is_ready(search)
+  claim is_cluster(network, @landmarks, router, result) and is_rising(result) and @is_ready(search)
 
   proof radii_are_bounds(network, @landmarks, @radii)
   if not search.run(network, [router], network.size()) { panic("a search reached a router twice") }
@@ -124,7 +67,7 @@ fn Regions.cluster(self, network: Network, router: Router, edit search: Search) 
   entries.sort_by_int(entry => entry.destination)
   proof marks_give_cluster(network, @landmarks, search, router, unsorted, entries)
   search.forget(router, @radii)
-  Cluster { entries }
+  entries
 }
 
 // Returns those of the suspects whose clusters have more than `limit` routers.
@@ -132,10 +75,10 @@ pub fn Regions.crowded(self, network: Network, suspects: [Router], limit: Size) 
   proved require @are_for(network)
 
   runs = parallel.map(suspects.chunks(run_size(suspects.size)).list(), run => {
-    var search = Search(network, @radii), crowded = List<Router>()
+    var search = @new_search(network), crowded = List<Router>()
     proof radii_are_bounds(network, @landmarks, @radii)
     for suspect in run {
-      invariant search.is_idle(@radii)
+      invariant @is_ready(search)
 
       if not search.run(network, [suspect], limit) { crowded.push(suspect) }
       search.forget(suspect, @radii)
@@ -147,7 +90,7 @@ pub fn Regions.crowded(self, network: Network, suspects: [Router], limit: Size) 
   runs.flat_map(crowded => crowded)
 }
 
-fn run_size(router_count: Size) -> Size { max(router_count.ceil_div(run_count), 1) }
+pub fn run_size(router_count: Size) -> Size { max(router_count.ceil_div(run_count), 1) }
 
 // The best path so far to a router. Its origin has the number of its source in the high half and
 // the port by which it leaves there in the low half, so that one `min` breaks a tie.
@@ -171,7 +114,7 @@ fn Mark.label(self, router: Router) -> Label {
 
 // Dijkstra's algorithm. A router's mark starts at its bound, so it's only reached by a shorter
 // path.
-type Search {
+pub type Search {
   marks: List<Mark>,
   frontier: Frontier,
   reached: List<Router> = [],

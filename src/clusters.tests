@@ -9,7 +9,8 @@ fn check_against_plain(network: Network, landmarks: [Router]) {
     == everyone.map(router => Label { router, home: atlas.home(network, landmarks, router) })
 
   clusters = everyone.map(router => atlas.cluster(network, landmarks, router))
-  expect regions.map_clusters(network, (_, cluster) => copy cluster.entries) == clusters
+  var search = regions.new_search(network)
+  expect everyone.map(router => regions.cluster(network, router, edit search)) == clusters
   for limit in [0, 1, 2, 5] {
     expect regions.crowded(network, everyone, limit)
       == everyone.filter(router => clusters[router].size > limit)

@@ -2,7 +2,7 @@
 import ./label { Label }
 import ./network { Network, Router }
 import ./paths { distance, is_way, leads, unreachable }
-import ./routing_table { Entry }
+import ./routing_table { Contents, Entry }
 
 // Whether `member` is closer to the router than to any landmark.
 pub spec fn is_in_cluster(network: Network, landmarks: [Router], router: Int, member: Int) -> Bool {
@@ -45,4 +45,26 @@ pub spec fn is_label(network: Network, landmarks: [Router], router: Int, label: 
       })
       and is_way(network, nearest, home.port_down, router)
   }
+}
+
+// Whether a table has the router's cluster, a shortest way to each landmark in reach, and no more.
+pub spec fn is_table(
+  network: Network,
+  landmarks: [Router],
+  router: Int,
+  contents: Contents,
+) -> Bool {
+  opaque
+  range = contents.header.landmarks
+  contents.header.router == router
+    and is_cluster(network, landmarks, router, contents.cluster)
+    and contents.landmark_ports.size == range.count
+    and 0 <= range.first
+    and range.first + range.count <= landmarks.size
+    and every number, landmark in landmarks {
+      (contents.header.own_landmark == number) == (landmark == router)
+        and if landmark != router and distance(network, router, landmark) < unreachable {
+          contents.port_toward(number) is some(port) and leads(network, router, port, landmark)
+        }
+    }
 }

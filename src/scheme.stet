@@ -1,11 +1,15 @@
 // Builds every router's table and label for a set of landmarks.
+part proofs/scheme
+
 import parallel
 import ./bits { width_for }
 import ./clusters { Regions }
+import ./definitions { is_cluster, is_label, is_table }
 import ./flood
 import ./label { Label }
-import ./network { Network, Part, Port, Router }
-import ./routing_table { Header, LandmarkRange, Table }
+import ./network { Network, Part, Port, Router, end_of, is_split }
+import ./paths { distance, is_way, unreachable }
+import ./routing_table { Contents, Header, LandmarkRange, Table }
 import ./shortest
 
 // A search gives one landmark's entry in every table. Doing this many searches before writing means
@@ -18,36 +22,105 @@ pub type Scheme {
   pub readonly tables: List<Table>,
   pub readonly labels: List<Label>,
 }
+  claim every table in @tables { table.is_complete() }
+
+// Whether every router of the network has the table and the label that it should.
+pub spec fn Scheme.is_for(self, network: Network) -> Bool {
+  @tables.size == network.size()
+    and @labels.size == network.size()
+    and every router in 0..network.size() {
+      is_table(network, @landmarks, router, @tables[router].contents)
+        and is_label(network, @landmarks, router, @labels[router])
+    }
+}
 
 // The landmarks have to be in rising order.
 pub fn Scheme.new(network: Network, landmarks: [Router]) -> Scheme {
   require every i in 1..landmarks.size { landmarks[i - 1] < landmarks[i] }
+  claim result.landmarks == landmarks and result.is_for(network)
 
+  proof all_rise(landmarks)
   regions = Regions(network, landmarks)
-  var tables = regions.map_clusters(network, (router, cluster) => {
-    Table(header_for(network, landmarks, router, cluster.entries.size), cluster.entries)
-  })
+  var tables = begin_tables(network, landmarks, regions)
+  proof unfold is_split(network.parts, network.size())
+  for done, part in network.parts {
+    invariant are_done_up_to(network, landmarks, tables, end_of(network.parts, done))
 
-  for part in network.parts {
     range = landmarks_in(part, landmarks)
+    spec before = tables
     add_landmark_entries(
       edit tables[part.first..part.end],
       network,
       part,
       landmarks[range.first..range.first + range.count],
     )
+    proof part_is_done(network, landmarks, part, range, before, tables)
   }
 
+  proof tables_are_complete(network, landmarks, tables)
   Scheme { landmarks: copy landmarks, tables, labels: regions.labels }
 }
 
+// Returns each router's table, with its header and its cluster.
+fn begin_tables(network: Network, landmarks: [Router], regions: Regions) -> List<Table> {
+  proved require regions.are_for(network)
+    and regions.landmarks == landmarks
+    and are_rising(landmarks)
+  claim result.size == network.size() and are_begun(network, landmarks, 0, result)
+
+  size = clusters.run_size(network.size())
+  runs = parallel.filled_by(network.size().ceil_div(size), run => {
+    begin_run(network, landmarks, regions, run * size, min((run + 1) * size, network.size()))
+  })
+
+  var tables = List<Table>()
+  for done, run in take runs {
+    invariant tables.size == min(done * size, network.size())
+      and are_begun(network, landmarks, 0, tables)
+
+    tables.append(run)
+  }
+
+  tables
+}
+
+fn begin_run(
+  network: Network,
+  landmarks: [Router],
+  regions: Regions,
+  first: Int,
+  end: Int,
+) -> List<Table> {
+  require first <= end
+  proved require regions.are_for(network)
+    and regions.landmarks == landmarks
+    and are_rising(landmarks)
+  claim result.size == end - first and are_begun(network, landmarks, first, result)
+
+  var search = regions.new_search(network), tables = List<Table>()
+  for number in first..end {
+    invariant regions.is_ready(search) and tables.size == number - first
+    invariant are_begun(network, landmarks, first, tables)
+
+    router = Router(number)
+    cluster = regions.cluster(network, router, edit search)
+    tables.push(Table(header_for(network, landmarks, router, cluster.size), cluster))
+  }
+
+  tables
+}
+
 fn landmarks_in(part: Part, landmarks: [Router]) -> LandmarkRange {
+  claim if are_rising(landmarks) { is_range(landmarks, part, result) }
+
   first = landmarks.partition_point(landmark => landmark < part.first)
   end = landmarks.partition_point(landmark => landmark < part.end)
   LandmarkRange { first, count: end - first }
 }
 
 fn header_for(network: Network, landmarks: [Router], router: Router, cluster_size: Size) -> Header {
+  claim if are_rising(landmarks) { is_header(network, landmarks, router, result) }
+
   place = landmarks.partition_point(landmark => landmark < router)
   Header {
     number_width: width_for(network.size()),
@@ -60,30 +133,61 @@ fn header_for(network: Network, landmarks: [Router], router: Router, cluster_siz
 }
 
 fn add_landmark_entries(edit tables: [Table], network: Network, part: Part, landmarks: [Router]) {
-  proved require network.parts.has(part)
+  proved require network.parts.has(part) and tables.size == part.size()
+  proved require every table in tables { table.contents.landmark_ports.is_empty() }
+  claim have_ways(network, part, old tables, tables, landmarks)
 
   if landmarks.is_empty() { return }
   should_flood = flood.is_worthwhile(network, part)
-  for batch in landmarks.chunks(landmarks_per_batch) {
+  var done = 0
+  while done < landmarks.size {
+    invariant 0 <= done <= landmarks.size
+      and have_ways(network, part, old tables, tables, landmarks[..done])
+
+    batch = landmarks[done..].first_items(landmarks_per_batch)
+    spec before = tables
     if should_flood {
       rows = flood.ports_toward(network, part, batch)
       add_batch(edit tables, batch.size, (row, column) => rows[row].ports[column])
+      prove have_ways(network, part, before, tables, batch)
     } else {
       columns = parallel.map(batch, landmark => ports_toward(network, part, landmark))
       add_batch(edit tables, batch.size, (row, column) => columns[column][row])
+      prove have_ways(network, part, before, tables, batch)
     }
+
+    proof ways_add_up(network, part, old tables, before, tables, landmarks, done, batch.size)
+    done += batch.size
   }
 }
 
 inline fn add_batch(edit tables: [Table], batch_size: Size, port_at: pure fn(Int, Int) -> Port) {
+  claim every row in 0..tables.size {
+    is_filled((old tables)[row], tables[row], row, batch_size, port_at)
+  }
+
   tables.parallel_chunks(tables_per_chunk, (start, edit chunk) => {
+    invariant tables.size == old tables.size
+    invariant every row in 0..min(start, tables.size) {
+      is_filled((old tables)[row], tables[row], row, batch_size, port_at)
+    }
+
+    invariant every row in start..tables.size { tables[row] == (old tables)[row] }
+
+    spec was = chunk
     for i, edit table in chunk {
+      invariant every j in 0..i { is_filled(was[j], chunk[j], start + j, batch_size, port_at) }
+      invariant every j in i..chunk.size { chunk[j] == was[j] }
+
       table.add_landmark_ports(batch_size, column => port_at(start + i, column))
     }
   })
 }
 
 fn ports_toward(network: Network, part: Part, landmark: Router) -> List<Port> {
+  claim result.size == part.size()
+  claim every row, port in result { is_way(network, part.first + row, port, landmark) }
+
   distances = shortest.distances_to(network, landmark)
   List.filled_by(part.size(), row => distances.port_from(network, Router(part.first + row)))
 }
