@@ -1,7 +1,7 @@
 // What a router does with a packet. It sees its own table and the packet's label, and nothing else.
 import ./label { Label }
 import ./network { Port }
-import ./routing_table { Table }
+import ./routing_table { Contents, Table }
 
 // Why a port was chosen: the destination is in this router's cluster, or the packet is on its way
 // up to the destination's landmark, or this router is that landmark.
@@ -25,7 +25,19 @@ pub fn choose(lookup: Lookup, label: Label) -> Decision {
   :send(port, :up)
 }
 
+// Whether the lookup is what was put in the table for this label.
+pub spec fn is_lookup(contents: Contents, label: Label, lookup: Lookup) -> Bool {
+  lookup.is_destination == (contents.header.router == label.router)
+    and contents.is_cluster_port(label.router, lookup.cluster_port)
+    and if label.home is some(home) {
+      lookup.is_home == (contents.header.own_landmark == home.landmark)
+        and lookup.home_port == contents.port_toward(home.landmark)
+    }
+}
+
 pub fn look_up(table: Table, label: Label) -> Lookup {
+  claim if table.is_complete() { is_lookup(table.contents, label, result) }
+
   header = table.header()
   Lookup {
     is_destination: header.router == label.router,

@@ -1,114 +1,188 @@
-// Thorup and Zwick's theorem, for the rule that this program's routers follow: if the tables and
-// the label hold what they should, a packet arrives by a route at most three times the shortest.
-//
-// Nothing here is built into the program. That the packed tables do hold those things is tested, in
-// guarantee.tests.
-import ./forwarding { Lookup }
-import ./label { Label }
-import ./network { Link, Port }
+// Thorup and Zwick's theorem, for the tables that this program builds and the code that forwards
+// its packets. Nothing here is built into the program.
+import ./definitions { is_cluster, is_in_cluster, is_label, is_table }
+import ./network { Network, Router }
+import ./paths { distance, has_path, unreachable }
+import ./route { Route, follow }
+import ./scheme { Scheme }
+import ./forwarding
 
-// This is room for a path of a billion links of the greatest length.
-pub type Distance = Int where 0 <= it < 1 << 62
+// Three times this still fits in an Int. It's over 700 million links of the greatest length.
+pub const longest_path = unreachable / 3
 
-// One router of a connected network, as it stands to one destination and that destination's home.
-pub data Site { links: List<Link>, lookup: Lookup, to_destination: Distance, to_home: Distance }
+// If any path joins two routers, a packet gets from one to the other, by a route that's at most
+// three times as long as that path. `Scheme.new` claims that its result `is_for` the network.
+pub fn every_packet_arrives(
+  network: Network,
+  scheme: Scheme,
+  source: Router,
+  destination: Router,
+  _path_length: Int,
+) -> Route {
+  proved require scheme.is_for(network)
+  proved require has_path(network, source, destination, _path_length), _path_length <= longest_path
+  claim never panics
+  claim terminates
+  claim result.has_arrived and result.length <= 3 * _path_length
 
-// Whether a packet at `at` gets to the label's router without traveling further than `allowance`.
-pub spec fn arrives_within(sites: [Site], label: Label, at: Int, allowance: Int) -> Bool {
-  decreases max(allowance + 1, 0)
-
-  if allowance < 0 or not 0 <= at < sites.size { return false }
-  match forwarding.choose(sites[at].lookup, label) {
-    :deliver => at == label.router
-    :drop => false
-    :send(port, _) => {
-      link = sites[at].links.get(port) else return false
-      arrives_within(sites, label, link.to, allowance - link.length)
-    }
+  proof {
+    paths.distance_is_shortest(network, source, destination, _path_length)
+    paths.same_both_ways(network, source, destination)
+    paths.distance_is_shortest(network, destination, source, _path_length)
   }
+
+  follow(network, scheme, source, destination)
 }
 
-pub proof fn detours_are_short(
-  sites: [Site],
-  label: Label,
-  home: Int,
-  radius: Distance,
-  source: Int,
+// The most that a packet still has to travel: straight there from a router that knows the
+// destination, and by way of the destination's landmark from any other.
+pub spec fn budget(network: Network, scheme: Scheme, destination: Router, at: Int) -> Int {
+  opaque
+
+  claim result >= 0
+
+  if at == destination or is_in_cluster(network, scheme.landmarks, at, destination) {
+    return distance(network, at, destination)
+  }
+
+  home = scheme.labels.get(destination)?.home else return unreachable
+  landmark = scheme.landmarks.get(home.landmark) else return unreachable
+  distance(network, at, landmark) + distance(network, landmark, destination)
+}
+
+// If the source is d from the destination and doesn't know it, the landmark is at most d from the
+// destination. So it's at most 2d from the source.
+pub proof fn budget_starts_within_three(
+  network: Network,
+  scheme: Scheme,
+  source: Router,
+  destination: Router,
 ) {
-  require 0 <= source < sites.size
-  require every at in 0..sites.size { is_set_up(sites, label, home, radius, at) }
-  claim arrives_within(sites, label, source, 3 * sites[source].to_destination)
+  require scheme.is_for(network),
+    destination < network.size(),
+    distance(network, source, destination) < unreachable
+  claim budget(network, scheme, destination, source) <= 3 * distance(network, source, destination)
 
-  budget_is_enough(sites, label, home, radius, source, 3 * sites[source].to_destination)
-}
-
-// What's true of each router. The radius is the distance between the destination and its home. If
-// there are no landmarks, it's any number that's larger than every distance.
-pub fn is_set_up(sites: [Site], label: Label, home: Int, radius: Distance, at: Int) -> Bool {
-  site = sites.get(at) else return false
-
-  // Whether the destination is closer to this router than to any landmark.
-  is_near = site.to_destination < radius
-
-  cluster_is_right = site.lookup.is_destination == (at == label.router)
-    and match site.lookup.cluster_port {
-      some(port) => is_near and leads_to_destination(sites, site, port)
-      none => not is_near or at == label.router
-    }
-
-  landmark_is_right = match label.home {
-    none => is_near
-    some(way) => site.to_home <= site.to_destination + radius  // the triangle inequality
-      and site.to_destination <= site.to_home + radius
-      and site.lookup.is_home == (at == home)
-      and if at == home {
-        site.to_destination == radius
-          and (at == label.router or leads_to_destination(sites, site, way.port_down))
-      } else {
-        site.lookup.home_port is some(port) and leads_to_home(sites, site, port)
-      }
+  unfold budget(network, scheme, destination, source)
+  unfold is_label(network, scheme.landmarks, destination, scheme.labels[destination])
+  if scheme.labels[destination].home is some(home) {
+    landmark = scheme.landmarks[home.landmark]
+    paths.triangle(network, source, destination, landmark)
+    paths.same_both_ways(network, destination, landmark)
   }
-
-  (site.to_destination == 0) == (at == label.router) and cluster_is_right and landmark_is_right
 }
 
-// Whether the port starts a shortest path to the destination.
-pub fn leads_to_destination(sites: [Site], site: Site, port: Port) -> Bool {
-  link = site.links.get(port) else return false
-  next = sites.get(link.to) else return false
-  link.length + next.to_destination == site.to_destination
-}
-
-pub fn leads_to_home(sites: [Site], site: Site, port: Port) -> Bool {
-  link = site.links.get(port) else return false
-  next = sites.get(link.to) else return false
-  link.length + next.to_home == site.to_home
-}
-
-// The most that a packet still has to travel: straight there from inside the radius, and by way of
-// the home from outside it. Outside, the radius is at most the direct distance d, so this is at
-// most (d + radius) + radius, which is at most 3d.
-spec fn budget(site: Site, radius: Distance) -> Int {
-  if site.to_destination < radius { site.to_destination } else { site.to_home + radius }
-}
-
-// Each hop lowers the budget by at least its length.
-proof fn budget_is_enough(
-  sites: [Site],
-  label: Label,
-  home: Int,
-  radius: Distance,
+// Whether the router delivers the packet at its destination, or else sends it over a link that
+// lowers the budget by at least its length.
+pub spec fn is_progress(
+  network: Network,
+  scheme: Scheme,
+  destination: Router,
   at: Int,
-  allowance: Int,
-) {
-  require 0 <= at < sites.size
-  require every other in 0..sites.size { is_set_up(sites, label, home, radius, other) }
-  require allowance >= budget(sites[at], radius)
-  claim arrives_within(sites, label, at, allowance)
-  decreases max(allowance + 1, 0)
-
-  if forwarding.choose(sites[at].lookup, label) is :send(port, _) {
-    link = sites[at].links[port]
-    budget_is_enough(sites, label, home, radius, link.to, allowance - link.length)
+  decision: forwarding.Decision,
+) -> Bool {
+  match decision {
+    :deliver => at == destination
+    :drop => false
+    :send(port, _) => network.rows().get(at) is some(links)
+      and links.get(port) is some(link)
+      and link.to < network.size()
+      and link.length + budget(network, scheme, destination, link.to)
+        <= budget(network, scheme, destination, at)
+      and routers_left(network, scheme, destination, link.to)
+        < routers_left(network, scheme, destination, at)
   }
+}
+
+pub proof fn decision_is_right(
+  network: Network,
+  scheme: Scheme,
+  destination: Router,
+  at: Router,
+  decision: forwarding.Decision,
+) {
+  require scheme.is_for(network), destination < network.size(), at < network.size()
+
+  label = scheme.labels[destination]
+  lookup = forwarding.look_up(scheme.tables[at], label)
+
+  require forwarding.look_up(scheme.tables[at], label) returns _,
+    decision == forwarding.choose(lookup, label)
+
+  claim (decision is :deliver) == (at == destination)
+  claim if budget(network, scheme, destination, at) < unreachable {
+    is_progress(network, scheme, destination, at, decision)
+  }
+
+  unfold is_table(network, scheme.landmarks, at, scheme.tables[at].contents)
+  unfold is_label(network, scheme.landmarks, destination, label)
+  if budget(network, scheme, destination, at) < unreachable {
+    each_hop_is_progress(network, scheme, destination, at, lookup)
+  }
+}
+
+proof fn each_hop_is_progress(
+  network: Network,
+  scheme: Scheme,
+  destination: Router,
+  at: Router,
+  lookup: forwarding.Lookup,
+) {
+  require scheme.is_for(network), destination < network.size(), at < network.size()
+
+  label = scheme.labels[destination]
+  contents = scheme.tables[at].contents
+
+  require budget(network, scheme, destination, at) < unreachable,
+    forwarding.is_lookup(contents, label, lookup)
+
+  claim is_progress(network, scheme, destination, at, forwarding.choose(lookup, label))
+
+  unfold is_table(network, scheme.landmarks, at, contents)
+  unfold is_cluster(network, scheme.landmarks, at, contents.cluster)
+  unfold is_label(network, scheme.landmarks, destination, label)
+  unfold budget(network, scheme, destination, at)
+  if at == destination { return }
+  prove (lookup.cluster_port is not none)
+    == is_in_cluster(network, scheme.landmarks, at, destination)
+  prove forwarding.choose(lookup, label) is :send(_, _)
+  if forwarding.choose(lookup, label) is :send(port, reason) {
+    link = network.rows()[at][port]
+    paths.link_joins_its_ends(network, at, link)
+    unfold budget(network, scheme, destination, link.to)
+    if reason is :up and label.home is some(home) {
+      paths.triangle(network, link.to, scheme.landmarks[home.landmark], destination)
+    }
+
+    no_router_comes_twice(network, scheme, destination, at, link.to)
+  }
+}
+
+// How many routers the packet could still visit, given that its budget falls at each hop.
+pub spec fn routers_left(network: Network, scheme: Scheme, destination: Router, at: Int) -> Int {
+  opaque
+
+  claim 0 <= result <= network.size()
+
+  range_list(0, network.size()).count(
+    router => budget(network, scheme, destination, router)
+      <= budget(network, scheme, destination, at)
+  )
+}
+
+proof fn no_router_comes_twice(
+  network: Network,
+  scheme: Scheme,
+  destination: Router,
+  at: Int,
+  next: Int,
+) {
+  require 0 <= at < network.size()
+  require budget(network, scheme, destination, next) < budget(network, scheme, destination, at)
+  claim routers_left(network, scheme, destination, next)
+    < routers_left(network, scheme, destination, at)
+
+  unfold routers_left(network, scheme, destination, next)
+  unfold routers_left(network, scheme, destination, at)
+  prove range_list(0, network.size())[at] == at
 }

@@ -91,6 +91,8 @@ fn check_landmark_count(network: Network, count: Size) fails Refusal {
 }
 
 fn build_scheme(network: Network, choice: Choice) -> Scheme fails Refusal {
+  claim if succeeds { result.is_for(network) }
+
   if not choice.at.is_empty() {
     named = Set.of(choice.at.map(name => find_router(network, name)))
     check_landmark_count(network, named.size)

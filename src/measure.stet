@@ -161,9 +161,10 @@ pub data Detours {
 
 pub fn detours(network: Network, scheme: Scheme, packets: [Packet]) -> Detours {
   require not packets.is_empty()
+  proved require scheme.is_for(network)
 
   trips = parallel.map(packets, packet => {
-    taken = route.follow(network, scheme.tables, packet.source, scheme.labels[packet.destination])
+    taken = route.follow(network, scheme, packet.source, packet.destination)
     taken.check_promise(packet.shortest)
     Trip { packet, length: taken.length }
   })

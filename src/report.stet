@@ -97,7 +97,9 @@ pub fn comparison(network: Network, trials: [Trial]) -> Text {
 }
 
 pub fn trace(network: Network, scheme: Scheme, source: Router, destination: Router) -> Text {
-  taken = route.follow(network, scheme.tables, source, scheme.labels[destination])
+  proved require scheme.is_for(network)
+
+  taken = route.follow(network, scheme, source, destination)
   heading = "Landmarks: {landmark_list(network, scheme.landmarks)}\n"
     + label_line(network, scheme, destination)
     + "\n"

@@ -2,7 +2,6 @@ import ./network { Cable, Length }
 import ./panics { panic_message }
 import ./plain { Atlas }
 import ./samples { End, Wire, network_of, rising, routers, star, tangle, wired }
-import ./scheme { Scheme }
 
 // Sends a packet between every two routers, and measures its route on the network itself.
 fn check_every_packet(network: Network, landmarks: [Router]) {
@@ -10,7 +9,7 @@ fn check_every_packet(network: Network, landmarks: [Router]) {
   scheme = Scheme(network, landmarks)
   for source in routers(network) {
     for destination in routers(network) {
-      route = follow(network, scheme.tables, source, scheme.labels[destination])
+      route = follow(network, scheme, source, destination)
       shortest = atlas.distance(source, destination) else {
         expect route == Route { hops: [], length: 0, has_arrived: false }
         continue
@@ -59,14 +58,14 @@ test "every network of four routers with lengths 1 and 2, and every choice of la
 test "a route can be exactly three times the shortest" {
   network = network_of("from mark 2, from to 1, to mark 1")
   scheme = Scheme(network, [1])
-  route = follow(network, scheme.tables, 0, scheme.labels[2])
+  route = follow(network, scheme, 0, 2)
   expect route.length == 3 and route.hops.map(hop => hop.reason) == [:up, :down]
 }
 
 test "a packet turns off toward its destination as soon as a router knows it" {
   network = network_of("from fork 5, fork mark 5, fork to 1")
   scheme = Scheme(network, [2])
-  route = follow(network, scheme.tables, 0, scheme.labels[3])
+  route = follow(network, scheme, 0, 3)
   expect route.length == 6 and route.hops.map(hop => hop.reason) == [:up, :cluster]
 }
 
@@ -85,7 +84,7 @@ test "packets cross a router whose ports take over 16 bits" {
   network = star(70_000)
   scheme = Scheme(network, [each(0, 69_999)])
   for destination in [Router(2), 65_536, 65_537, 65_538, 69_998, 69_999] {
-    route = follow(network, scheme.tables, 1, scheme.labels[destination])
+    route = follow(network, scheme, 1, destination)
     expect route.has_arrived and route.hops.map(hop => hop.link.to) == [0, destination]
   }
 }

@@ -47,6 +47,13 @@ pub fn Header.footprint(self) -> Footprint {
 // What was put in a table, for claims to name. It takes no memory, and no code can read it.
 pub spec data Contents { header: Header, cluster: List<Entry>, landmark_ports: List<Port> }
 
+pub spec fn Contents.is_cluster_port(self, destination: Router, found: Port?) -> Bool {
+  match found {
+    some(port) => @cluster.has(Entry { destination, port })
+    none => every entry in @cluster { entry.destination != destination }
+  }
+}
+
 pub spec fn Contents.port_toward(self, landmark: Int) -> Port? {
   if @header.own_landmark == landmark { return none }
   @landmark_ports.get(landmark - @header.landmarks.first)
@@ -175,11 +182,7 @@ pub fn Table.cluster(self) -> List<Entry> {
 
 // Returns none if the destination isn't in this router's cluster.
 pub fn Table.cluster_port(self, destination: Router) -> Port? {
-  claim match result {
-    some(port) => @contents.cluster.has(Entry { destination, port })
-    none => every entry in @contents.cluster { entry.destination != destination }
-  }
-
+  claim @contents.is_cluster_port(destination, result)
   claim never panics
   claim terminates
 
