@@ -4,6 +4,7 @@ import random
 import ./bits { width_for }
 import ./label
 import ./network { Network, Router }
+import ./paths { distance }
 import ./route
 import ./routing_table { Footprint }
 import ./scheme { Scheme }
@@ -26,9 +27,24 @@ pub fn full_table_bits(network: Network, router: Router) -> Int {
 }
 
 pub fn memory(network: Network, scheme: Scheme) -> Memory {
+  // The bits that are shown are the bits that are stored.
+  claim result.all_tables.total() == scheme.tables.sum(table => table.bit_count())
+  claim every table in scheme.tables { table.bit_count() <= result.largest_table }
+  claim scheme.tables.is_empty()
+    or any table in scheme.tables { table.bit_count() == result.largest_table }
+
   var all_tables = Footprint {}, largest_table = 0, cluster_entries = 0, largest_cluster = 0
   var all_full_tables = 0, largest_full_table = 0
-  for table in scheme.tables {
+  for done, table in scheme.tables {
+    invariant all_tables.header + all_tables.cluster + all_tables.landmarks
+      == scheme.tables[..done].sum(each => each.bit_count())
+    invariant every i in 0..done { scheme.tables[i].bit_count() <= largest_table }
+    invariant if done == 0 {
+      largest_table == 0
+    } else {
+      any i in 0..done { scheme.tables[i].bit_count() == largest_table }
+    }
+
     header = table.header()
     footprint = header.footprint()
     all_tables.header += footprint.header
@@ -71,6 +87,13 @@ pub fn expected_bytes(network: Network, landmark_count: Size) -> F64 {
 
 pub data Packet { source: Router, destination: Router, shortest: Int }
 
+// Whether each packet knows the true length of a shortest path.
+pub spec fn are_measured(network: Network, packets: [Packet]) -> Bool {
+  every packet in packets {
+    packet.shortest == distance(network, packet.source, packet.destination)
+  }
+}
+
 pub type PacketCount = Int where it >= 1
 
 // The ordered pairs of different routers that a path joins.
@@ -81,22 +104,27 @@ pub fn pair_count(network: Network) -> Int {
 // Returns a packet for each pair of routers if `count` allows, or else `count` random ones. Those
 // share about √count destinations, because each destination costs a search of the network.
 pub fn packets(network: Network, count: PacketCount, seed: Int) -> List<Packet> {
+  claim are_measured(network, result)
+
   groups = if pair_count(network) <= count {
     every_pair(network)
   } else {
     random_pairs(network, count, seed)
   }
 
-  measured = parallel.map(groups, group => {
-    distances = shortest.distances_to(network, group.destination)
-    group.sources.map(source => Packet {
-      source,
-      destination: group.destination,
-      shortest: distances.from(source),
-    })
-  })
-
+  measured = parallel.map(groups, group => measure_group(network, group))
   measured.flat_map(group => group)
+}
+
+fn measure_group(network: Network, group: Group) -> List<Packet> {
+  claim are_measured(network, result)
+
+  distances = shortest.distances_to(network, group.destination)
+  group.sources.map(source => Packet {
+    source,
+    destination: group.destination,
+    shortest: distances.from(source),
+  })
 }
 
 data Group { destination: Router, sources: List<Router> }
@@ -161,7 +189,14 @@ pub data Detours {
 
 pub fn detours(network: Network, scheme: Scheme, packets: [Packet]) -> Detours {
   require not packets.is_empty()
-  proved require scheme.is_for(network)
+  proved require scheme.is_for(network) and are_measured(network, packets)
+
+  // These are why a report may say "All arrived."
+  claim result.packet_count == packets.size
+  claim every packet in packets {
+    taken = route.follow(network, scheme, packet.source, packet.destination)
+    taken.has_arrived and taken.length <= 3 * packet.shortest
+  }
 
   trips = parallel.map(packets, packet => {
     taken = route.follow(network, scheme, packet.source, packet.destination)
