@@ -96,6 +96,8 @@ pub proof fn Network.link_has_common_length(self, from: Int, link: Link) {
 // The cables' ends are positions in `names`. A cable from a router to itself is left out, and of
 // several between the same two routers only the shortest is kept.
 pub fn Network.new(names: [Text], cables: [Cable]) -> Network {
+  claim any numbers: List<Router> { is_numbered(result, names, cables, numbers) }
+
   as_given = Adjacency(names.size, cables)
   (order, parts) = as_given.breadth_first_order()
   numbers = inverse(order)
@@ -106,12 +108,29 @@ pub fn Network.new(names: [Text], cables: [Cable]) -> Network {
     border_is_kept(as_given.rows, cables, order, numbers, adjacency.rows, renumbered, part.end)
   }
 
-  Network {
+  network = Network {
     names: order.map(position => names[position]),
     parts,
     has_equal_lengths: adjacency.has_equal_lengths(),
     adjacency,
   }
+
+  prove renumbered == cables.map(cable => renumber(cable, numbers))
+  prove is_numbered(network, names, cables, numbers)
+  network
+}
+
+// Whether the network has just these routers and cables, once each position is given its number.
+spec fn is_numbered(network: Network, names: [Text], cables: [Cable], numbers: [Router]) -> Bool {
+  network.size() == names.size
+    and numbers.size == names.size
+    and has_no_repeats(numbers)
+    and (every position, number in numbers { network.names.get(number) == names[position] })
+    and is_wired(network.rows(), cables.map(cable => renumber(cable, numbers)))
+}
+
+spec fn renumber(cable: Cable, numbers: [Router]) -> Cable {
+  Cable { ..cable, a: numbers.get(cable.a) else 0, b: numbers.get(cable.b) else 0 }
 }
 
 // Returns each router's place in the order.
