@@ -10,6 +10,10 @@ import ./network { Length, Network, Router }
 import ./report { Trial }
 import ./scheme { Scheme }
 
+// A run has to repeat, so its only source of chance is the seed.
+claim never uses Random
+claim never uses Clock
+
 // Builds Thorup-Zwick routing tables, and shows how much memory a bounded detour saves.
 // A NETWORK is a file, or - for standard input, with a line for each link: ROUTER ROUTER [LENGTH].
 type Command =
