@@ -1,5 +1,5 @@
 import ./plain { Atlas }
-import ./samples { network_of, routers, tangle }
+import ./samples { network_of, routers, star, tangle }
 
 test "each method picks different routers, in order, and as many as it should" (
   seed: u32,
@@ -23,6 +23,18 @@ test "balanced landmarks leave no cluster larger than 4n / count" (seed: u32, wa
     expect atlas.cluster(network, picked, router).size * count <= 4 * network.size()
   }
 }
+
+test "balanced landmarks are the random ones, if those are enough" (seed: u32, wanted: u8) {
+  (network, _) = tangle(seed)
+  count = 1 + Int(wanted) % network.size()
+  drawn = pick(network, :random, count, seed)
+  atlas = Atlas(network)
+  are_enough = routers(network)
+    .all(router => atlas.cluster(network, drawn, router).size * count <= 4 * network.size())
+  expect (pick(network, :balanced, count, seed) == drawn) == are_enough
+}
+
+expect counts_to_compare(star(100)) == [5, 10, 20, 40, 80]
 
 test "the middle of a star is added when chance misses it, and nothing else is" {
   network = network_of(List.filled_by(99, i => "middle tip{i}").join(","))

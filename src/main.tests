@@ -1,5 +1,6 @@
 // These tests run the real main on a simulated machine.
 import server/scenarios { CommandResult, run_command, start_command }
+import ./samples { network_of }
 
 const campus: [u8] = embed "../networks/campus.txt"
 const files: [(Str, [u8])] = [("split", "a b\nb c\nx y\n"), ("campus", campus)]
@@ -74,6 +75,31 @@ test "a larger network saves memory, and the same seed repeats a run" with scena
     expect run_command("summary - --packets 50 -k 30 --pick balanced --seed 1", input: grid)
       == first
     expect run_command("summary - --packets 50 --seed 2", input: grid) != first
+  })
+}
+
+// In this network the methods all pick differently, and the balanced one adds landmarks.
+fn hub_and_spokes() -> Text {
+  List.filled_by(60, i => "hub a{i}\na{i} b{i} {1 + i % 3}").join("\n")
+}
+
+test "summary and compare pass each option on to the landmarks and to the packets" with scenarios {
+  method = each(Method.all)
+  seed = each(2, 3)
+  network = network_of(hub_and_spokes().replace("\n", ","))
+  picked = landmarks.pick(network, method, 9, seed)
+  expect (picked.size > 9) == (method is :balanced)
+
+  scheme = Scheme(network, picked)
+  memory = measure.memory(network, scheme)
+  detours = measure.detours(network, scheme, measure.packets(network, 40, seed))
+  trial = Trial { method, asked_for: 9, landmark_count: picked.size, memory, detours }
+  options = "-k 9 --pick {method.name} --seed {seed} --packets 40"
+  with_tool(() => {
+    expect run_command("summary - {options}", input: hub_and_spokes())
+      == CommandResult { stdout: report.summary(network, scheme, memory, detours) }
+    expect run_command("compare - {options}", input: hub_and_spokes())
+      == CommandResult { stdout: report.comparison(network, [trial]) }
   })
 }
 

@@ -126,3 +126,14 @@ test "one lost packet or long detour, anywhere among the packets, stops the meas
   sent.insert(each(0..=4), bad)
   expect panic_message(() => { _ = detours(network, scheme, sent) }) == message
 }
+
+test "random packets start and end at every router about equally often" {
+  network = network_of("a b, b c, x y, y z, z w")
+  sent = List.filled_by(2000, seed => packets(network, 1, seed)[0])
+  for router in routers(network) {
+    // Of the 18 pairs, a router is at each end of one for every other router in its part.
+    fair_share = 2000 * (network.part_of(router).size() - 1) / 18
+    expect (sent.count(packet => packet.source == router) - fair_share).abs() < fair_share / 5
+    expect (sent.count(packet => packet.destination == router) - fair_share).abs() < fair_share / 5
+  }
+}
