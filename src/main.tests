@@ -207,6 +207,22 @@ test "a landmark has no cluster, and a router with one link needs no bits for a 
   })
 }
 
+test "a table names the landmarks of its own part" with scenarios {
+  with_tool(() => {
+    expect run_command("table split x --at b --at y") == printed("""
+      Label of x: router 3, landmark 1 (y), down port 0
+
+      Entry       Name  Port  Next  Bits
+      landmark 1  y        0  y
+
+      Header: 29 bits
+      Landmarks: 1 x 0 = 0 bits
+      Cluster: 0 x (3 + 0) = 0 bits
+      In all: 29 bits, against 0 for a full table
+      """)
+  })
+}
+
 test "compare" with scenarios {
   with_tool(() => {
     expect run_command("compare campus --pick hubs --pick balanced -k 1 -k 4") == printed("""

@@ -1,6 +1,7 @@
 import ./generate
 import ./landmarks
 import ./panics { panic_message }
+import ./routing_table { Footprint }
 import ./samples { network_of }
 
 fn grid(size: u32) -> Network {
@@ -19,6 +20,29 @@ test "the forecast behind that warning is near the truth" {
   scheme = Scheme(network, landmarks.pick(network, :random, count, 1))
   bytes = F64(measure.memory(network, scheme).all_tables.total()) / 8.0
   expect bytes / 1.5 < measure.expected_bytes(network, count) < bytes * 1.5
+}
+
+test "the forecast shares the landmarks out among the parts" {
+  // Each router has a part of 3 and so half of the 4 landmarks. Numbers take 3 bits and ports 1.
+  network = network_of("a b, b c, c a, x y, y z, z x")
+  expect measure.expected_bytes(network, 4) == 6.0 * (2.0 * 1.0 + 3.0 / 3.0 * 4.0) / 8.0
+}
+
+fn saving_against(all_full_tables: Int) -> Text? {
+  saving(Memory {
+    all_tables: Footprint { header: 100, cluster: 20, landmarks: 3 },
+    largest_table: 0,
+    cluster_entries: 0,
+    largest_cluster: 0,
+    label_bits: 0,
+    all_full_tables,
+    largest_full_table: 0,
+  })
+}
+
+test "a saving counts the header and both kinds of entry" {
+  expect saving_against(1000) == "87.7%" and saving_against(124) == "0.8%"
+  expect saving_against(each(0, 122, 123)) is none
 }
 
 expect [percent(0, 3), percent(2, 3), percent(9999, 10_000), percent(3, 3)]

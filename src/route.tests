@@ -79,9 +79,10 @@ test "a route passes the check at three times the shortest, and not at any more"
     == "a packet was lost"
 }
 
-// The middle finds the tips by their labels if it's the landmark, and else in its cluster.
+// The middle finds the tips by their labels if it's the landmark, and else in its cluster. Its
+// port toward a landmark comes from a flood if the lengths are equal, and else from a search.
 test "packets cross a router whose ports take over 16 bits" {
-  network = star(70_000)
+  network = star(70_000, each(1, 2))
   scheme = Scheme(network, [each(0, 69_999)])
   for destination in [Router(2), 65_536, 65_537, 65_538, 69_998, 69_999] {
     route = follow(network, scheme, 1, destination)

@@ -32,11 +32,16 @@ pub fn wired(wires: [Wire]) -> Network {
   )
 }
 
-// Router 0 is the middle, and its port p leads to router p + 1.
-pub fn star(size: Size) -> Network {
+// Router 0 is the middle, and its port p leads to router p + 1. Only its first link's length
+// varies.
+pub fn star(size: Size, first_length: Length = 1) -> Network {
   Network(
     List.filled_by(size, position => "r{position}"),
-    List.filled_by(size - 1, i => Cable { a: 0, b: Router(i + 1), length: 1 }),
+    List.filled_by(size - 1, i => Cable {
+      a: 0,
+      b: Router(i + 1),
+      length: if i == 0 { first_length } else { 1 },
+    }),
   )
 }
 

@@ -31,6 +31,11 @@ if [ -w /dev/full ]; then
   expect_text err 'the output is incomplete'
 fi
 
+# compare looks at all the counts first, so this warns of one and refuses the next, with no tables.
+"$PROGRAM" generate grid 160000 > city
+expect_exit 2 "$PROGRAM" compare city -k 1 -k 160001
+expect_text err 'with 1 landmark, the tables may need about 32 GB'
+
 expect_exit 2 "$PROGRAM" summary missing
 expect_text err 'no such file or folder'
 
