@@ -10,8 +10,8 @@ import ./definitions { is_cluster, is_label }
 import ./frontier { Frontier, Visit }
 import ./label { Home, Label }
 import ./network { Link, Network, Port, Router }
-import ./routing_table { Entry, is_rising }
 import ./paths { distance, is_relaxed, leads, unreachable }
+import ./routing_table { Entry, is_rising }
 
 // Routers are shared out to the cores in this many runs, each with its own scratch space.
 const run_count = 32
@@ -34,13 +34,11 @@ pub fn Regions.new(network: Network, landmarks: [Router]) -> Regions {
   claim every router, label in result.labels { is_label(network, landmarks, router, label) }
 
   bounds = List.filled(network.size(), unreachable)
-  proof nothing_is_in_reach(network, bounds)
   var search = Search(network, bounds)
   if not search.run(network, landmarks, network.size()) { panic("a search reached a router twice") }
 
   labels = List.filled_by(network.size(), number => search.marks[number].label(Router(number)))
   radii = search.marks.map(mark => mark.distance)
-  proof marks_give_regions(network, search, labels, radii)
   Regions { radii, labels, landmarks: proof_only(landmarks) }
 }
 
@@ -78,8 +76,6 @@ pub fn Regions.crowded(self, network: Network, suspects: [Router], limit: Size) 
     var search = @new_search(network), crowded = List<Router>()
     proof radii_are_bounds(network, @landmarks, @radii)
     for suspect in run {
-      invariant @is_ready(search)
-
       if not search.run(network, [suspect], limit) { crowded.push(suspect) }
       search.forget(suspect, @radii)
     }
@@ -140,14 +136,10 @@ fn Search.run(edit self, network: Network, sources: [Router], limit: Size) -> Bo
   claim if result { @is_finished(network) }
 
   @mark_sources(sources)
-  proof sources_are_marked(network, self)
   for number, source in sources {
-    invariant @bounds == old @bounds and @sources == sources and @is_sound(network)
     invariant @has_in_hand_all_but(network, sources[number..])
 
-    spec before = self
     @leave_source(network, source, u32(number))
-    proof source_is_left(network, before, self, number)
   }
 
   @spread(network, limit)
@@ -158,8 +150,6 @@ fn Search.mark_sources(edit self, sources: [Router]) {
   claim @bounds == old @bounds and @sources == sources and @has_marked(sources)
 
   for number, source in sources {
-    invariant @bounds == old @bounds and @has_marked(sources[..number])
-
     @marks[source] = Mark { distance: 0, origin: origin_at(u32(number), 0) }
   }
 
@@ -171,16 +161,10 @@ fn Search.leave_source(edit self, network: Network, source: Router, number: u32)
   claim @is_sound(network) and @follows(old self)
   claim source < network.size() and @has_tried(network.rows()[source], 0)
 
-  links = network.links(source)
-  proof follows_itself(self)
-  for port, link in links {
-    invariant @is_sound(network) and @follows(old self) and @has_tried(links[..port], 0)
-
+  for port, link in network.links(source) {
     path = Mark { distance: link.length, origin: origin_at(number, Port(port)) }
     proof path_starts(network, @sources, source, link, path)
-    spec before = self
     @offer(network, link.to, path)
-    proof link_is_tried(old self, before, self, links, port, 0)
   }
 }
 
@@ -190,7 +174,6 @@ fn Search.spread(edit self, network: Network, limit: Size) -> Bool {
   claim if result { @is_finished(network) }
 
   loop {
-    invariant @bounds == old @bounds and @sources == old @sources
     invariant @is_sound(network) and @has_in_hand_all_but(network, [])
 
     spec before = self
@@ -200,17 +183,10 @@ fn Search.spread(edit self, network: Network, limit: Size) -> Bool {
     }
 
     mark = @marks[visit.router]
-    if visit.distance > mark.distance {
-      proof stale_visit_is_dropped(network, before, self, visit)
-      continue
-    }
-
+    if visit.distance > mark.distance { continue }
     @reached.push(visit.router)
-    proof router_is_reached(network, before, self, visit)
     if @reached.size > limit { return false }
-    spec taken = self
     @pass_on(network, visit.router, mark)
-    proof router_is_done(network, taken, self, visit.router, [visit.router], [])
   }
 }
 
@@ -219,16 +195,10 @@ inline fn Search.pass_on(edit self, network: Network, router: Router, mark: Mark
   claim @is_sound(network) and @follows(old self)
   claim router < network.size() and @has_tried(network.rows()[router], mark.distance)
 
-  links = network.links(router)
-  proof follows_itself(self)
-  for port, link in links {
-    invariant @is_sound(network) and @follows(old self) and @has_tried(links[..port], mark.distance)
-
+  for link in network.links(router) {
     path = Mark { ..mark, distance: mark.distance + link.length }
     proof path_goes_on(network, @sources, router, mark, link, path)
-    spec before = self
     @offer(network, link.to, path)
-    proof link_is_tried(old self, before, self, links, port, mark.distance)
   }
 }
 
@@ -236,15 +206,12 @@ inline fn Search.offer(edit self, _network: Network, router: Router, path: Mark)
   proved require @is_sound(_network) and is_path(_network, @sources, router, path)
   claim @is_sound(_network) and @follows(old self) and @is_at_most(router, path.distance)
 
-  spec before = self
   edit mark = @marks[router]
   if path.distance < mark.distance {
     mark = path
     @frontier.add(Visit { distance: path.distance, router })
-    proof path_is_shortened(_network, before, self, router, path)
-  } else {
-    if path.distance == mark.distance { mark.origin = min(mark.origin, path.origin) }
-    proof distance_stays(_network, before, self, router, path)
+  } else if path.distance == mark.distance {
+    mark.origin = min(mark.origin, path.origin)
   }
 }
 
@@ -253,7 +220,6 @@ fn Search.forget(edit self, source: Router, bounds: [Int]) {
   proved require @is_tracked() and @sources == [source] and @bounds == bounds
   claim @is_idle(bounds)
 
-  proof changes_are_known(self, source)
   loop {
     invariant @bounds == bounds and @marks.size == bounds.size and @knows_changes(source)
 
@@ -263,7 +229,6 @@ fn Search.forget(edit self, source: Router, bounds: [Int]) {
 
   @reached.push(source)
   for done, router in @reached {
-    invariant @marks.size == bounds.size
     invariant every other in 0..bounds.size {
       @marks[other].distance == bounds[other]
         or any i in done..@reached.size { @reached[i] == other }

@@ -38,23 +38,17 @@ pub fn ports_toward(network: Network, part: Part, landmarks: [Router]) -> List<R
   }
 
   var rows = List.filled(part.size(), Row {})
-  for bit, landmark in landmarks {
-    invariant rows.size == part.size() and is_seeded(rows, part, landmarks[..bit])
-
-    rows[landmark - part.first].heard |= u64(1) << bit
-  }
+  for bit, landmark in landmarks { rows[landmark - part.first].heard |= u64(1) << bit }
 
   all_bits = u64.max_value() >> (max_landmarks - landmarks.size)
   spec var reach = 0
   proof flood_starts(network, part, landmarks, rows)
   loop {
-    invariant rows.size == part.size() and has_spread(network, part, landmarks, rows, reach)
+    // A router has heard of just the landmarks that are within reach, each by a shortest path.
+    invariant has_spread(network, part, landmarks, rows, reach)
 
     heard_before = rows.map(row => row.heard)
-    if heard_before.all(heard => heard == all_bits) {
-      proof flood_ends(network, part, landmarks, rows, reach, all_bits)
-      return rows
-    }
+    if heard_before.all(heard => heard == all_bits) { return rows }
 
     spec before = rows
     run_round(edit rows, network, part, heard_before, all_bits)
@@ -67,7 +61,6 @@ fn run_round(edit rows: [Row], network: Network, part: Part, heard_before: [u64]
   claim is_next_round(network, part, old rows, heard_before, rows, all_bits)
 
   rows.parallel_chunks(rows_per_chunk, (start, edit chunk) => {
-    invariant rows.size == old rows.size
     invariant every i in 0..min(start, rows.size) {
       is_next_row(network, part.first + i, part, (old rows)[i], heard_before, rows[i], all_bits)
     }
@@ -91,13 +84,7 @@ fn run_round(edit rows: [Row], network: Network, part: Part, heard_before: [u64]
 inline fn Row.listen(edit self, links: [Link], heard_before: [u64], part: Part) {
   claim has_listened(old self, self, links, heard_before, part)
 
-  for port, link in links {
-    invariant has_listened(old self, self, links[..port], heard_before, part)
-
-    spec before = self
-    @hear(heard_before[link.to - part.first], Port(port))
-    proof link_is_heard(old self, before, self, links, Port(port), heard_before, part)
-  }
+  for port, link in links { @hear(heard_before[link.to - part.first], Port(port)) }
 }
 
 inline fn Row.hear(edit self, bits: u64, port: Port) {

@@ -1,11 +1,11 @@
 // Thorup and Zwick's theorem, for the tables that this program builds and the code that forwards
 // its packets. Nothing here is built into the program.
 import ./definitions { is_cluster, is_in_cluster, is_label, is_table }
+import ./forwarding
 import ./network { Network, Router }
 import ./paths { distance, has_path, unreachable }
 import ./route { Route, follow }
 import ./scheme { Scheme }
-import ./forwarding
 
 // Three times this still fits in an Int. It's over 700 million links of the greatest length.
 pub const longest_path = unreachable / 3
@@ -63,8 +63,6 @@ pub proof fn budget_starts_within_three(
     distance(network, source, destination) < unreachable
   claim budget(network, scheme, destination, source) <= 3 * distance(network, source, destination)
 
-  unfold budget(network, scheme, destination, source)
-  unfold is_label(network, scheme.landmarks, destination, scheme.labels[destination])
   if scheme.labels[destination].home is some(home) {
     landmark = scheme.landmarks[home.landmark]
     paths.triangle(network, source, destination, landmark)
@@ -114,8 +112,6 @@ pub proof fn decision_is_right(
     is_progress(network, scheme, destination, at, decision)
   }
 
-  unfold is_table(network, scheme.landmarks, at, scheme.tables[at].contents)
-  unfold is_label(network, scheme.landmarks, destination, label)
   if budget(network, scheme, destination, at) < unreachable {
     each_hop_is_progress(network, scheme, destination, at, lookup)
   }
@@ -140,16 +136,13 @@ proof fn each_hop_is_progress(
 
   unfold is_table(network, scheme.landmarks, at, contents)
   unfold is_cluster(network, scheme.landmarks, at, contents.cluster)
-  unfold is_label(network, scheme.landmarks, destination, label)
   unfold budget(network, scheme, destination, at)
   if at == destination { return }
   prove (lookup.cluster_port is not none)
     == is_in_cluster(network, scheme.landmarks, at, destination)
-  prove forwarding.choose(lookup, label) is :send(_, _)
   if forwarding.choose(lookup, label) is :send(port, reason) {
     link = network.rows()[at][port]
     paths.link_joins_its_ends(network, at, link)
-    unfold budget(network, scheme, destination, link.to)
     if reason is :up and label.home is some(home) {
       paths.triangle(network, link.to, scheme.landmarks[home.landmark], destination)
     }
@@ -182,7 +175,5 @@ proof fn no_router_comes_twice(
   claim routers_left(network, scheme, destination, next)
     < routers_left(network, scheme, destination, at)
 
-  unfold routers_left(network, scheme, destination, next)
-  unfold routers_left(network, scheme, destination, at)
   prove range_list(0, network.size())[at] == at
 }

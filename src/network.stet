@@ -89,8 +89,6 @@ pub spec fn Network.common_length(self) -> Length { @adjacency.first_length() }
 pub proof fn Network.link_has_common_length(self, from: Int, link: Link) {
   require @has_equal_lengths, 0 <= from < @size(), @rows()[from].has(link)
   claim link.length == @common_length()
-
-  unfold has_one_length(@rows(), @common_length())
 }
 
 // The cables' ends are positions in `names`. A cable from a router to itself is left out, and of
@@ -103,7 +101,6 @@ pub fn Network.new(names: [Text], cables: [Cable]) -> Network {
   numbers = inverse(order)
   renumbered = cables.map(cable => Cable { ..cable, a: numbers[cable.a], b: numbers[cable.b] })
   adjacency = Adjacency(names.size, renumbered)
-  proof cables_are_two_way(adjacency.rows, renumbered)
   prove every part in parts { no_link_crosses(adjacency.rows, part.end) } by {
     border_is_kept(as_given.rows, cables, order, numbers, adjacency.rows, renumbered, part.end)
   }
@@ -116,7 +113,6 @@ pub fn Network.new(names: [Text], cables: [Cable]) -> Network {
   }
 
   prove renumbered == cables.map(cable => renumber(cable, numbers))
-  prove is_numbered(network, names, cables, numbers)
   network
 }
 
@@ -139,13 +135,7 @@ fn inverse(order: [Router]) -> List<Router> {
   claim is_inverse(order, result)
 
   var numbers = List.filled(order.size, Router(0))
-  for number, position in order {
-    invariant numbers.size == order.size and number <= 1 << 32
-    invariant every i in 0..number { numbers[order[i]] == i }
-
-    numbers[position] = Router(number)
-  }
-
+  for number, position in order { numbers[position] = Router(number) }
   numbers
 }
 
@@ -168,7 +158,6 @@ pub fn Network.find(self, name: Str) -> Router? { Router(try @names.find_where(i
 pub fn Network.part_of(self, router: Router) -> Part {
   claim @parts.has(result) and result.first <= router < result.end
 
-  proof unfold is_split(@parts, @names.size)
   @parts[@parts.partition_point(part => part.end <= router)]
 }
 
@@ -185,12 +174,9 @@ fn Adjacency.new(router_count: Size, cables: [Cable]) -> Adjacency {
   spec var rows = List<List<Link>>()
   for router in 0..router_count {
     invariant rows.size == router and starts.size == router + 1 and starts[router] == links.size
-    invariant is_laid_out(starts, links, rows) and is_first_end(ends, router, at)
-    invariant every from in 0..router { is_row(ends, ends.size, from, rows[from]) }
 
     spec before = links
     at = add_row(edit links, ends, router, at)
-    proof row_is_laid_out(starts, before, rows, links)
     spec rows = rows + [links[before.size..]]
     starts.push(links.size)
   }
@@ -204,18 +190,13 @@ fn sorted_ends(cables: [Cable]) -> List<Cable> {
   claim are_ends_of(result, cables) and is_grouped(result)
 
   var ends = List<Cable>()
-  for done, cable in cables {
-    invariant are_ends_of(ends, cables[..done])
-
-    proof ends_are_added(ends, cables, done)
+  for cable in cables {
     if cable.a == cable.b { continue }
     ends.push(cable)
     ends.push(Cable { ..cable, a: cable.b, b: cable.a })
   }
 
-  spec unsorted = ends
   ends.sort_by_int(end => (Int(end.a) - (1 << 31)) * (1 << 32) + end.b)
-  proof order_of_ends_is_free(unsorted, ends, cables)
   ends
 }
 
@@ -228,11 +209,6 @@ fn add_row(edit links: List<Link>, ends: [Cable], router: Int, from: Int) -> Int
   start = links.size
   var at = from
   while at < ends.size and ends[at].a == router {
-    invariant from <= at <= ends.size and (old links).is_prefix_of(links)
-    invariant every i in from..at { ends[i].a == router }
-    invariant is_row(ends, at, router, links[start..])
-
-    spec row = links[start..]
     end = ends[at]
     if links.size > start and links[links.size - 1].to == end.b {
       edit repeated = links[links.size - 1]
@@ -241,7 +217,6 @@ fn add_row(edit links: List<Link>, ends: [Cable], router: Int, from: Int) -> Int
       links.push(Link { to: end.b, length: end.length })
     }
 
-    proof end_is_added(ends, at, row, links[start..])
     at += 1
   }
 
@@ -258,7 +233,6 @@ fn Adjacency.of_router(self, router: Router) -> [Link] {
 fn Adjacency.has_equal_lengths(self) -> Bool {
   claim if result { has_one_length(@rows, @first_length()) }
 
-  proof one_length_in_every_row(self, @first_length())
   @links.all(link => link.length == @links[0].length)
 }
 
@@ -271,10 +245,7 @@ fn Adjacency.breadth_first_order(self) -> (List<Router>, List<Part>) {
   router_count = @starts.size - 1
   var order = List<Router>(), parts = List<Part>(), is_listed = List.filled(router_count, false)
   for root in 0..router_count {
-    invariant is_listed.size == router_count and marks_each_once(is_listed, order)
     invariant every router in 0..root { is_listed[router] }
-    invariant is_split(parts, order.size) and is_closed(@rows, order, order.size)
-    invariant every part in parts { is_closed(@rows, order, part.end) }
 
     if is_listed[root] { continue }
     first = order.size
@@ -284,7 +255,6 @@ fn Adjacency.breadth_first_order(self) -> (List<Router>, List<Part>) {
     parts.push(Part { first, end: order.size })
   }
 
-  proof all_are_listed(is_listed, order)
   (order, parts)
 }
 
@@ -301,20 +271,10 @@ fn Adjacency.list_part(self, root: Router, edit order: List<Router>, edit is_lis
   claim marks_each_once(is_listed, order) and is_closed(@rows, order, order.size)
 
   var next = order.size
-  proof unfold is_closed(@rows, order, order.size)
   list_once(root, edit order, edit is_listed)
   while next < order.size {
-    invariant is_listed.size == @rows.size and is_listed[root] and marks_each_once(is_listed, order)
-    invariant every router in 0..@rows.size {
-      if (old is_listed)[router] { is_listed[router] }
-    }
-
-    invariant (old order).is_prefix_of(order)
-      and order.size > old order.size
-      and 0 <= next <= order.size
     invariant neighbors_are_in(@rows, order[..next], order)
 
-    spec before = order
     list_ends(@of_router(order[next]), edit order, edit is_listed)
     next += 1
   }
@@ -330,17 +290,7 @@ inline fn list_ends(links: [Link], edit order: List<Router>, edit is_listed: Lis
   claim (old order).is_prefix_of(order)
   claim every link in links { order.has(link.to) }
 
-  for done, link in links {
-    invariant marks_each_once(is_listed, order) and is_listed.size == old is_listed.size
-    invariant every router in 0..is_listed.size {
-      if (old is_listed)[router] { is_listed[router] }
-    }
-
-    invariant (old order).is_prefix_of(order)
-    invariant every i in 0..done { order.has(links[i].to) }
-
-    list_once(link.to, edit order, edit is_listed)
-  }
+  for link in links { list_once(link.to, edit order, edit is_listed) }
 }
 
 inline fn list_once(router: Router, edit order: List<Router>, edit is_listed: List<Bool>) {
@@ -349,9 +299,7 @@ inline fn list_once(router: Router, edit order: List<Router>, edit is_listed: Li
   claim router < is_listed.size and is_listed == (old is_listed).with_item_at(router, true)
   claim order == if (old is_listed)[router] { old order } else { old order + [router] }
 
-  proof unfold marks_each_once(is_listed, order)
   if is_listed[router] { return }
   is_listed[router] = true
   order.push(router)
-  proof unfold marks_each_once(is_listed, order)
 }

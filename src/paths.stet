@@ -71,19 +71,12 @@ pub proof fn distance_is_shortest(network: Network, from: Int, to: Int, allowanc
   require allowance < unreachable
   claim has_path(network, from, to, allowance) == (distance(network, from, to) <= allowance)
 
-  unfold distance(network, from, to)
   least = distance(network, from, to)
-  if least <= allowance {
-    more_allowance_will_do(network, from, to, least, allowance)
-  } else if has_path(network, from, to, allowance) {
-    more_allowance_will_do(network, from, to, allowance, least - 1)
-  }
+  if least <= allowance { more_allowance_will_do(network, from, to, least, allowance) }
 }
 
 pub proof fn only_itself_is_at_zero(network: Network, from: Int, to: Int) {
   claim (distance(network, from, to) == 0) == (from == to and 0 <= from < network.size())
-
-  distance_is_shortest(network, from, to, 0)
 }
 
 pub proof fn link_is_no_shortcut(network: Network, from: Int, link: Link, to: Int) {
@@ -91,10 +84,7 @@ pub proof fn link_is_no_shortcut(network: Network, from: Int, link: Link, to: In
   claim distance(network, from, to) <= link.length + distance(network, link.to, to)
 
   rest = distance(network, link.to, to)
-  if link.length + rest < unreachable {
-    distance_is_shortest(network, link.to, to, rest)
-    distance_is_shortest(network, from, to, link.length + rest)
-  }
+  if link.length + rest < unreachable { distance_is_shortest(network, link.to, to, rest) }
 }
 
 // A link that starts a shortest path.
@@ -145,11 +135,6 @@ pub proof fn link_joins_its_ends(network: Network, from: Int, link: Link) {
   claim link.to < network.size()
   claim distance(network, from, link.to) <= link.length
     and distance(network, link.to, from) <= link.length
-
-  link_is_no_shortcut(network, from, link, link.to)
-  link_is_no_shortcut(network, link.to, back_link(network, from, link), from)
-  only_itself_is_at_zero(network, from, from)
-  only_itself_is_at_zero(network, link.to, link.to)
 }
 
 proof fn way_back_is_no_longer(network: Network, from: Int, to: Int) {
@@ -168,7 +153,6 @@ pub proof fn same_both_ways(network: Network, from: Int, to: Int) {
   claim distance(network, from, to) == distance(network, to, from)
 
   way_back_is_no_longer(network, from, to)
-  way_back_is_no_longer(network, to, from)
 }
 
 // Why a search may stop once it has relaxed every router.
@@ -191,8 +175,6 @@ pub proof fn relaxed_is_shortest(
   if router != source {
     link = first_link(network, router, source)
     relaxed_is_shortest(network, distances, first, source, link.to)
-    prove is_relaxed(network, distances, first, link.to)
-    prove network.rows()[link.to].has(back_link(network, router, link))
   }
 }
 
@@ -206,13 +188,6 @@ pub spec fn is_closed(network: Network, part: Part) -> Bool {
 pub proof fn part_is_closed(network: Network, part: Part) {
   require network.parts.has(part)
   claim is_closed(network, part)
-
-  unfold is_split(network.parts, network.size())
-  index = network.parts.find(part) else never
-  unfold no_link_crosses(network.rows(), part.end)
-  if index > 0 {
-    unfold no_link_crosses(network.rows(), network.parts[index - 1].end)
-  }
 }
 
 pub proof fn no_path_leaves(network: Network, part: Part, from: Int, to: Int) {

@@ -63,6 +63,8 @@ pub fn follow(network: Network, scheme: Scheme, source: Router, destination: Rou
       and length == hops.sum(hop => hop.link.length)
       and length >= 0
     invariant hops.size <= network.size() and (at == source or at < network.size())
+
+    // The budget falls by at least each hop's length, so the route is short and has no loop.
     invariant if shortest <= longest_path {
       length + budget(network, scheme, destination, at) <= 3 * shortest
         and hops.size + routers_left(network, scheme, destination, at) <= network.size()

@@ -88,9 +88,6 @@ pub fn Table.new(header: Header, cluster: [Entry]) -> Table {
   var bits = Bits(header.footprint().total())
   push_header(edit bits, header)
   for done, entry in cluster {
-    invariant bits.size == entry_start(header, done)
-    invariant has_header(bits, header) and has_cluster(bits, header, cluster[..done])
-
     spec before = bits
     bits.push(entry.destination, header.number_width)
     bits.push(entry.port, header.port_width)
@@ -126,10 +123,7 @@ pub inline fn Table.add_landmark_ports(edit self, count: Size, port_for: fn(Int)
 
   port_width: Width = @bits.field(bits_for_a_width, bits_for_a_width)
   for i in 0..count {
-    invariant @contents.header == old @contents.header
-      and @contents.cluster == old @contents.cluster
     invariant @contents.landmark_ports.size == had.size + i
-    invariant every j in 0..had.size { @contents.landmark_ports[j] == had[j] }
     invariant every j in 0..i { @contents.landmark_ports[had.size + j] == port_for(j) }
 
     @add_landmark_port(port_for(i), port_width)
@@ -141,9 +135,7 @@ inline fn Table.add_landmark_port(edit self, port: Port, port_width: Width) {
   claim @contents.header == old @contents.header and @contents.cluster == old @contents.cluster
   claim @contents.landmark_ports == old @contents.landmark_ports + [port]
 
-  spec before = @bits
   @bits.push(port, port_width)
-  proof port_is_added(before, @bits, @contents, port)
   @contents =
     proof_only(Contents { ..@contents, landmark_ports: @contents.landmark_ports + [port] })
 }

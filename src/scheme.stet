@@ -39,7 +39,6 @@ pub fn Scheme.new(network: Network, landmarks: [Router]) -> Scheme {
   require every i in 1..landmarks.size { landmarks[i - 1] < landmarks[i] }
   claim result.landmarks == landmarks and result.is_for(network)
 
-  proof all_rise(landmarks)
   regions = Regions(network, landmarks)
   var tables = begin_tables(network, landmarks, regions)
   proof unfold is_split(network.parts, network.size())
@@ -99,9 +98,6 @@ fn begin_run(
 
   var search = regions.new_search(network), tables = List<Table>()
   for number in first..end {
-    invariant regions.is_ready(search) and tables.size == number - first
-    invariant are_begun(network, landmarks, first, tables)
-
     router = Router(number)
     cluster = regions.cluster(network, router, edit search)
     tables.push(Table(header_for(network, landmarks, router, cluster.size), cluster))
@@ -141,19 +137,14 @@ fn add_landmark_entries(edit tables: [Table], network: Network, part: Part, land
   should_flood = flood.is_worthwhile(network, part)
   var done = 0
   while done < landmarks.size {
-    invariant 0 <= done <= landmarks.size
-      and have_ways(network, part, old tables, tables, landmarks[..done])
-
     batch = landmarks[done..].first_items(landmarks_per_batch)
     spec before = tables
     if should_flood {
       rows = flood.ports_toward(network, part, batch)
       add_batch(edit tables, batch.size, (row, column) => rows[row].ports[column])
-      prove have_ways(network, part, before, tables, batch)
     } else {
       columns = parallel.map(batch, landmark => ports_toward(network, part, landmark))
       add_batch(edit tables, batch.size, (row, column) => columns[column][row])
-      prove have_ways(network, part, before, tables, batch)
     }
 
     proof ways_add_up(network, part, old tables, before, tables, landmarks, done, batch.size)

@@ -22,6 +22,7 @@ pub fn distances_to(network: Network, target: Router) -> Distances {
   frontier.add(Visit { distance: 0, router: target })
   proof search_starts(network, part, target, by_router, frontier)
   loop {
+    // Each distance is that of a real path, and each router is waiting or has no shortcut to offer.
     invariant is_searching(network, part, target, by_router, frontier, none)
 
     spec before = frontier
@@ -30,12 +31,10 @@ pub fn distances_to(network: Network, target: Router) -> Distances {
       return Distances { first: part.first, by_router, target: proof_only(target) }
     }
 
-    proof visit_is_taken(network, part, target, by_router, before, frontier, visit)
     prefetch_ahead(network, part, by_router, frontier)
     if visit.distance > by_router[visit.router - part.first] { continue }
     for done, link in network.links(visit.router) {
       invariant is_searching(network, part, target, by_router, frontier, visit)
-      invariant by_router.size == part.size()
       invariant every i in 0..done {
         is_at_most(
           by_router,
@@ -54,8 +53,6 @@ pub fn distances_to(network: Network, target: Router) -> Distances {
         proof path_is_shortened(network, part, target, was, waited, frontier, visit, link)
       }
     }
-
-    proof visit_is_done(network, part, target, by_router, frontier, visit)
   }
 }
 

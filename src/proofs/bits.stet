@@ -28,7 +28,7 @@ proof fn window_reads_back(low: u64, value: u64, used: Int, width: Int) {
 
 proof fn fresh_word_reads_back(value: u64, high: u64, width: Int) {
   require 0 <= width <= 62, value < 1 << width
-  claim window(value, high, 0, width) == value by { cases width }
+  claim window(value, high, 0, width) == value
 }
 
 proof fn masked_off(word: u64, added: u64, mask: u64) {
@@ -55,7 +55,6 @@ proof fn low_word_stays(
   claim window(low | (value <<% used), other, skipped, width) == window(low, high, skipped, width)
 
   added = (value <<% used) >> skipped
-  prove added & mask(width) == 0 by bits
   shifts_distribute(low, value <<% used, skipped)
   masked_off(low >> skipped, added, mask(width))
 }
@@ -66,7 +65,6 @@ proof fn high_word_stays(low: u64, high: u64, value: u64, used: Int, skipped: In
 
   if skipped + width > 64 {
     added = (value <<% used) <<% (64 - skipped)
-    prove added & mask(width) == 0 by bits
     shifts_distribute(high, value <<% used, 64 - skipped)
     masked_off((low >> skipped) | (high <<% (64 - skipped)), added, mask(width))
   }
@@ -88,7 +86,6 @@ proof fn pushed_field_reads_back(before: Bits, after: Bits, value: u64, width: W
   require value < 1 << width, is_pushed(before.words, before.size, after.words, value, width)
   claim after.number(before.size, width) == value
 
-  unfold after.number(before.size, width)
   if before.size % 64 > 0 {
     window_reads_back(word_at(before.words, before.size / 64), value, before.size % 64, width)
   } else {
@@ -108,8 +105,6 @@ proof fn earlier_field_stays(
   require 0 <= at, 0 <= width <= 62, at + width <= before.size
   claim after.number(at, width) == before.number(at, width)
 
-  unfold after.number(at, width)
-  unfold before.number(at, width)
   used = before.size % 64
   low = word_at(before.words, at / 64)
   high = word_at(before.words, at / 64 + 1)

@@ -190,10 +190,6 @@ proof fn radius_grows_by_a_link(
     and router < radii.size
     and radii[link.to] <= radii[router] + link.length
 
-  unfold are_radii(network, landmarks, radii)
-  paths.link_joins_its_ends(network, router, link)
-  prove is_radius(network, landmarks, router, radii[router]),
-    is_radius(network, landmarks, link.to, radii[link.to])
   if landmarks.first_where(landmark => distance(network, landmark, router) == radii[router])
       is some(nearest) {
     paths.triangle(network, nearest, router, link.to)
@@ -204,37 +200,12 @@ proof fn radii_are_bounds(network: Network, landmarks: [Router], radii: [Int]) {
   require are_radii(network, landmarks, radii)
   claim are_bounds(network, radii)
 
-  unfold are_radii(network, landmarks, radii)
   prove every router in 0..radii.size {
     every link in network.rows()[router] {
       link.to < radii.size and radii[link.to] <= radii[router] + link.length
     }
   } by {
     radius_grows_by_a_link(network, landmarks, radii, router, link)
-  }
-
-  unfold are_bounds(network, radii)
-}
-
-proof fn nothing_is_in_reach(network: Network, bounds: [Int]) {
-  require bounds.size == network.size(), every bound in bounds { bound == unreachable }
-  claim are_bounds(network, bounds)
-
-  radii_are_bounds(network, [], bounds)
-}
-
-proof fn sources_are_marked(network: Network, search: Search) {
-  require are_bounds(network, search.bounds), search.has_marked(search.sources)
-  claim search.is_sound(network), search.has_in_hand_all_but(network, search.sources)
-
-  unfold are_bounds(network, search.bounds)
-  prove every router: Router { search.is_tracked_at(router) }
-  prove search.is_tracked()
-  prove search.has_real_paths(network)
-  prove every router: Router {
-    search.sources.has(router) or search.has_in_hand(network, router)
-  } by {
-    if router < network.size() { prove is_relaxed(network, search.bounds, 0, router) }
   }
 }
 
@@ -244,9 +215,6 @@ proof fn path_starts(network: Network, sources: [Router], source: Router, link: 
   require sources.get(source_in(path.origin)) == source, source < network.size()
   require network.rows()[source].get(port_in(path.origin)) == link, path.distance == link.length
   claim is_path(network, sources, link.to, path)
-
-  paths.link_joins_its_ends(network, source, link)
-  paths.only_itself_is_at_zero(network, link.to, link.to)
 }
 
 proof fn path_goes_on(
@@ -263,127 +231,12 @@ proof fn path_goes_on(
   require path.origin == mark.origin, path.distance == mark.distance + link.length
   claim is_path(network, sources, link.to, path)
 
-  unfold is_path(network, sources, router, mark)
   paths.link_joins_its_ends(network, router, link)
   first = network.rows()[sources[source_in(mark.origin)]][port_in(mark.origin)]
   paths.triangle(network, first.to, router, link.to)
 }
 
-spec fn Search.differs_by_mark(self, before: Search, router: Router) -> Bool {
-  @bounds == before.bounds
-    and @sources == before.sources
-    and @reached == before.reached
-    and router < @marks.size == before.marks.size
-    and every other in 0..@marks.size { other == router or @marks[other] == before.marks[other] }
-}
-
-proof fn path_is_shortened(
-  network: Network,
-  before: Search,
-  after: Search,
-  router: Router,
-  path: Mark,
-) {
-  require before.is_sound(network), is_path(network, before.sources, router, path)
-  require after.differs_by_mark(before, router),
-    after.marks[router] == path,
-    path.distance < before.marks[router].distance
-  require every visit: Visit {
-    after.frontier.has(visit)
-      == (before.frontier.has(visit) or visit == Visit { distance: path.distance, router })
-  }
-
-  claim after.is_sound(network), after.follows(before)
-
-  prove path.distance > 0 by { unfold is_path(network, before.sources, router, path) }
-
-  unfold before.is_tracked()
-  prove before.is_tracked_at(router), after.has_found(router), after.awaits(router)
-  prove every other: Router { after.is_tracked_at(other) } by { prove before.is_tracked_at(other) }
-  prove after.is_tracked()
-  prove after.has_real_paths(network) by { unfold before.has_real_paths(network) }
-  prove after.has_only_improved(before)
-}
-
-proof fn distance_stays(
-  network: Network,
-  before: Search,
-  after: Search,
-  router: Router,
-  path: Mark,
-) {
-  require before.is_sound(network), is_path(network, before.sources, router, path)
-  require after.differs_by_mark(before, router), after.frontier == before.frontier
-  require after.marks[router].distance == before.marks[router].distance
-  require after.marks[router] == before.marks[router] or after.marks[router] == path
-  claim after.is_sound(network), after.follows(before)
-
-  prove path.distance > 0 by { unfold is_path(network, before.sources, router, path) }
-
-  unfold before.is_tracked()
-  prove every other: Router { after.is_tracked_at(other) } by { prove before.is_tracked_at(other) }
-  prove after.is_tracked()
-  prove after.has_real_paths(network) by { unfold before.has_real_paths(network) }
-  prove after.has_only_improved(before)
-}
-
-proof fn follows_itself(search: Search) { claim search.follows(search) }
-
-proof fn link_is_tried(
-  first: Search,
-  before: Search,
-  after: Search,
-  links: [Link],
-  port: Int,
-  distance: Int,
-) {
-  require 0 <= port < links.size, before.follows(first), after.follows(before)
-  require before.has_tried(links[..port], distance),
-    after.is_at_most(links[port].to, distance + links[port].length)
-  claim after.follows(first), after.has_tried(links[..port + 1], distance)
-
-  unfold before.has_only_improved(first)
-  unfold after.has_only_improved(before)
-  prove after.has_only_improved(first)
-}
-
-// Taking a router
-
-proof fn router_is_done(
-  network: Network,
-  before: Search,
-  after: Search,
-  done: Router,
-  excused: [Router],
-  rest: [Router],
-) {
-  require before.has_in_hand_all_but(network, excused),
-    excused == [done] + rest,
-    after.follows(before)
-  require done < network.size(), done < before.marks.size
-  require after.has_tried(network.rows()[done], before.marks[done].distance)
-  claim after.has_in_hand_all_but(network, rest)
-
-  unfold after.has_only_improved(before)
-  unfold before.has_in_hand_all_but(network, excused)
-  prove every router: Router { rest.has(router) or after.has_in_hand(network, router) } by {
-    prove excused.has(router) or before.has_in_hand(network, router)
-  }
-}
-
-proof fn source_is_left(network: Network, before: Search, after: Search, number: Int) {
-  sources = before.sources
-
-  require 0 <= number < sources.size, before.is_sound(network), after.follows(before)
-  require before.has_in_hand_all_but(network, sources[number..])
-  require sources[number] < network.size(), after.has_tried(network.rows()[sources[number]], 0)
-
-  claim after.has_in_hand_all_but(network, sources[number + 1..])
-
-  unfold before.is_tracked()
-  prove before.is_at_most(sources[number], 0), before.is_tracked_at(sources[number])
-  router_is_done(network, before, after, sources[number], sources[number..], sources[number + 1..])
-}
+// Ending a search
 
 spec fn Search.has_taken(self, before: Search, taken: Visit?) -> Bool {
   @bounds == before.bounds
@@ -394,49 +247,6 @@ spec fn Search.has_taken(self, before: Search, taken: Visit?) -> Bool {
     }
 }
 
-proof fn stale_visit_is_dropped(network: Network, before: Search, after: Search, visit: Visit) {
-  require before.is_sound(network), before.has_in_hand_all_but(network, [])
-  require after.has_taken(before, visit), after.reached == before.reached
-  require visit.router < before.marks.size, visit.distance > before.marks[visit.router].distance
-  claim after.is_sound(network), after.has_in_hand_all_but(network, [])
-
-  unfold before.is_tracked()
-  prove every router: Router { after.is_tracked_at(router) } by {
-    prove before.is_tracked_at(router)
-  }
-
-  prove after.is_tracked()
-  prove after.has_real_paths(network) by { unfold before.has_real_paths(network) }
-  unfold before.has_in_hand_all_but(network, [])
-  prove every router: Router { after.has_in_hand(network, router) } by {
-    prove before.has_in_hand(network, router)
-  }
-}
-
-proof fn router_is_reached(network: Network, before: Search, after: Search, visit: Visit) {
-  require before.is_sound(network), before.has_in_hand_all_but(network, [])
-  require after.has_taken(before, visit), after.reached == before.reached + [visit.router]
-  claim after.is_sound(network), after.has_in_hand_all_but(network, [visit.router])
-  claim visit.router < after.marks.size
-    and is_path(network, after.sources, visit.router, after.marks[visit.router])
-
-  unfold before.is_tracked()
-  prove before.frontier.has(visit), before.has_found(visit.router)
-  prove every router: Router { after.is_tracked_at(router) } by {
-    prove before.is_tracked_at(router)
-  }
-
-  prove after.is_tracked()
-  unfold before.has_real_paths(network)
-  prove after.has_real_paths(network)
-  unfold before.has_in_hand_all_but(network, [])
-  prove every router: Router { router == visit.router or after.has_in_hand(network, router) } by {
-    prove before.has_in_hand(network, router)
-  }
-}
-
-// Ending a search
-
 proof fn no_source_is_closer(network: Network, search: Search, source: Router, router: Router) {
   require search.marks.size == network.size(),
     search.frontier.is_empty(),
@@ -445,10 +255,6 @@ proof fn no_source_is_closer(network: Network, search: Search, source: Router, r
   claim search.is_at_most(router, distance(network, source, router))
 
   distances = search.marks.map(mark => mark.distance)
-  unfold search.has_in_hand_all_but(network, [])
-  prove every other in 0..distances.size { is_relaxed(network, distances, 0, other) } by {
-    prove search.has_in_hand(network, Router(other))
-  }
 
   paths.same_both_ways(network, source, router)
   paths.relaxed_is_shortest(network, distances, 0, source, router)
@@ -461,8 +267,6 @@ proof fn mark_is_final(network: Network, search: Search, router: Router) {
   require router < network.size()
   claim search.is_final_at(network, router)
 
-  unfold search.is_tracked()
-  prove search.is_tracked_at(router)
   mark = search.marks[router]
   prove every source in search.sources {
     distance(network, source, router) == unreachable
@@ -473,10 +277,7 @@ proof fn mark_is_final(network: Network, search: Search, router: Router) {
     }
   }
 
-  paths.only_itself_is_at_zero(network, router, router)
   if search.has_found(router) {
-    unfold search.has_real_paths(network)
-    unfold is_path(network, search.sources, router, mark)
     source = search.sources[source_in(mark.origin)]
     paths.link_is_no_shortcut(network, source, network.rows()[source][port_in(mark.origin)], router)
   }
@@ -487,53 +288,12 @@ proof fn search_ends(network: Network, before: Search, after: Search) {
   require after.has_taken(before, none), after.reached == before.reached, after.frontier.is_empty()
   claim after.is_tracked(), after.is_finished(network)
 
-  unfold before.is_tracked()
-  prove every router: Router { after.is_tracked_at(router) } by {
-    prove before.is_tracked_at(router)
-  }
-
-  prove after.is_tracked()
   prove every router in 0..network.size() { after.is_final_at(network, Router(router)) } by {
     mark_is_final(network, before, Router(router))
   }
 }
 
-proof fn changes_are_known(search: Search, source: Router) {
-  require search.is_tracked(), search.sources == [source]
-  claim search.knows_changes(source)
-
-  unfold search.is_tracked()
-  prove every router in 0..search.marks.size { search.is_tracked_at(Router(router)) }
-}
-
 // Reading a finished search
-
-proof fn marks_give_regions(network: Network, search: Search, labels: [Label], radii: [Int]) {
-  require search.is_finished(network), every bound in search.bounds { bound == unreachable }
-  require search.marks.size == network.size(),
-    labels.size == network.size(),
-    radii.size == network.size()
-  require every router in 0..labels.size {
-    labels[router] == search.marks[router].label(Router(router))
-      and radii[router] == search.marks[router].distance
-  }
-
-  claim are_radii(network, search.sources, radii)
-  claim every router in 0..labels.size { is_label(network, search.sources, router, labels[router]) }
-
-  unfold search.is_finished(network)
-  prove every router in 0..labels.size {
-    is_radius(network, search.sources, router, radii[router])
-      and is_label(network, search.sources, router, labels[router])
-  } by {
-    prove search.is_final_at(network, Router(router))
-    if search.sources.get(source_in(search.marks[router].origin)) is some(source) {
-      paths.only_itself_is_at_zero(network, source, router)
-    }
-
-    unfold is_label(network, search.sources, router, labels[router])
-  }
-}
 
 proof fn member_is_reached(
   network: Network,
@@ -550,13 +310,6 @@ proof fn member_is_reached(
   claim if search.reached.has(member) {
     search.marks.get(member) is some(mark) and leads(network, router, port_in(mark.origin), member)
   }
-
-  unfold search.is_finished(network)
-  unfold are_radii(network, landmarks, search.bounds)
-  prove search.is_final_at(network, member),
-    is_radius(network, landmarks, member, search.bounds[member])
-  prove search.sources[0] == router
-  paths.only_itself_is_at_zero(network, router, member)
 }
 
 proof fn marks_give_cluster(
@@ -579,7 +332,6 @@ proof fn marks_give_cluster(
 
   claim is_cluster(network, landmarks, router, entries)
 
-  prove search.marks.size == network.size() by { unfold search.is_finished(network) }
   prove every entry in unsorted {
     definitions.is_in_cluster(network, landmarks, router, entry.destination)
       and leads(network, router, entry.port, entry.destination)
@@ -591,11 +343,5 @@ proof fn marks_give_cluster(
     if definitions.is_in_cluster(network, landmarks, router, member) {
       any entry in entries { entry.destination == member }
     }
-  } by {
-    member_is_reached(network, landmarks, search, router, Router(member))
-    place = search.reached.find(Router(member)) else never
-    prove entries.has(unsorted[place])
   }
-
-  unfold is_cluster(network, landmarks, router, entries)
 }

@@ -39,28 +39,6 @@ spec fn has_listened(before: Row, after: Row, links: [Link], heard: [u64], part:
   every bit in 0..64 { has_listened_for(before, after, links, heard, part, bit) }
 }
 
-proof fn link_is_heard(
-  first: Row,
-  before: Row,
-  after: Row,
-  links: [Link],
-  port: Port,
-  heard: [u64],
-  part: Part,
-) {
-  require port < links.size, has_listened(first, before, links[..port], heard, part)
-  require heard.get(links[port].to - part.first) is some(bits)
-    and has_heard(before, after, bits, port)
-  claim has_listened(first, after, links[..port + 1], heard, part)
-
-  unfold has_listened(first, before, links[..port], heard, part)
-  prove every bit in 0..64 {
-    has_listened_for(first, after, links[..port + 1], heard, part, bit)
-  } by {
-    prove has_listened_for(first, before, links[..port], heard, part, bit)
-  }
-}
-
 spec fn is_next_row(
   network: Network,
   router: Int,
@@ -132,28 +110,14 @@ spec fn has_spread(
   }
 }
 
-proof fn all_bits_are_set(count: Int) {
-  require 1 <= count <= 64
-  claim every bit in 0..64 {
-    if bit < count { has_bit(u64.max_value() >> (64 - count), bit) }
-  }
-}
-
 proof fn flood_starts(network: Network, part: Part, landmarks: [Router], rows: [Row]) {
   require network.has_equal_lengths, network.parts.has(part), rows.size == part.end - part.first
   require landmarks.size <= 64, is_seeded(rows, part, landmarks)
   claim has_spread(network, part, landmarks, rows, 0)
 
-  paths.part_is_closed(network, part)
   prove every i in 0..rows.size {
     every bit in 0..landmarks.size {
       is_up_to_date(network, part.first + i, rows[i], bit, landmarks[bit], 0)
-    }
-  } by {
-    router = part.first + i
-    paths.only_itself_is_at_zero(network, router, landmarks[bit])
-    if router != landmarks[bit] and distance(network, router, landmarks[bit]) < unreachable {
-      network.link_has_common_length(router, paths.first_link(network, router, landmarks[bit]))
     }
   }
 }
@@ -221,37 +185,11 @@ proof fn flood_spreads(
   claim has_spread(network, part, landmarks, after, further)
 
   paths.part_is_closed(network, part)
-  all_bits_are_set(landmarks.size)
-  unfold has_spread(network, part, landmarks, before, reach)
   prove every i in 0..after.size {
     every bit in 0..landmarks.size {
       is_up_to_date(network, part.first + i, after[i], bit, landmarks[bit], further)
     }
   } by {
-    prove is_next_row(network, part.first + i, part, before[i], heard, after[i], all_bits)
-    unfold has_listened(before[i], after[i], network.rows()[part.first + i], heard, part)
-    prove has_listened_for(before[i], after[i], network.rows()[part.first + i], heard, part, bit)
     row_catches_up(network, part, landmarks, before, heard, reach, i, bit, after[i])
   }
-}
-
-proof fn flood_ends(
-  network: Network,
-  part: Part,
-  landmarks: [Router],
-  rows: [Row],
-  reach: Int,
-  all_bits: u64,
-) {
-  require 1 <= landmarks.size <= 64, all_bits == u64.max_value() >> (64 - landmarks.size)
-  require has_spread(network, part, landmarks, rows, reach),
-    every row in rows { row.heard == all_bits }
-  claim every i in 0..rows.size {
-    every bit in 0..landmarks.size {
-      is_way(network, part.first + i, rows[i].ports[bit], landmarks[bit])
-    }
-  }
-
-  all_bits_are_set(landmarks.size)
-  unfold has_spread(network, part, landmarks, rows, reach)
 }

@@ -61,95 +61,17 @@ spec fn is_row(ends: [Cable], count: Int, router: Int, row: [Link]) -> Bool {
     }
 }
 
-proof fn ends_are_added(ends: [Cable], cables: [Cable], done: Int) {
-  require 0 <= done < cables.size, are_ends_of(ends, cables[..done])
-
-  cable = cables[done]
-  claim if cable.a == cable.b { are_ends_of(ends, cables[..done + 1]) }
-  claim if cable.a != cable.b {
-    are_ends_of(ends + [cable] + [flipped(cable)], cables[..done + 1])
-  }
-
-  prove cables[..done + 1] == cables[..done] + [cable]
-}
-
-proof fn order_of_ends_is_free(ends: [Cable], sorted: [Cable], cables: [Cable]) {
-  require are_ends_of(ends, cables), is_permutation(sorted, ends)
-  claim are_ends_of(sorted, cables)
-}
-
-proof fn end_is_added(ends: [Cable], at: Int, before: [Link], after: [Link]) {
-  require 0 <= at < ends.size
-
-  end = ends[at]
-  last = before.size - 1
-
-  require is_row(ends, at, end.a, before)
-  require after == before + [Link { to: end.b, length: end.length }]
-    or (last >= 0
-      and before[last].to == end.b
-      and after == before.with_item_at(last, Link {
-        to: end.b,
-        length: min(before[last].length, end.length),
-      }))
-
-  claim is_row(ends, at + 1, end.a, after)
-
-  prove every i in 0..before.size {
-    after[i].to == before[i].to and after[i].length <= before[i].length
-  }
-
-  prove after[after.size - 1].to == end.b and after[after.size - 1].length <= end.length
-}
-
-proof fn row_is_laid_out(starts: [Size], before: [Link], rows: [List<Link>], after: [Link]) {
-  require is_laid_out(starts, before, rows), before.is_prefix_of(after), after.size <= 1 << 56
-  require starts.last() == before.size
-  claim is_laid_out(starts + [Size(after.size)], after, rows + [after[before.size..]])
-}
-
 proof fn rows_are_wired(rows: [List<Link>], ends: [Cable], cables: [Cable]) {
   require are_ends_of(ends, cables),
     every from in 0..rows.size { is_row(ends, ends.size, from, rows[from]) }
   claim is_wired(rows, cables)
 
-  unfold are_ends_of(ends, cables)
-  prove every end in ends {
-    any cable in cables { joins(cable, end.a, end.b) and cable.length == end.length }
-  } by {
-    prove ends.has(end)
-  }
-
   prove every cable in cables {
     if cable.a != cable.b { ends.has(cable) and ends.has(flipped(cable)) }
   }
-
-  unfold is_wired(rows, cables)
-}
-
-proof fn cables_are_two_way(rows: [List<Link>], cables: [Cable]) {
-  require is_wired(rows, cables),
-    every cable in cables { cable.a < rows.size and cable.b < rows.size }
-  claim is_two_way(rows)
-
-  unfold is_wired(rows, cables)
-  unfold is_two_way(rows)
 }
 
 spec fn Adjacency.first_length(self) -> Length { @links.first()?.length else 1 }
-
-proof fn one_length_in_every_row(adjacency: Adjacency, length: Length) {
-  claim if every link in adjacency.links { link.length == length } {
-    has_one_length(adjacency.rows, length)
-  }
-
-  unfold is_laid_out(adjacency.starts, adjacency.links, adjacency.rows)
-  if every link in adjacency.links { link.length == length } {
-    prove every from in 0..adjacency.rows.size {
-      every link in adjacency.rows[from] { link.length == length }
-    }
-  }
-}
 
 // Numbering the routers
 
@@ -197,26 +119,14 @@ spec fn is_closed(rows: [List<Link>], order: [Router], end: Int) -> Bool {
   0 <= end <= order.size and neighbors_are_in(rows, order[..end], order[..end])
 }
 
-proof fn all_are_listed(is_listed: [Bool], order: [Router]) {
-  require marks_each_once(is_listed, order), every is_set in is_listed { is_set }
-  claim order.size == is_listed.size and lists_each_once(order)
-
-  unfold marks_each_once(is_listed, order)
-}
-
 proof fn part_is_added(rows: [List<Link>], parts: [Part], before: [Router], after: [Router]) {
   require before.is_prefix_of(after),
     before.size < after.size <= 1 << 56,
     is_split(parts, before.size)
   require every part in parts { is_closed(rows, before, part.end) }
-  claim every part in parts { is_closed(rows, after, part.end) } by {
-    unfold is_closed(rows, before, part.end)
-    prove after[..part.end] == before[..part.end]
-  }
+  claim every part in parts { is_closed(rows, after, part.end) }
 
-  claim is_split(parts + [Part { first: before.size, end: after.size }], after.size) by {
-    unfold is_split(parts, before.size)
-  }
+  claim is_split(parts + [Part { first: before.size, end: after.size }], after.size)
 }
 
 proof fn border_is_kept(
@@ -238,36 +148,4 @@ proof fn border_is_kept(
   }
 
   claim no_link_crosses(rows, border)
-
-  prove every i in 0..cables.size { (renumbered[i].a < border) == (renumbered[i].b < border) } by {
-    cable = cables[i]
-    if cable.a != cable.b {
-      unfold is_wired(given, cables)
-      link_stays_inside(given, order, numbers, border, cable.a, cable.b, cable.length)
-      link_stays_inside(given, order, numbers, border, cable.b, cable.a, cable.length)
-    }
-  }
-
-  unfold is_wired(rows, renumbered)
-  unfold no_link_crosses(rows, border)
-}
-
-proof fn link_stays_inside(
-  rows: [List<Link>],
-  order: [Router],
-  numbers: [Router],
-  border: Int,
-  from: Router,
-  to: Router,
-  length: Int,
-) {
-  require rows.size == order.size, is_inverse(order, numbers), is_closed(rows, order, border)
-  require from < rows.size, to < rows.size, has_link(rows[from], to, length)
-  claim if numbers[from] < border { numbers[to] < border }
-
-  unfold is_closed(rows, order, border)
-  if numbers[from] < border {
-    prove order[..border][numbers[from]] == from
-    prove order[..border].has(to)
-  }
 }

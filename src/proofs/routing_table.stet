@@ -51,51 +51,9 @@ proof fn starts_rise(header: Header, index: Int, later: Int) {
   claim port_start(header, index) + header.port_width <= port_start(header, later)
 }
 
-proof fn header_stays(before: Bits, after: Bits, header: Header) {
-  require after.starts_with(before),
-    before.size >= entry_start(header, 0),
-    has_header(before, header)
-  claim has_header(after, header)
-}
-
-proof fn cluster_stays(before: Bits, after: Bits, header: Header, cluster: [Entry]) {
-  require after.starts_with(before), before.size >= entry_start(header, cluster.size)
-  require has_cluster(before, header, cluster)
-  claim has_cluster(after, header, cluster)
-
-  prove every i in 0..cluster.size { has_entry(after, header, i, cluster[i]) } by {
-    starts_rise(header, i, cluster.size)
-  }
-}
-
 proof fn entry_is_added(before: Bits, after: Bits, header: Header, cluster: [Entry], done: Int) {
   require 0 <= done < cluster.size, before.size == entry_start(header, done)
   require has_header(before, header), has_cluster(before, header, cluster[..done])
   require after.starts_with(before), has_entry(after, header, done, cluster[done])
   claim has_header(after, header), has_cluster(after, header, cluster[..done + 1])
-
-  header_stays(before, after, header)
-  cluster_stays(before, after, header, cluster[..done])
-}
-
-proof fn port_is_added(before: Bits, after: Bits, contents: Contents, port: Port) {
-  header = contents.header
-  ports = contents.landmark_ports
-
-  require has_header(before, header), has_cluster(before, header, contents.cluster)
-  require has_ports(before, header, ports), contents.cluster.size == header.cluster_size
-  require before.size == port_start(header, ports.size), after.starts_with(before)
-  require after.number(before.size, header.port_width) == port
-
-  claim has_header(after, header), has_cluster(after, header, contents.cluster)
-  claim has_ports(after, header, ports + [port])
-
-  starts_rise(header, ports.size, ports.size + 1)
-  header_stays(before, after, header)
-  cluster_stays(before, after, header, contents.cluster)
-  prove every i in 0..ports.size {
-    after.number(port_start(header, i), header.port_width) == ports[i]
-  } by {
-    starts_rise(header, i, ports.size)
-  }
 }

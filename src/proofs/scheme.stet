@@ -8,11 +8,6 @@ spec fn are_rising(landmarks: [Router]) -> Bool {
   }
 }
 
-proof fn all_rise(landmarks: [Router]) {
-  require every i in 1..landmarks.size { landmarks[i - 1] < landmarks[i] }
-  claim are_rising(landmarks)
-}
-
 // Whether exactly the first `count` landmarks come before the border.
 spec fn is_count_before(landmarks: [Router], border: Int, count: Int) -> Bool {
   0 <= count <= landmarks.size
@@ -37,8 +32,6 @@ spec fn is_header(network: Network, landmarks: [Router], router: Int, header: He
 proof fn count_is_unique(landmarks: [Router], border: Int, a: Int, b: Int) {
   require is_count_before(landmarks, border, a), is_count_before(landmarks, border, b)
   claim a == b
-
-  if a != b { prove (landmarks[min(a, b)] < border) == (min(a, b) < a) }
 }
 
 // Landmarks' ports
@@ -150,15 +143,6 @@ proof fn router_ways_add_up(
   require has_ways(network, router, first, before, landmarks[..done])
   require has_ways(network, router, before, after, landmarks[done..done + count])
   claim has_ways(network, router, first, after, landmarks[..done + count])
-
-  prove every column in done..done + count {
-    is_way(
-      network,
-      router,
-      after.landmark_ports[before.landmark_ports.size + (column - done)],
-      landmarks[done..done + count][column - done],
-    )
-  }
 }
 
 // Whole tables
@@ -205,7 +189,6 @@ proof fn table_is_done(
   claim is_table(network, landmarks, router, after)
 
   own = before.header.landmarks
-  prove is_range(landmarks, part, own) by { unfold is_split(network.parts, network.size()) }
   count_is_unique(landmarks, part.first, own.first, range.first)
   count_is_unique(landmarks, part.end, own.first + own.count, range.first + range.count)
   paths.part_is_closed(network, part)
@@ -215,10 +198,7 @@ proof fn table_is_done(
     }
   } by {
     paths.no_path_leaves(network, part, router, landmark)
-    prove landmarks[range.first..range.first + range.count][number - range.first] == landmark
   }
-
-  unfold is_table(network, landmarks, router, after)
 }
 
 proof fn part_is_done(
@@ -249,7 +229,6 @@ proof fn part_is_done(
   prove every router in part.first..part.end {
     is_table(network, landmarks, router, after[router].contents)
   } by {
-    prove after[part.first..part.end][router - part.first] == after[router]
     table_is_done(
       network,
       landmarks,
@@ -264,7 +243,5 @@ proof fn part_is_done(
 
 proof fn tables_are_complete(network: Network, landmarks: [Router], tables: [Table]) {
   require are_done_up_to(network, landmarks, tables, tables.size)
-  claim every router in 0..tables.size { tables[router].is_complete() } by {
-    unfold is_table(network, landmarks, router, tables[router].contents)
-  }
+  claim every router in 0..tables.size { tables[router].is_complete() }
 }

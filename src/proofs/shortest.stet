@@ -77,32 +77,6 @@ proof fn search_starts(
   }
 
   claim is_searching(network, part, target, distances, frontier, none)
-
-  paths.part_is_closed(network, part)
-  paths.only_itself_is_at_zero(network, target, target)
-  unfold is_searching(network, part, target, distances, frontier, none)
-}
-
-proof fn visit_is_taken(
-  network: Network,
-  part: Part,
-  target: Int,
-  distances: [Int],
-  before: Frontier,
-  after: Frontier,
-  taken: Visit,
-) {
-  require is_searching(network, part, target, distances, before, none)
-  require every visit: Visit { before.has(visit) == (visit == taken or after.has(visit)) }
-  claim distances.size == part.end - part.first
-  claim is_searching(network, part, target, distances, after, taken)
-  claim if distances.get(taken.router - part.first) != taken.distance {
-    is_searching(network, part, target, distances, after, none)
-  }
-
-  unfold is_searching(network, part, target, distances, before, none)
-  unfold is_searching(network, part, target, distances, after, taken)
-  unfold is_searching(network, part, target, distances, after, none)
 }
 
 proof fn path_is_shortened(
@@ -129,39 +103,8 @@ proof fn path_is_shortened(
   shortened = distances.with_item_at(link.to - part.first, length)
   claim is_searching(network, part, target, shortened, after, current)
 
-  unfold is_searching(network, part, target, distances, before, current)
   paths.link_joins_its_ends(network, current.router, link)
   paths.triangle(network, link.to, current.router, target)
-  prove is_found(network, part, target, distances, current)
-  prove every router: Router { is_in_hand(network, part, shortened, after, current, router) } by {
-    prove is_in_hand(network, part, distances, before, current, router)
-  }
-
-  unfold is_searching(network, part, target, shortened, after, current)
-}
-
-proof fn visit_is_done(
-  network: Network,
-  part: Part,
-  target: Int,
-  distances: [Int],
-  frontier: Frontier,
-  current: Visit,
-) {
-  require is_searching(network, part, target, distances, frontier, current),
-    current.router < network.size()
-  require every link in network.rows()[current.router] {
-    is_at_most(distances, part, link.to, current.distance + link.length)
-  }
-
-  claim is_searching(network, part, target, distances, frontier, none)
-
-  unfold is_searching(network, part, target, distances, frontier, current)
-  prove every router: Router { is_in_hand(network, part, distances, frontier, none, router) } by {
-    prove is_in_hand(network, part, distances, frontier, current, router)
-  }
-
-  unfold is_searching(network, part, target, distances, frontier, none)
 }
 
 proof fn search_ends(
@@ -173,13 +116,6 @@ proof fn search_ends(
 ) {
   require is_searching(network, part, target, distances, frontier, none), frontier.is_empty()
   claim every i in 0..distances.size { distances[i] == distance(network, part.first + i, target) }
-
-  unfold is_searching(network, part, target, distances, frontier, none)
-  prove every router in part.first..part.end {
-    is_relaxed(network, distances, part.first, router)
-  } by {
-    prove is_in_hand(network, part, distances, frontier, none, Router(router))
-  }
 
   prove every i in 0..distances.size {
     distances[i] <= distance(network, part.first + i, target)
