@@ -75,28 +75,54 @@ here is the smallest plain one: a packed port for every destination, and nothing
 `compare` takes `-k` and `--pick` several times. The exit code is 1 if a traced packet has no path,
 2 for a mistake in the input, and 3 if the output couldn't be written.
 
-Every command but `generate` builds all the tables in memory. On four cores, `summary` takes 1 to 6
+Every command but `generate` builds all the tables in memory. On four cores, `summary` takes 1 to 11
 seconds for 200,000 routers. For a million it takes 15 seconds to 2 minutes, and up to 4 GB. Far
 fewer landmarks, or far more, take much more memory.
 
 ## What's proved, checked and tested
-**Proved**
-- If the tables and the label hold the right entries, the forwarding rule brings every packet in a
-  connected network to its destination, by a route at most three times as long as the shortest
-  (src/guarantee.stet). That the packed tables do hold them is only tested.
-- The function that sizes numbers and ports returns the fewest bits that will do, and a string of bits
-  fills no more 64-bit words than it needs (src/bits.stet). That a field reads back is only tested.
+**Proved,** for every network and every choice of landmarks
+- If a path joins two routers, a packet gets from one to the other, by a route at most three times as
+  long as that path, and forwarding it can't crash or loop (src/guarantee.stet). This is about the
+  code that the commands call, on the packed tables that they build.
+- A route follows the network's own links, and its length is the sum of theirs. Each hop is what that
+  router decides from its table and the destination's label (src/route.stet).
+- A table's cluster entries are for all of the router's cluster and no other router. It also has a
+  port for each landmark in reach, and all those ports start shortest paths. A label names a nearest
+  landmark and a shortest way down (src/definitions.stet, src/scheme.stet).
+- The lengths that the searches find, and that routes are measured against, are those of the shortest
+  paths (src/shortest.stet, src/measure.stet).
+- A packed field reads back, and adding one keeps those before it. The function that sizes numbers and
+  ports returns the fewest bits that will do, and no 64-bit word is wasted (src/bits.stet).
+- A table's bits are its header and its entries, and nothing more (src/routing_table.stet). The total
+  and the largest size that are worked out for a report are those of the stored bits
+  (src/measure.stet).
+- The network has no router or link that wasn't read. Each link that was read between two routers is
+  there in both directions, or else a shorter one is (src/network.stet).
 
-**Enforced by the compiler:** the function that decides a hop is given one table and one label, and
-can reach nothing else (src/forwarding.stet).
+**Where the proofs stop**
+- They're about runs in which the tables get built. That the builder finishes, without a crash, is
+  only tested.
+- Delivery is proved for paths of up to 2^63 / 3, which is over 700 million links of the greatest
+  length.
+- They start once the text is read, and end before the report is worded.
 
-**Checked as it runs:** each packet that has a path has to arrive within three times the shortest
-length, or the program stops without a report.
+**Enforced by the compiler**
+- The function that decides a hop is given one table and one label, and can reach nothing else
+  (src/forwarding.stet).
+- The program can't read the clock, or draw a random number that doesn't come from the seed
+  (src/main.stet).
+
+**Checked as it runs,** besides being proved: each packet that has a path has to arrive within three
+times the shortest length, or the program stops without a report.
 
 **Only tested**
-- Shortest paths, clusters, labels and each packed entry match a slow version written from the
-  definitions (src/plain.tests) on generated networks, and meet the proof's conditions.
-- On those networks, and on every one with four routers and lengths 1 or 2, a packet is sent between
-  every two routers.
-- Reading networks, picking landmarks, the figures in the reports, and that a seed repeats a run.
-- test/large.sh runs each command on 90,000 routers, and slow/million.sh on a million.
+- That a tie goes to the lowest landmark and port, and that no table has an entry twice, or one for
+  another part of the network. Tables and labels are compared with a slow version written from the
+  definitions (src/plain.tests), on generated networks.
+- That a packet with no path is dropped where it starts, and the shortest path that `trace` names.
+- The sizes of labels and full tables, the averages, the saving, the memory warning and the wording.
+- Reading networks, merging repeated links, the options, picking landmarks and packets, the limit on
+  a balanced cluster, and that a seed repeats a run.
+- A packet is sent between every two routers of generated networks, and of every one with four
+  routers and lengths 1 or 2. test/large.sh runs each command on 90,000 routers, and slow/million.sh
+  on a million.
