@@ -28,8 +28,9 @@ expect_match '^Landmarks: 200 x '
 # The middle of a star needs over 16 bits for a port, in its labels or in its own table.
 awk 'BEGIN { for (i = 1; i < 100000; i++) print "middle", "tip" i }' > star
 for landmark in middle tip99999; do
-  "$PROGRAM" summary star --at $landmark > out
+  "$PROGRAM" summary star --at $landmark > out 2> err
   expect_match '^On a shortest path: 100\.0%'
+  [ ! -s err ] || { echo "these tables are small, but got: $(cat err)"; exit 1; }
 done
 
 # The work is shared among threads, which mustn't show in the results.

@@ -18,6 +18,17 @@ expect_text() {
   grep -qF -- "$2" "$1" || { echo "expected '$2' in $1, but got: $(cat "$1")"; exit 1; }
 }
 
+# Saves the program's first message in err, and stops it before its tables can fill memory.
+first_message() {
+  rm -f messages
+  mkfifo messages
+  "$PROGRAM" "$@" > out 2> messages &
+  running=$!
+  timeout 15 head -n 1 messages > err || true
+  kill "$running" 2> /dev/null || true
+  wait "$running" 2> /dev/null || true
+}
+
 printf 'a b\nb c\n' > line
 expect_exit 0 "$PROGRAM" summary line
 expect_text out '3 routers and 2 links'
@@ -35,6 +46,10 @@ fi
 "$PROGRAM" generate grid 160000 > city
 expect_exit 2 "$PROGRAM" compare city -k 1 -k 160001
 expect_text err 'with 1 landmark, the tables may need about 32 GB'
+
+# Most of a grid's routers tie as hubs, so those that are picked all stand in one corner.
+first_message summary city --pick hubs
+expect_text err 'with 400 landmarks, the tables may need about'
 
 expect_exit 2 "$PROGRAM" summary missing
 expect_text err 'no such file or folder'
