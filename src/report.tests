@@ -1,8 +1,8 @@
-import ./generate
+import ./generate { Shape }
 import ./landmarks
 import ./panics { panic_message }
 import ./routing_table { Footprint }
-import ./samples { network_of }
+import ./samples { network_of, routers, tangle }
 
 fn grid(size: u32) -> Network {
   Network(List.filled_by(size, position => "r{position}"), generate.cables(:grid, size, 1, 1))
@@ -20,6 +20,35 @@ test "the forecast behind that warning is near the truth" {
   scheme = Scheme(network, landmarks.pick(network, :random, count, 1))
   bytes = F64(measure.memory(network, scheme).all_tables.total()) / 8.0
   expect bytes / 1.5 < measure.expected_bytes(network, count) < bytes * 1.5
+}
+
+fn check_forecast(network: Network, landmarks: [Router]) {
+  stored = measure.memory(network, Scheme(network, landmarks)).all_tables
+  bytes = F64(stored.cluster + stored.landmarks) / 8.0
+  expect bytes / 2.0 <= measure.expected_bytes(network, landmarks.size) <= bytes * 2.0
+}
+
+test "the forecast is near the truth in any small network" (seed: u32) {
+  (network, landmarks) = tangle(seed)
+  check_forecast(network, landmarks)
+}
+
+test "the forecast is near the truth wherever the landmarks stand" (
+  shape: Shape,
+  is_weighted: Bool,
+  method: Method?,
+  wanted: u8,
+  seed: u32,
+) {
+  cables = generate.cables(shape, 400, if is_weighted { 9 } else { 1 }, seed)
+  network = Network(List.filled_by(400, position => "r{position}"), cables)
+  count = Int(wanted) % 41
+
+  // With no method, they're all at the network's far edge, as someone might name them.
+  check_forecast(network, match method {
+    some(chosen) => landmarks.pick(network, chosen, count, seed)
+    none => copy routers(network).last_items(count)
+  })
 }
 
 test "the forecast shares the landmarks out among the parts" {
