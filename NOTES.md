@@ -30,5 +30,6 @@
   All rows of `compare` use the same packets.
 - Percentages are rounded down, so 100.0% means all.
 - If the tables are forecast to take 4 GB or more, a warning goes to standard error and the work goes
-  on. The forecast is for random landmarks, so it's too high for well-placed hubs.
+  on. The forecast is for the chosen landmarks, from a sample of 64 routers. `--pick balanced` may
+  warn twice: for the landmarks that it starts from, and for those that it ends with.
 - A closed output pipe, as with `| head`, ends the program quietly with 141.

@@ -77,7 +77,8 @@ here is the smallest plain one: a packed port for every destination, and nothing
 
 Every command but `generate` builds all the tables in memory. On four cores, `summary` takes 1 to 11
 seconds for 200,000 routers. For a million it takes 15 seconds to 2 minutes, and up to 4 GB. Far
-fewer landmarks, or far more, take much more memory.
+fewer landmarks, or far more, take much more memory, and so do landmarks that stand close together,
+as a grid's `hubs` do.
 
 ## What's proved, checked and tested
 **Proved,** for every network and every choice of landmarks

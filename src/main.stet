@@ -83,29 +83,42 @@ fn find_router(network: Network, name: Str) -> Router fails Refusal {
   network.find(name) else fail Refusal { message: "the network has no router named {name}" }
 }
 
-// Refuses an impossible count, and warns of a costly one before the long wait.
 fn check_landmark_count(network: Network, count: Size) fails Refusal {
   if count > network.size() {
     fail Refusal { message: "--landmarks can't be more than the {network.size()} routers" }
   }
+}
 
-  if report.memory_warning(network, count) is some(warning) {
+fn warn_if_costly(network: Network, picked: [Router]) {
+  if report.memory_warning(network, picked) is some(warning) {
     Log.line("detours: {system.unquoted_line(warning)}")
   }
+}
+
+// Balancing can take as long as building the tables, so the random landmarks that it starts from
+// get a warning of their own, before that wait.
+fn pick_and_warn(network: Network, method: Method, count: Size, seed: Int) -> List<Router> {
+  drawn = landmarks.pick(network, if method is :balanced { :random } else { method }, count, seed)
+  warn_if_costly(network, drawn)
+  if method is not :balanced { return drawn }
+
+  picked = landmarks.pick(network, method, count, seed)
+  if picked != drawn { warn_if_costly(network, picked) }
+  picked
 }
 
 fn build_scheme(network: Network, choice: Choice) -> Scheme fails Refusal {
   claim if succeeds { result.is_for(network) }
 
   if not choice.at.is_empty() {
-    named = Set.of(choice.at.map(name => find_router(network, name)))
-    check_landmark_count(network, named.size)
-    return Scheme(network, named.keys().sorted())
+    named = Set.of(choice.at.map(name => find_router(network, name))).keys().sorted()
+    warn_if_costly(network, named)
+    return Scheme(network, named)
   }
 
   count = choice.landmarks else landmarks.usual_count(network)
   check_landmark_count(network, count)
-  Scheme(network, landmarks.pick(network, choice.pick else :balanced, count, choice.seed))
+  Scheme(network, pick_and_warn(network, choice.pick else :balanced, count, choice.seed))
 }
 
 fn summary(network: Network, choice: Choice, traffic: Traffic) -> Text {
@@ -130,19 +143,22 @@ fn comparison(network: Network, sweep: Sweep, traffic: Traffic) -> Text {
   methods: List<Method> = if sweep.pick.is_empty() { [:balanced] } else { sweep.pick }
   for count in counts { check_landmark_count(network, count) }
 
+  // All the warnings come before any tables are built.
+  choices = methods.flat_map(method => {
+    counts.map(count => (method, count, pick_and_warn(network, method, count, sweep.seed)))
+  })
+
   packets = measure.packets(network, traffic.packets, sweep.seed)
   var trials = List<Trial>()
-  for method in methods {
-    for count in counts {
-      scheme = Scheme(network, landmarks.pick(network, method, count, sweep.seed))
-      trials.push(Trial {
-        method,
-        asked_for: count,
-        landmark_count: scheme.landmarks.size,
-        memory: measure.memory(network, scheme),
-        detours: measure.detours(network, scheme, packets),
-      })
-    }
+  for (method, count, picked) in choices {
+    scheme = Scheme(network, picked)
+    trials.push(Trial {
+      method,
+      asked_for: count,
+      landmark_count: picked.size,
+      memory: measure.memory(network, scheme),
+      detours: measure.detours(network, scheme, packets),
+    })
   }
 
   report.comparison(network, trials)

@@ -4,7 +4,7 @@ import random
 import ./bits { width_for }
 import ./label
 import ./network { Network, Router }
-import ./paths { distance }
+import ./paths { distance, unreachable }
 import ./route
 import ./routing_table { Footprint }
 import ./scheme { Scheme }
@@ -70,19 +70,37 @@ pub fn memory(network: Network, scheme: Scheme) -> Memory {
   }
 }
 
-// A forecast of all the tables' size, for landmarks that are picked at random. With k of them among
-// n routers, a cluster holds n / (k + 1) routers on average.
-pub fn expected_bytes(network: Network, landmark_count: Size) -> F64 {
-  var total = 0.0
-  for number in 0..network.size() {
-    part_size = F64(network.part_of(Router(number)).size())
-    landmarks = F64(landmark_count) * part_size / F64(network.size())
-    port_bits = F64(width_for(network.links(Router(number)).size))
-    entry_bits = F64(width_for(network.size())) + port_bits
-    total += landmarks * port_bits + part_size / (landmarks + 1.0) * entry_bits
+// Each costs a search of the network.
+const routers_in_a_forecast = 64
+
+// A forecast of the size of all the tables' entries, from a sample of routers that's spread evenly
+// over the network. It's exact if the network is no larger than the sample.
+pub fn expected_bytes(network: Network, landmarks: [Router]) -> F64 {
+  count = min(network.size(), routers_in_a_forecast)
+  shares = parallel.filled_by(count, i => {
+    bits_due_to(network, landmarks, Router((2 * i + 1) * network.size() / (2 * count)))
+  })
+
+  F64(shares.sum()) * F64(network.size()) / F64(count) / 8.0
+}
+
+// The router's entries for landmarks, and other routers' entries for it. Its own cluster would make
+// a worse sample, since one hub's may be larger than all the others together.
+fn bits_due_to(network: Network, landmarks: [Router], router: Router) -> Int {
+  part = network.part_of(router)
+  distances = shortest.distances_to(network, router)
+  in_reach = landmarks.filter(landmark => part.first <= landmark < part.end)
+  radius = in_reach.map(landmark => distances.from(landmark)).min() else unreachable
+
+  var total = in_reach.size * width_for(network.links(router).size)
+  for number in part.first..part.end {
+    other = Router(number)
+    if 0 < distances.from(other) < radius {
+      total += width_for(network.size()) + width_for(network.links(other).size)
+    }
   }
 
-  total / 8.0
+  total
 }
 
 pub data Packet { source: Router, destination: Router, shortest: Int }

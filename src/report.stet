@@ -21,11 +21,12 @@ pub fn overview(network: Network) -> Text {
 
 const bytes_worth_a_warning = 4e9
 
-// Far too few landmarks, or far too many, can fill a student's machine before anything is printed.
-pub fn memory_warning(network: Network, landmark_count: Size) -> Text? {
-  bytes = measure.expected_bytes(network, landmark_count)
+// Too few landmarks, too many or badly placed ones can fill a student's machine before anything is
+// printed.
+pub fn memory_warning(network: Network, landmarks: [Router]) -> Text? {
+  bytes = measure.expected_bytes(network, landmarks)
   if bytes < bytes_worth_a_warning { return none }
-  "with {counted(landmark_count, "landmark")}, the tables may need about {decimal(bytes / 1e9, 0)} GB of memory"
+  "with {counted(landmarks.size, "landmark")}, the tables may need about {decimal(bytes / 1e9, 0)} GB of memory"
 }
 
 pub fn summary(network: Network, scheme: Scheme, memory: Memory, detours: Detours) -> Text {

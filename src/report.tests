@@ -10,8 +10,10 @@ fn grid(size: u32) -> Network {
 
 test "there's a warning when too few or too many landmarks would fill memory" {
   network = grid(160_000)
-  expect memory_warning(network, 1) == "with 1 landmark, the tables may need about 32 GB of memory"
-  expect memory_warning(network, 400) is none and memory_warning(network, 160_000) is not none
+  expect memory_warning(network, landmarks.pick(network, :random, 1, 1))
+    == "with 1 landmark, the tables may need about 32 GB of memory"
+  expect memory_warning(network, landmarks.pick(network, :random, 400, 1)) is none
+  expect memory_warning(network, routers(network)) is not none
 }
 
 test "the forecast behind that warning is near the truth" {
@@ -19,13 +21,14 @@ test "the forecast behind that warning is near the truth" {
   count = each(5, 50, 500)
   scheme = Scheme(network, landmarks.pick(network, :random, count, 1))
   bytes = F64(measure.memory(network, scheme).all_tables.total()) / 8.0
-  expect bytes / 1.5 < measure.expected_bytes(network, count) < bytes * 1.5
+  expect bytes / 1.5 < measure.expected_bytes(network, scheme.landmarks) < bytes * 1.5
 }
 
 fn check_forecast(network: Network, landmarks: [Router]) {
   stored = measure.memory(network, Scheme(network, landmarks)).all_tables
   bytes = F64(stored.cluster + stored.landmarks) / 8.0
-  expect bytes / 2.0 <= measure.expected_bytes(network, landmarks.size) <= bytes * 2.0
+  expect bytes / 2.0 <= measure.expected_bytes(network, landmarks) <= bytes * 2.0
+  expect network.size() > 64 or measure.expected_bytes(network, landmarks) == bytes
 }
 
 test "the forecast is near the truth in any small network" (seed: u32) {
@@ -51,10 +54,17 @@ test "the forecast is near the truth wherever the landmarks stand" (
   })
 }
 
-test "the forecast shares the landmarks out among the parts" {
-  // Each router has a part of 3 and so half of the 4 landmarks. Numbers take 3 bits and ports 1.
+test "the forecast gives each part its own landmarks" {
+  // Numbers take 3 bits and ports 1. The second part has no landmark, so its clusters are full.
   network = network_of("a b, b c, c a, x y, y z, z x")
-  expect measure.expected_bytes(network, 4) == 6.0 * (2.0 * 1.0 + 3.0 / 3.0 * 4.0) / 8.0
+  expect measure.expected_bytes(network, [0, 1]) == (3.0 * 2.0 * 1.0 + 3.0 * 2.0 * 4.0) / 8.0
+}
+
+// With every router a landmark, a grid's tables take two bits for each pair of routers.
+test "the warning starts at 4 GB" {
+  (size, is_costly) = each((125_000, false), (128_000, true))
+  network = grid(u32(size))
+  expect (memory_warning(network, routers(network)) is not none) == is_costly
 }
 
 fn saving_against(all_full_tables: Int) -> Text? {

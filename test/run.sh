@@ -42,14 +42,25 @@ if [ -w /dev/full ]; then
   expect_text err 'the output is incomplete'
 fi
 
-# compare looks at all the counts first, so this warns of one and refuses the next, with no tables.
+# compare refuses a count before it starts on any of the others.
 "$PROGRAM" generate grid 160000 > city
 expect_exit 2 "$PROGRAM" compare city -k 1 -k 160001
+expect_text err "can't be more than the 160000 routers"
+
+first_message compare city -k 400 -k 1
 expect_text err 'with 1 landmark, the tables may need about 32 GB'
 
 # Most of a grid's routers tie as hubs, so those that are picked all stand in one corner.
 first_message summary city --pick hubs
 expect_text err 'with 400 landmarks, the tables may need about'
+
+first_message table city r0 --at r0 --at r1
+expect_text err 'with 2 landmarks, the tables may need about'
+
+# It's the landmarks that balancing adds that take these tables over 4 GB.
+"$PROGRAM" generate internet 400000 > internet
+first_message summary internet -k 51000
+expect_text err 'with 52,197 landmarks, the tables may need about 4 GB'
 
 expect_exit 2 "$PROGRAM" summary missing
 expect_text err 'no such file or folder'
