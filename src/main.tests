@@ -31,6 +31,13 @@ test "a network that can't be read is refused" with scenarios {
   })
 }
 
+test "lines that end in a bare CR aren't taken for one line" with scenarios {
+  with_tool(() => {
+    expect run_command("summary -", input: each("a b # first\rb c\rc d\r", "1 2\r3\r"))
+      == refused("line 1: it has a line break that isn't LF or CR LF")
+  })
+}
+
 test "generate" with scenarios {
   with_tool(() => {
     expect run_command("generate grid 4")
