@@ -1,4 +1,4 @@
-import ./samples { network_of }
+import ./samples { Wire, named_links, network_of, wired }
 
 test "comments, blank lines, tabs and any printable names" {
   network = network_of("# a map,, \t, café\tr#2  4294967295 # far")
@@ -15,6 +15,34 @@ test "a line that isn't a link is refused, by its number" {
 test "a length is a whole number that fits" {
   length = each("0", "-1", "+1", "1.5", "c", "4294967296", "99999999999999999999")
   expect network_of("a b {length}") fails BadLine { number: 1, problem: :bad_length }
+}
+
+// Unicode's line breaks. `network_of` takes a comma for LF.
+table Ending          | chars: Str {
+  lf                  | ","
+  cr_lf               | "\r,"
+  cr                  | "\r"
+  vertical_tab        | "\u{b}"
+  form_feed           | "\u{c}"
+  next_line           | "\u{85}"
+  line_separator      | "\u{2028}"
+  paragraph_separator | "\u{2029}"
+}
+
+test "whatever ends its lines, a file is read in full or refused" (
+  lines: List<(Wire, Bool)>,
+  ending: Ending,
+) {
+  written = lines.map(((wire, has_comment)) => {
+    "r{wire.a} r{wire.b} {wire.span.length}{if has_comment { " # a note" } else { "" }}"
+  })
+
+  network = network_of(written.join(ending.chars)) catch _ {
+    expect ending is not :lf | :cr_lf
+    return
+  }
+
+  expect named_links(network) == named_links(wired(lines.map(line => line.0)))
 }
 
 test "a name has to be safe to print" {

@@ -49,6 +49,18 @@ pub fn routers(network: Network) -> List<Router> {
   List.filled_by(network.size(), number => Router(number))
 }
 
+// Each link from both its ends, whatever numbers the routers were given.
+pub fn named_links(network: Network) -> Set<(Text, Text, Length)> {
+  var links = Set<(Text, Text, Length)>()
+  for router in routers(network) {
+    for link in network.links(router) {
+      links.add((network.names[router], network.names[link.to], link.length))
+    }
+  }
+
+  links
+}
+
 // A tangle of up to 80 routers that's the same for the same seed, with about one landmark in eight.
 // It's larger and better connected than most generated lists of wires.
 pub fn tangle(seed: u32) -> (Network, List<Router>) {
