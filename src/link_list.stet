@@ -4,6 +4,7 @@ import ./network { Cable, Length, Network, Router }
 
 pub table Problem | message: Str {
   not_utf8        | "it isn't UTF-8"
+  bad_line_break  | "it has a line break that isn't LF or CR LF"
   not_a_link      | "expected two routers, and perhaps a length"
   bad_name        | "a router's name has a control character"
   bad_length      | "a length has to be a whole number from 1 to 4,294,967,295"
@@ -26,7 +27,12 @@ pub fn LinkList.add_line(edit self, line: [u8]) fails BadLine {
 
 pub fn LinkList.network(self) -> Network { Network(@positions.keys(), @cables) }
 
+// An editor may start a new line at any of these, so a comment that ran past one would hide links.
+const other_line_breaks: [Str] = ["\r", "\u{b}", "\u{c}", "\u{85}", "\u{2028}", "\u{2029}"]
+
 fn LinkList.add_link(edit self, line: [u8]) fails Problem {
+  if other_line_breaks.any(mark => line.trim().contains(mark)) { fail Problem.bad_line_break }
+
   var words = List<Str>()
   for word in line.words() {
     if word.starts_with("#") { break }
