@@ -51,6 +51,11 @@ test "a name has to be safe to print" {
   expect list.add_line(['a', ' ', 0xff]) fails BadLine { number: 2, problem: :not_utf8 }
 }
 
+test "a space or a mark that can't be seen doesn't make a new router" {
+  line = each("b\u{a0}c 3", "\u{feff}b c", "b\u{200b} c")
+  expect network_of("a b, {line}") fails BadLine { number: 2, problem: :bad_name }
+}
+
 test "no bytes make the reader panic" (lines: List<List<u8>>) {
   var list = LinkList()
   for line in lines {
