@@ -16,7 +16,8 @@
 
 ## Other rules that a user would notice
 - A length is a whole number from 1 to 4,294,967,295.
-- A name is any printable UTF-8 word that doesn't start with `#`. Case matters.
+- A name is any printable UTF-8 word that doesn't start with `#`. Case matters. It may hold
+  a zero-width joiner or non-joiner, but no other format character or special space.
 - A line ends with LF or CR LF. One with another kind of line break inside it is refused.
 - Of several links between two routers, only the shortest counts. A link from a router to itself
   adds the router and no link. A network with no links is refused.

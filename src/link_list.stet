@@ -1,12 +1,13 @@
 // Reads a network from text. Each line has two routers' names and perhaps the length of the link
 // between them, as in `library gym 3`. A word that starts with # begins a comment.
+import unicode
 import ./network { Cable, Length, Network, Router }
 
 pub table Problem | message: Str {
   not_utf8        | "it isn't UTF-8"
   bad_line_break  | "it has a line break that isn't LF or CR LF"
   not_a_link      | "expected two routers, and perhaps a length"
-  bad_name        | "a router's name has a control character"
+  bad_name        | "a router's name has a character that isn't printable"
   bad_length      | "a length has to be a whole number from 1 to 4,294,967,295"
 }
 
@@ -53,14 +54,20 @@ fn LinkList.add_link(edit self, line: [u8]) fails Problem {
 
 fn parse_length(digits: Str) -> Length? { Length.of(try digits.parse_digits(10)) }
 
-// Adds the router if it's new. Names are printed later, so none may hold a terminal's commands.
+// Adds the router if it's new.
 fn LinkList.position(edit self, name: Str) -> Router fails Problem {
   if @positions.get(name) is some(known) { return known }
   for char in name.chars {
-    if char.is_unsafe_to_print() { fail Problem.bad_name }
+    if not is_fit_for_a_name(char) { fail Problem.bad_name }
   }
 
   position = Router(@positions.size)
   @positions[name] = position
   position
+}
+
+// This keeps out a terminal's commands, and spaces and marks that would make a different router of
+// what looks like the same name. The two joiners are needed to spell Persian words and emoji.
+fn is_fit_for_a_name(char: Char) -> Bool {
+  unicode.is_printable(char) or char is '\u{200c}' | '\u{200d}'
 }
