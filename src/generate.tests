@@ -1,4 +1,5 @@
-import ./samples { network_of }
+import ./network { Network }
+import ./samples { named_links, network_of }
 
 expect link_list(cables(:grid, 5, 1, 1)) == "r0 r1\nr0 r2\nr2 r3\nr1 r3\nr2 r4\n"
 
@@ -13,6 +14,16 @@ test "what's written reads back as a connected network" (
   network = network_of(link_list(made).replace("\n", ","))
   expect network.size() == size and network.link_count() == made.size and network.parts.size == 1
   expect made.all(cable => cable.length <= longest)
+  expect named_links(network) == named_links(Network(List.filled_by(size, i => "r{i}"), made))
+}
+
+test "every length up to the longest is used" {
+  expect Set.of(cables(each(Shape.all), 200, 5, 1).map(cable => Int(cable.length)))
+    == Set.of([1, 2, 3, 4, 5])
+}
+
+test "most of an internet's routers bring two links" {
+  expect cables(:internet, 2000, 1, 1).size > 3900
 }
 
 test "an internet has hubs" {

@@ -34,6 +34,14 @@ test "balanced landmarks are the random ones, if those are enough" (seed: u32, w
   expect (pick(network, :balanced, count, seed) == drawn) == are_enough
 }
 
+// The middle's cluster is every tip that isn't a landmark: 94 is over 4 * 100 / 5, and 95 isn't
+// over 4 * 100 / 4.
+test "balancing starts where a cluster passes 4n / count" {
+  network = star(100)
+  expect not pick(network, :random, 5, 2).has(0)
+  expect not pick(network, :balanced, 4, 2).has(0) and pick(network, :balanced, 5, 2).has(0)
+}
+
 expect counts_to_compare(star(100)) == [5, 10, 20, 40, 80]
 
 test "the middle of a star is added when chance misses it, and nothing else is" {

@@ -43,6 +43,7 @@ test "generate" with scenarios {
     expect run_command("generate grid 4")
       == CommandResult { stdout: "r0 r1\nr0 r2\nr2 r3\nr1 r3\n" }
     first = run_command("generate internet 50 --longest 9")
+    expect first.stdout == generate.link_list(generate.cables(:internet, 50, 9, 1))
     expect run_command("generate internet 50 --longest 9 --seed 1") == first
     expect run_command("generate internet 50 --longest 9 --seed 2") != first
     expect run_command("generate grid 1").exit_code == 2
@@ -90,7 +91,7 @@ fn hub_and_spokes() -> Text {
   List.filled_by(60, i => "hub a{i}\na{i} b{i} {1 + i % 3}").join("\n")
 }
 
-test "summary and compare pass each option on to the landmarks and to the packets" with scenarios {
+test "each command passes each option on to the landmarks and to the packets" with scenarios {
   method = each(Method.all)
   seed = each(2, 3)
   network = network_of(hub_and_spokes().replace("\n", ","))
@@ -101,12 +102,17 @@ test "summary and compare pass each option on to the landmarks and to the packet
   memory = measure.memory(network, scheme)
   detours = measure.detours(network, scheme, measure.packets(network, 40, seed))
   trial = Trial { method, asked_for: 9, landmark_count: picked.size, memory, detours }
-  options = "-k 9 --pick {method.name} --seed {seed} --packets 40"
+  choice = "-k 9 --pick {method.name} --seed {seed}"
+  options = "{choice} --packets 40"
   with_tool(() => {
     expect run_command("summary - {options}", input: hub_and_spokes())
       == CommandResult { stdout: report.summary(network, scheme, memory, detours) }
     expect run_command("compare - {options}", input: hub_and_spokes())
       == CommandResult { stdout: report.comparison(network, [trial]) }
+    expect run_command("trace - hub a1 {choice}", input: hub_and_spokes())
+      == CommandResult { stdout: report.trace(network, scheme, 0, 2) }
+    expect run_command("table - a1 {choice}", input: hub_and_spokes())
+      == CommandResult { stdout: report.router_table(network, scheme, 2) }
   })
 }
 
@@ -122,7 +128,7 @@ test "landmarks that can't be had are refused" with scenarios {
       == refused("--landmarks can't be more than the 18 routers")
     expect run_command("summary campus --at moon")
       == refused("the network has no router named moon")
-    expect run_command("summary campus --at core -k 2")
+    expect run_command("summary campus --at core {each("-k 2", "--pick hubs")}")
       == refused("--at can't go with --landmarks or --pick (see --help)")
     expect run_command("summary campus --packets 0").exit_code == 2
   })

@@ -153,7 +153,14 @@ pub fn Network.links(self, router: Router) -> [Link] {
 // A hint that `links` will soon be called for this router.
 pub inline fn Network.prefetch(self, router: Router) { @adjacency.starts.prefetch(router) }
 
-pub fn Network.find(self, name: Str) -> Router? { Router(try @names.find_where(it => it == name)) }
+pub fn Network.find(self, name: Str) -> Router? {
+  claim match result {
+    some(router) => router < @size() and @names[router] == name
+    none => every other in @names { other != name }
+  }
+
+  Router(try @names.find_where(it => it == name))
+}
 
 pub fn Network.part_of(self, router: Router) -> Part {
   claim @parts.has(result) and result.first <= router < result.end

@@ -8,6 +8,12 @@ test "routers are numbered breadth first, a part at a time" {
   expect network.find("c") == 3 and network.find("z") is none
 }
 
+test "names that differ in case, or start alike, are different routers" {
+  network = network_of("r10 R1, R1 r1")
+  expect network.names == ["r10", "R1", "r1"]
+  expect network.find("r1") == 2 and network.find("r") is none
+}
+
 test "a repeated link counts once, and a router's link to itself not at all" {
   network = network_of("a b 7, b a 3, a b 5, c c 9")
   expect network.size() == 3 and network.link_count() == 1 and network.has_equal_lengths
