@@ -110,6 +110,29 @@ test "random packets reach each part in proportion to its pairs" {
   expect 40_000 < in_small < 60_000
 }
 
+test "the figures for detours are those of every packet's route" (seed: u32) {
+  (network, landmarks) = tangle(seed)
+  scheme = Scheme(network, landmarks)
+  sent = packets(network, 10_000, 1)
+  if sent.is_empty() { return }
+
+  var direct = 0, lengths = 0, shortest = 0, stretches = 0.0, worst = 1.0
+  for packet in sent {
+    length = route.follow(network, scheme, packet.source, packet.destination).length
+    if length == packet.shortest { direct += 1 }
+    lengths += length
+    shortest += packet.shortest
+    stretches += F64(length) / F64(packet.shortest)
+    worst = max(worst, F64(length) / F64(packet.shortest))
+  }
+
+  found = detours(network, scheme, sent)
+  expect found.on_shortest_path == direct and found.worst.stretch() == worst
+  expect found.mean_length == F64(lengths) / F64(sent.size)
+  expect found.mean_shortest == F64(shortest) / F64(sent.size)
+  expect found.mean_stretch == stretches / F64(sent.size)
+}
+
 test "one lost packet or long detour, anywhere among the packets, stops the measurement" {
   network = network_of("a b 4, x y")
   scheme = Scheme(network, [0])

@@ -1,6 +1,7 @@
 import ./generate { Shape }
 import ./landmarks
 import ./panics { panic_message }
+import ./plain { Atlas, bits_to_number }
 import ./routing_table { Footprint }
 import ./samples { network_of, routers, tangle }
 
@@ -95,4 +96,90 @@ test "a trace stops at a route that's too long, or a packet that's dropped thoug
     == "a route is more than three times as long as the shortest"
   dropping = Scheme(network_of("a b, c c"), [])
   expect panic_message(() => { _ = trace(network, dropping, 0, 2) }) == "a packet was lost"
+}
+
+// The words of each line that starts with `start`.
+fn rows_of(report: Str, start: Str) -> List<List<Str>> {
+  report.lines().filter(line => line.starts_with(start)).map(line => line.words().list())
+}
+
+test "a printed table has the plain version's entries, and their bits" (seed: u32, pick: u8) {
+  (network, landmarks) = tangle(seed)
+  atlas = Atlas(network)
+  router = Router(Int(pick) % network.size())
+  links = network.links(router)
+  port_width = bits_to_number(links.size)
+
+  var expected = List<Text>()
+  for number, landmark in landmarks {
+    if atlas.distance(router, landmark) is none { continue }
+    port = atlas.port(network, router, landmark)
+    way = if port is some(out) { "{out} {network.names[links[out].to]}" } else { "- (here)" }
+    bits = digits(port else 0, port_width)
+    expected.push("landmark {number} {network.names[landmark]} {way} {bits}".trim())
+  }
+
+  for entry in atlas.cluster(network, landmarks, router) {
+    way = "{entry.port} {network.names[links[entry.port].to]}"
+    number_bits = digits(entry.destination, bits_to_number(network.size()))
+    bits = "{number_bits} {digits(entry.port, port_width)}"
+    expected.push(
+      "router {entry.destination} {network.names[entry.destination]} {way} {bits}".trim()
+    )
+  }
+
+  printed = router_table(network, Scheme(network, landmarks), router)
+  expect (rows_of(printed, "landmark ") + rows_of(printed, "router ")).map(row => row.join(" "))
+    == expected
+}
+
+fn digits(value: Int, width: Int) -> Text {
+  List.filled_by(width, i => "{(value >> (width - 1 - i)) & 1}").join("")
+}
+
+test "the shortest path that a trace names is one" (seed: u32, from: u8, to: u8) {
+  (network, landmarks) = tangle(seed)
+  (source, destination) = (Router(Int(from) % network.size()), Router(Int(to) % network.size()))
+  best = Atlas(network).distance(source, destination) else return
+  if source == destination { return }
+
+  printed = trace(network, Scheme(network, landmarks), source, destination)
+  words = rows_of(printed, "A shortest path has length {best.with_commas()}:")[0]
+  path = words[6..].map(name => network.find(name) else panic("it names a router"))
+  var length = 0
+  for i in 1..path.size {
+    link = network.links(path[i - 1]).first_where(link => link.to == path[i])
+    length += link?.length else panic("a link joins each router to the next")
+  }
+
+  expect path.first() == source and path.last() == destination and length == best
+}
+
+test "each row of a comparison has its own trial's figures" {
+  network = grid(900)
+  packets = measure.packets(network, 50, 1)
+  trials = [Size(20), 60].map(count => {
+    scheme = Scheme(network, landmarks.pick(network, :random, count, 1))
+    Trial {
+      method: :random,
+      asked_for: count,
+      landmark_count: count,
+      memory: measure.memory(network, scheme),
+      detours: measure.detours(network, scheme, packets),
+    }
+  })
+
+  together = comparison(network, trials)
+  expect saving(trials[0].memory) != saving(trials[1].memory)
+  for i, trial in trials {
+    alone = comparison(network, [trial])
+    expect rows_of(together, "random")[i] == rows_of(alone, "random")[0]
+    expect rows_of(together, "full table") == rows_of(alone, "full table")
+  }
+}
+
+test "up to eight landmarks are named" {
+  network = network_of("a b, b c, c d, d e, e f, f g, g h, h i")
+  expect landmark_list(network, routers(network)[..8]) == "8 (a, b, c, d, e, f, g, h)"
+  expect landmark_list(network, routers(network)) == "9" and landmark_list(network, []) == "0"
 }
