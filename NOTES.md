@@ -5,6 +5,11 @@
   the promises hold within each part, and a packet for another part is dropped where it starts.
 - The spec doesn't say whether links have lengths. They may, and a link without one has length 1, so
   that a route's length is then its number of hops.
+- Should a run that's forecast to fill memory be refused? It warns and goes on. The warning is only
+  about tables, so a huge `--packets` or `generate` gets none.
+- Should `--pick hubs` break ties by the seed? It takes the lowest numbers, which puts all of a grid's
+  landmarks in one corner: 200,000 routers then need some 70 GB, against 0.4 GB by default.
+- Should two spellings of one name, such as é as one character or as two, be one router? They're two.
 
 ## Rules that must always hold
 1. Every packet arrives, if any path joins its two routers.

@@ -76,9 +76,10 @@ here is the smallest plain one: a packed port for every destination, and nothing
 2 for a mistake in the input, and 3 if the output couldn't be written.
 
 Every command but `generate` builds all the tables in memory. On four cores, `summary` takes 1 to 11
-seconds for 200,000 routers. For a million it takes 15 seconds to 2 minutes, and up to 4 GB. Far
-fewer landmarks, or far more, take much more memory, and so do landmarks that stand close together,
-as a grid's `hubs` do.
+seconds for a generated network of 200,000 routers. For a million it takes 15 seconds to 2 minutes,
+and up to 4 GB. Far fewer landmarks, or far more, take much more memory, and so do landmarks that
+stand close together, as a grid's `hubs` do. Each packet takes about 40 bytes too, so sending one for
+every pair of 20,000 routers needs 16 GB.
 
 ## What's proved, checked and tested
 **Proved,** for every network and every choice of landmarks
@@ -98,7 +99,8 @@ as a grid's `hubs` do.
   and the largest size that are worked out for a report are those of the stored bits
   (src/measure.stet).
 - The network has no router or link that wasn't read. Each link that was read between two routers is
-  there in both directions, or else a shorter one is (src/network.stet).
+  there in both directions, or else a shorter one is. A router is found by its exact name
+  (src/network.stet).
 
 **Where the proofs stop**
 - They're about runs in which the tables get built. That the builder finishes, without a crash, is
@@ -121,7 +123,8 @@ times the shortest length, or the program stops without a report.
   another part of the network. Tables and labels are compared with a slow version written from the
   definitions (src/plain.tests), on generated networks.
 - That a packet with no path is dropped where it starts, and the shortest path that `trace` names.
-- The sizes of labels and full tables, the averages, the saving, the memory warning and the wording.
+- The sizes of labels and full tables, the saving, the memory warning and the wording.
+- The averages, the share of packets on a shortest path, and which stretch is the worst.
 - Reading networks, merging repeated links, the options, picking landmarks and packets, the limit on
   a balanced cluster, and that a seed repeats a run.
 - A packet is sent between every two routers of generated networks, and of every one with four
