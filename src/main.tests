@@ -116,6 +116,47 @@ test "each command passes each option on to the landmarks and to the packets" wi
   })
 }
 
+test "where all routers tie as hubs, the seed draws among them" with scenarios {
+  ring = List.filled_by(12, i => "r{i} r{(i + 1) % 12} {1 + i % 3}").join("\n")
+  with_tool(() => {
+    expect run_command("summary - --pick hubs -k 3 --seed 2", input: ring) == printed("""
+      Network: 12 routers and 12 links
+      Landmarks: 3 (r1, r2, r8)
+      Clusters: 1.3 routers on average, and 2 at most
+      Labels: 7 bits
+
+      Bits in a table     average  largest  all routers
+      Thorup-Zwick           43.3       47          519
+        header               34.0                   408
+        landmark entries      3.0                    36
+        cluster entries       6.3                    75
+      Full table             11.0       11          132
+      That saves nothing. It takes a larger network, or other landmarks, to come out ahead.
+
+      Packets: 132, one each way for every joined pair of routers. All arrived.
+      On a shortest path: 91.6%
+      Average length: 6.98, against 6.55 for shortest paths
+      Average stretch: 1.053
+      Worst stretch seen: 3.000, from r8 to r5 (18 against 6)
+      """)
+
+    expect run_command("table - r6 --pick hubs -k 3 --seed 5", input: ring) == printed("""
+      Label of r6: router 11, landmark 2 (r8), down port 1
+
+      Entry       Name  Port  Next  Bits
+      landmark 0  r2       0  r5    0
+      landmark 1  r4       0  r5    0
+      landmark 2  r8       1  r7    1
+      router 10   r7       1  r7    1010 1
+
+      Header: 34 bits
+      Landmarks: 3 x 1 = 3 bits
+      Cluster: 1 x (4 + 1) = 5 bits
+      In all: 42 bits, against 11 for a full table
+      """)
+  })
+}
+
 test "with no landmarks, or nothing but landmarks, there are no detours" with scenarios {
   with_tool(() => {
     expect run_command("summary campus -k {each(0, 18)}").stdout.contains("shortest path: 100.0%")

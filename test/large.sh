@@ -25,6 +25,10 @@ expect_match "^A shortest path has length $((2 * (side - 1))):"
 "$PROGRAM" table internet-1 r0 --pick hubs -k 200 > out
 expect_match '^Landmarks: 200 x '
 
+# Nearly all of a grid's routers tie as hubs, so those should do about as well as random landmarks.
+"$PROGRAM" generate grid 20000 --longest 10 | "$PROGRAM" summary - --pick hubs > out
+expect_match '^That saves 9[0-9]\.[0-9]% of the memory'
+
 # The middle of a star needs over 16 bits for a port, in its labels or in its own table.
 awk 'BEGIN { for (i = 1; i < 100000; i++) print "middle", "tip" i }' > star
 for landmark in middle tip99999; do
