@@ -58,3 +58,43 @@ test "hubs are the routers with the most links, and a tie goes to the lower numb
   network = network_of("a b, b c, c d, c e, e f")
   expect pick(network, :hubs, 2, 1).map(router => network.names[router]) == ["b", "c"]
 }
+
+// Routers with as many links share their places equally. Over 400 seeds, the count of a fair draw
+// has a standard deviation of at most 10, so 60 from its share is no accident.
+test "among routers with as many links, none is favored" (seed: u32, wanted: u8) {
+  (network, _) = tangle(seed)
+  count = Int(wanted) % (network.size() + 1)
+  method = each(Method.random, :hubs)
+  var times_picked = List.filled(network.size(), 0)
+  for draw in 0..400 {
+    for router in pick(network, method, count, draw) { times_picked[router] += 1 }
+  }
+
+  for router in routers(network) {
+    equals =
+      routers(network).filter(other => network.links(other).size == network.links(router).size)
+    fair_share = equals.sum(other => times_picked[other]) / equals.size
+    expect (times_picked[router] - fair_share).abs() < 60
+  }
+}
+
+test "every tip of a star has the same chance of a place beside the middle" {
+  network = star(6)
+  drawn = List.filled_by(2000, seed => pick(network, :hubs, 3, seed))
+  expect drawn.all(picked => picked.has(0))
+  for tip in routers(network)[1..] { expect 700 < drawn.count(picked => picked.has(tip)) < 900 }
+}
+
+// Each router of a ring is linked to the next `reach` of them.
+test "where all routers have as many links, hubs are the random ones" (
+  extra: u8,
+  wanted: u8,
+  seed: Int,
+) {
+  size = 2 + Int(extra) % 40
+  reach = each(1, 3)
+  links = List.filled_by(size * reach, i => "r{i % size} r{(i + 1 + i / size) % size}")
+  network = network_of(links.join(","))
+  count = Int(wanted) % (size + 1)
+  expect pick(network, :hubs, count, seed) == pick(network, :random, count, seed)
+}
