@@ -7,8 +7,6 @@
   that a route's length is then its number of hops.
 - Should a run that's forecast to fill memory be refused? It warns and goes on. The warning is only
   about tables, so a huge `--packets` or `generate` gets none.
-- Should `--pick hubs` break ties by the seed? It takes the lowest numbers, which puts all of a grid's
-  landmarks in one corner: 200,000 routers then need some 70 GB, against 0.4 GB by default.
 - Should two spellings of one name, such as é as one character or as two, be one router? They're two.
 
 ## Rules that must always hold
@@ -18,6 +16,8 @@
 4. A router has entries for only the landmarks and its own cluster.
 5. The table bits that I'm shown are the bits that the routers really use, with nothing left out.
 6. The same network, options and seed always give me the same output.
+7. With `--pick hubs`, no router that's left out has more links than one that's picked, and among
+   equals none is favored for its place in the file.
 
 ## Other rules that a user would notice
 - A length is a whole number from 1 to 4,294,967,295.
@@ -30,6 +30,8 @@
   A router's ports are numbered from 0 in the order of its neighbors' numbers.
 - Between equally near landmarks the lowest number wins, and between equally short paths the lowest
   port. A router that's exactly as far from a destination as its landmark is has no entry for it.
+- Where all routers have the same number of links, `hubs` picks just what `random` does for the same
+  count and seed. Where there's no tie to break, the seed doesn't change the hubs.
 - `-k 0` is allowed. Where a part of the network has no landmark, its clusters hold the whole part.
 - Both kinds of table have entries only for their own part of the network.
 - A table's size includes its header. Labels are counted separately, at one size for the network.

@@ -67,7 +67,7 @@ here is the smallest plain one: a packed port for every destination, and nothing
 |-|-|
 | `-k N` | How many landmarks to pick. The default is the square root of the number of routers. |
 | `--pick balanced` | The default, and Thorup and Zwick's method. It picks N at random, and adds more until no cluster has over 4/N of all the routers. |
-| `--pick random`, `--pick hubs` | Exactly N, at random or those with the most links. |
+| `--pick random`, `--pick hubs` | Exactly N, at random or those with the most links. The seed draws among hubs that tie for the last places. |
 | `--at ROUTER` | Name the landmarks yourself, one `--at` each. Not for `compare`. |
 | `--seed N` | Make other random choices. |
 | `--packets N` | How many packets `summary` and `compare` send, 10,000 by default. If that's enough, they send one for every pair of routers. |
@@ -78,7 +78,7 @@ here is the smallest plain one: a packed port for every destination, and nothing
 Every command but `generate` builds all the tables in memory. On four cores, `summary` takes 1 to 11
 seconds for a generated network of 200,000 routers. For a million it takes 15 seconds to 2 minutes,
 and up to 4 GB. Far fewer landmarks, or far more, take much more memory, and so do landmarks that
-stand close together, as a grid's `hubs` do. Each packet takes about 40 bytes too, so sending one for
+stand close together. Each packet takes about 40 bytes too, so sending one for
 every pair of 20,000 routers needs 16 GB.
 
 ## What's proved, checked and tested
@@ -101,6 +101,9 @@ every pair of 20,000 routers needs 16 GB.
 - The network has no router or link that wasn't read. Each link that was read between two routers is
   there in both directions, or else a shorter one is. A router is found by its exact name
   (src/network.stet).
+- `--pick hubs` never passes over a router for one with fewer links, and it and `random` give a list of
+  exactly N (src/landmarks.stet). That none is listed twice, and that ties are drawn fairly, is only
+  tested.
 
 **Where the proofs stop**
 - They're about runs in which the tables get built. That the builder finishes, without a crash, is

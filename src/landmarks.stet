@@ -20,16 +20,40 @@ pub fn counts_to_compare(network: Network) -> List<Size> {
 // Returns `count` routers in rising order. The balanced method may return more.
 pub fn pick(network: Network, method: Method, count: Size, seed: Int) -> List<Router> {
   require count <= network.size()
+  claim method is :balanced or result.size == count
+
+  // No router is passed over for a hub with fewer links.
+  claim if method is :hubs {
+    every hub in result {
+      every other in 0..network.size() {
+        result.has(Router(other)) or network.rows()[other].size <= network.rows()[hub].size
+      }
+    }
+  }
 
   var rng = random.new(seed)
   everyone = List.filled_by(network.size(), number => Router(number))
   picked = match method {
     :balanced => balanced(network, everyone, count, edit rng)
     :random => rng.sample(everyone, count)
-    :hubs => copy everyone.sorted_by(router => -network.links(router).size)[..count]
+    :hubs => hubs(network, everyone, count, edit rng)
   }
 
   picked.sorted()
+}
+
+// The routers with the most links. Those that tie for the last places are drawn as the random
+// method draws, because routers with nearby numbers stand close together.
+fn hubs(network: Network, everyone: [Router], count: Size, edit rng: Rng) -> List<Router> {
+  if count == 0 { return [] }
+  ranked = everyone.sorted_by(router => -network.links(router).size)
+  cutoff = network.links(ranked[count - 1]).size
+  tie_start = ranked.partition_point(router => network.links(router).size > cutoff)
+  tie_end = ranked.partition_point(router => network.links(router).size >= cutoff)
+  picked = ranked[..tie_start] + rng.sample(ranked[tie_start..tie_end], count - tie_start)
+  prove every hub in picked { hub < network.size() and network.rows()[hub].size >= cutoff }
+  prove every other in everyone { picked.has(other) or network.rows()[other].size <= cutoff }
+  picked
 }
 
 // Thorup and Zwick's method. It draws `count` landmarks from the routers whose clusters are too

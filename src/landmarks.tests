@@ -54,9 +54,21 @@ test "the middle of a star is added when chance misses it, and nothing else is" 
   }
 }
 
-test "hubs are the routers with the most links, and a tie goes to the lower number" {
+test "hubs are the routers with the most links, and the seed only matters in a tie" (seed: Int) {
   network = network_of("a b, b c, c d, c e, e f")
-  expect pick(network, :hubs, 2, 1).map(router => network.names[router]) == ["b", "c"]
+  names = [Size(1), 2, 3].map(count => {
+    pick(network, :hubs, count, seed).map(router => network.names[router]).join(" ")
+  })
+
+  expect names == ["c", "b c", "b c e"] or names == ["c", "c e", "b c e"]
+}
+
+test "no router that's left out has more links than a hub" (seed: u32, wanted: u8) {
+  (network, _) = tangle(seed)
+  count = Int(wanted) % (network.size() + 1)
+  picked = pick(network, :hubs, count, seed).map(router => network.links(router).size)
+  all = routers(network).map(router => network.links(router).size)
+  expect picked.sorted() == all.sorted().last_items(count)
 }
 
 // Routers with as many links share their places equally. Over 400 seeds, the count of a fair draw

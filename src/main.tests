@@ -157,6 +157,37 @@ test "where all routers tie as hubs, the seed draws among them" with scenarios {
   })
 }
 
+test "a tie that changes nothing, or no tie, leaves the seed no say" with scenarios {
+  tree = "a b\nb c 2\nb d\nd e 3\ne f\ne g\ne h 2\na h 4\n"
+  star = List.filled_by(7, i => "tip{i} middle").join("\n")
+  with_tool(() => {
+    expect run_command("trace - a h --pick hubs -k 2 --seed 77", input: tree) == printed("""
+      Landmarks: 2 (b, e)
+      Label of h: router 2, landmark 1 (e), down port 0
+
+      Hop  At  Port  To  So far  Why
+        1  a      0  b        1  not in its cluster, so head for the label's landmark
+        2  b      2  d        2  not in its cluster, so head for the label's landmark
+        3  d      1  e        5  not in its cluster, so head for the label's landmark
+        4  e      0  h        7  it's the label's landmark, so take the label's port
+
+      Arrived after 4 hops, with length 7.
+      A shortest path has length 4: a h
+      Stretch: 1.750
+      """)
+
+    expect run_command("compare - --pick hubs -k 2 --seed 9", input: star) == printed("""
+      Network: 8 routers and 7 links
+      Packets: 56, one each way for every joined pair of routers. All arrived.
+
+                  Landmarks  Landmarks     Average     Largest  Memory  Label  Average  Average    Worst
+      Pick        asked for     picked  table bits  table bits   saved   bits   length  stretch  stretch
+      hubs                2          2        29.8          35    none      7     1.75    1.000    1.000
+      full table                               2.6          21              3     1.75    1.000    1.000
+      """)
+  })
+}
+
 test "with no landmarks, or nothing but landmarks, there are no detours" with scenarios {
   with_tool(() => {
     expect run_command("summary campus -k {each(0, 18)}").stdout.contains("shortest path: 100.0%")
@@ -285,8 +316,8 @@ test "compare" with scenarios {
 
                   Landmarks  Landmarks     Average     Largest  Memory  Label  Average  Average    Worst
       Pick        asked for     picked  table bits  table bits   saved   bits   length  stretch  stretch
-      hubs                1          1        77.4         118    none      7     8.15    1.103    2.333
-      hubs                4          4        52.5          61    none      9     7.98    1.098    2.500
+      hubs                1          1        72.4         104    none      7     8.18    1.092    2.600
+      hubs                4          4        61.2          82    none      9     8.04    1.081    2.200
       balanced            1          1        93.8         118    none      6     8.02    1.064    2.125
       balanced            4          4        49.1          61    none      9     7.79    1.058    2.200
       full table                              24.6          34              5     7.37    1.000    1.000

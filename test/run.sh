@@ -50,9 +50,12 @@ expect_text err "can't be more than the 160000 routers"
 first_message compare city -k 400 -k 1
 expect_text err 'with 1 landmark, the tables may need about 32 GB'
 
-# Most of a grid's routers tie as hubs, so those that are picked all stand in one corner.
-first_message summary city --pick hubs
+# There are enough of these landmarks, but they all stand along one edge.
+first_message summary city $(seq -f '--at r%g' 0 399)
 expect_text err 'with 400 landmarks, the tables may need about'
+
+first_message summary city --pick hubs -k 2
+expect_text err 'with 2 landmarks, the tables may need about'
 
 first_message table city r0 --at r0 --at r1
 expect_text err 'with 2 landmarks, the tables may need about'
