@@ -1,6 +1,7 @@
 // These tests run the real main on a simulated machine.
+import tasks
 import server/scenarios { CommandResult, run_command, start_command }
-import ./samples { network_of }
+import ./samples { network_of, star }
 
 const campus: [u8] = embed "../networks/campus.txt"
 const files: [(Str, [u8])] = [("split", "a b\nb c\nx y\n"), ("campus", campus)]
@@ -192,6 +193,20 @@ test "with no landmarks, or nothing but landmarks, there are no detours" with sc
   with_tool(() => {
     expect run_command("summary campus -k {each(0, 18)}").stdout.contains("shortest path: 100.0%")
   })
+}
+
+test "a packet for every pair doesn't fill memory" {
+  set_time_limit(120s)
+  network = star(1500)
+  text = tasks.isolated(limits: tasks.Limits { memory: 32 << 20 }, () => {
+    summary(
+      network,
+      Choice { landmarks: none, pick: none, at: ["r0"] },
+      Traffic { packets: 1_000_000_000 },
+    )
+  })
+
+  expect text.contains("Packets: 2,248,500, one each way")
 }
 
 test "landmarks that can't be had are refused" with scenarios {
