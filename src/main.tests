@@ -209,6 +209,36 @@ test "a packet for every pair doesn't fill memory" {
   expect text.contains("Packets: 2,248,500, one each way")
 }
 
+// Memory has to stay level whether the packets are random or for every pair, and whether each
+// destination has many of them or few. Even 16 bytes kept for each would be too much.
+test "no command's memory grows with its packets" {
+  set_time_limit(120s)
+  (part_count, part_size, packets) = each((1, 2000, 2_500_000), (250, 101, 2_525_000))
+  is_comparison = each(false, true)
+  links = List.filled_by(part_count, part => {
+    List.filled_by(part_size - 1, tip => "middle{part} tip{part}.{tip}").join(",")
+  })
+
+  network = network_of(links.join(","))
+  text = tasks.isolated(limits: tasks.Limits { memory: 32 << 20 }, () => {
+    if is_comparison {
+      comparison(
+        network,
+        Sweep { landmarks: [Size(part_count)], pick: [:hubs] },
+        Traffic { packets },
+      )
+    } else {
+      summary(
+        network,
+        Choice { landmarks: Size(part_count), pick: :hubs, at: [] },
+        Traffic { packets },
+      )
+    }
+  })
+
+  expect text.contains("Packets: {packets.with_commas()}, ")
+}
+
 test "landmarks that can't be had are refused" with scenarios {
   with_tool(() => {
     expect run_command("summary campus -k 19")
