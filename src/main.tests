@@ -195,6 +195,55 @@ test "with no landmarks, or nothing but landmarks, there are no detours" with sc
   })
 }
 
+test "the figures for every pair, and for random packets" with scenarios {
+  with_tool(() => {
+    grid = run_command("generate grid 36 --longest 5").stdout
+    expect run_command("summary - --at r7 --at r28 --packets 1000000000000", input: grid)
+      == printed("""
+        Network: 36 routers and 60 links
+        Landmarks: 2 (r7, r28)
+        Clusters: 5.8 routers on average, and 17 at most
+        Labels: 9 bits
+
+        Bits in a table     average  largest  all routers
+        Thorup-Zwick           94.2      184        3,392
+          header               44.0                 1,584
+          landmark entries      3.8                   136
+          cluster entries      46.4                 1,672
+        Full table             66.1       70        2,380
+        That saves nothing. It takes a larger network, or other landmarks, to come out ahead.
+
+        Packets: 1,260, one each way for every joined pair of routers. All arrived.
+        On a shortest path: 73.2%
+        Average length: 10.92, against 9.88 for shortest paths
+        Average stretch: 1.094
+        Worst stretch seen: 2.571, from r13 to r26 (18 against 7)
+        """)
+
+    expect run_command("summary - --at r7 --at r28 --packets 1000 --seed 3", input: grid)
+      == printed("""
+        Network: 36 routers and 60 links
+        Landmarks: 2 (r7, r28)
+        Clusters: 5.8 routers on average, and 17 at most
+        Labels: 9 bits
+
+        Bits in a table     average  largest  all routers
+        Thorup-Zwick           94.2      184        3,392
+          header               44.0                 1,584
+          landmark entries      3.8                   136
+          cluster entries      46.4                 1,672
+        Full table             66.1       70        2,380
+        That saves nothing. It takes a larger network, or other landmarks, to come out ahead.
+
+        Packets: 1,000, between random routers. All arrived.
+        On a shortest path: 71.5%
+        Average length: 10.67, against 9.52 for shortest paths
+        Average stretch: 1.110
+        Worst stretch seen: 2.571, from r13 to r26 (18 against 7)
+        """)
+  })
+}
+
 test "a packet for every pair doesn't fill memory" {
   set_time_limit(120s)
   network = star(1500)

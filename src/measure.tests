@@ -102,6 +102,37 @@ test "packets join two routers of one part, and know their distance" (seed: u32,
   expect count < pairs.size or Set.of(sent) == pairs
 }
 
+// The packets that a seed stands for, in the order that they're sent. A student's figures would
+// change with either.
+fn plain_packets(network: Network, count: Int, seed: Int) -> List<Packet> {
+  atlas = Atlas(network)
+  packets_to = routers(network).map(destination => {
+    routers(network).filter(source => source != destination).filter_map(source => {
+      Packet { source, destination, shortest: try atlas.distance(source, destination) }
+    })
+  })
+
+  pairs = packets_to.flat_map(group => group)
+  if pairs.size <= count { return pairs }
+
+  var rng = random.stream(seed, 1), sent = List<Packet>()
+  while sent.size < count {
+    part = network.part_of(pairs[rng.below(pairs.size)].destination)
+    choices = packets_to[part.first + rng.below(part.size())]
+    for _ in 0..min(count.isqrt(), count - sent.size) {
+      sent.push(choices[rng.below(choices.size)])
+    }
+  }
+
+  sent
+}
+
+test "the packets are the plain version's, in its order" (seed: u32, wanted: u16) {
+  (network, _) = tangle(seed)
+  count = 1 + Int(wanted) % 8000
+  expect packets(network, count, seed) == plain_packets(network, count, seed)
+}
+
 test "random packets reach each part in proportion to its pairs" {
   small = List.filled_by(299, i => "a{i} a{i + 1}")
   large = List.filled_by(599, i => "b{i} b{i + 1}")
