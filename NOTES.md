@@ -6,7 +6,7 @@
 - The spec doesn't say whether links have lengths. They may, and a link without one has length 1, so
   that a route's length is then its number of hops.
 - Should a run that's forecast to fill memory be refused? It warns and goes on. The warning is only
-  about tables, so a huge `--packets` or `generate` gets none.
+  about tables, so a huge `generate` gets none.
 - Should two spellings of one name, such as é as one character or as two, be one router? They're two.
 
 ## Rules that must always hold
@@ -18,6 +18,7 @@
 6. The same network, options and seed always give me the same output.
 7. With `--pick hubs`, no router that's left out has more links than one that's picked, and among
    equals none is favored for its place in the file.
+8. However many packets I ask for, each is really sent and counted, and they don't fill my memory.
 
 ## Other rules that a user would notice
 - A length is a whole number from 1 to 4,294,967,295.
@@ -37,6 +38,7 @@
 - A table's size includes its header. Labels are counted separately, at one size for the network.
 - Random packets share about √N destinations, so the worst stretch seen may not be the worst there is.
   All rows of `compare` use the same packets.
+- Of several packets with the worst stretch, the first that was sent is named.
 - Percentages are rounded down, so 100.0% means all.
 - If the tables are forecast to take 4 GB or more, a warning goes to standard error and the work goes
   on. The forecast is for the chosen landmarks, from a sample of 64 routers. `--pick balanced` may

@@ -78,8 +78,10 @@ here is the smallest plain one: a packed port for every destination, and nothing
 Every command but `generate` builds all the tables in memory. On four cores, `summary` takes 1 to 11
 seconds for a generated network of 200,000 routers. For a million it takes 15 seconds to 2 minutes,
 and up to 4 GB. Far fewer landmarks, or far more, take much more memory, and so do landmarks that
-stand close together. Each packet takes about 40 bytes too, so sending one for
-every pair of 20,000 routers needs 16 GB.
+stand close together.
+
+More packets cost time, and hardly any memory, since they're sent about 250,000 at a time. On a grid
+of 5,000 routers, `summary` sends one for every pair, 25 million in all, in about 20 seconds and 31 MB.
 
 ## What's proved, checked and tested
 **Proved,** for every network and every choice of landmarks
@@ -93,6 +95,9 @@ every pair of 20,000 routers needs 16 GB.
   landmark and a shortest way down (src/definitions.stet, src/scheme.stet).
 - The lengths that the searches find, and that routes are measured against, are those of the shortest
   paths (src/shortest.stet, src/measure.stet).
+- A report counts as many packets as were asked for, or as there are pairs if that's fewer, and every
+  one of them arrived (src/measure.stet). Working out the number of pairs, and which routers each
+  packet joins, are only tested.
 - A packed field reads back, and adding one keeps those before it. The function that sizes numbers and
   ports returns the fewest bits that will do, and no 64-bit word is wasted (src/bits.stet).
 - A table's bits are its header and its entries, and nothing more (src/routing_table.stet). The total
@@ -127,9 +132,11 @@ times the shortest length, or the program stops without a report.
   definitions (src/plain.tests), on generated networks.
 - That a packet with no path is dropped where it starts, and the shortest path that `trace` names.
 - The sizes of labels and full tables, the saving, the memory warning and the wording.
-- The averages, the share of packets on a shortest path, and which stretch is the worst.
+- The averages, the share of packets on a shortest path, and which stretch is the worst, and that
+  sending packets in batches changes none of them.
+- That memory doesn't grow with the number of packets.
 - Reading networks, merging repeated links, the options, picking landmarks and packets, the limit on
   a balanced cluster, and that a seed repeats a run.
 - A packet is sent between every two routers of generated networks, and of every one with four
   routers and lengths 1 or 2. test/large.sh runs each command on 90,000 routers, and slow/million.sh
-  on a million.
+  on a million. test/packets.sh sends 25 million packets.

@@ -1,9 +1,9 @@
 // Measures what a scheme saves in memory, and what it costs in detours.
 import parallel
-import random
+import random { Rng }
 import ./bits { width_for }
 import ./label
-import ./network { Network, Router }
+import ./network { Network, Router, is_split }
 import ./paths { distance, unreachable }
 import ./route
 import ./routing_table { Footprint }
@@ -119,49 +119,108 @@ pub fn pair_count(network: Network) -> Int {
   network.parts.sum(part => part.size() * (part.size() - 1))
 }
 
+// The packets for one destination. It stands for them without holding them.
+data Group {
+  destination: Router,
+  size: Size,
+  rng: Rng?,  // draws the sources, or is none if they're all the other routers in the part
+}
+
+// Packets are made and sent about this many at a time, so that more of them only cost more time.
+const packets_per_batch = 250_000
+
+// The first batch is kept, so that a usual run searches for each destination only once, however
+// many schemes it tries. The other batches are made again each time that they're sent.
+pub type Packets { first_batch: List<Packet>, later: List<Group>, batch_size: PacketCount }
+
+pub spec fn Packets.count(self) -> Int { @first_batch.size + total_size(@later) }
+
+pub spec fn Packets.are_for(self, network: Network) -> Bool { are_measured(network, @first_batch) }
+
+spec fn total_size(groups: [Group]) -> Int { groups.sum(group => group.size) }
+
 // Returns a packet for each pair of routers if `count` allows, or else `count` random ones. Those
 // share about √count destinations, because each destination costs a search of the network.
-pub fn packets(network: Network, count: PacketCount, seed: Int) -> List<Packet> {
-  claim are_measured(network, result)
+pub fn packets(
+  network: Network,
+  count: PacketCount,
+  seed: Int,
+  batch_size: PacketCount = packets_per_batch,
+) -> Packets {
+  claim result.are_for(network) and result.count() == min(count, pair_count(network))
 
-  groups = if pair_count(network) <= count {
+  var groups = if pair_count(network) <= count {
     every_pair(network)
   } else {
     random_pairs(network, count, seed)
   }
+
+  later = groups.split_off(groups_in_batch(groups, batch_size))
+  Packets { first_batch: measure_batch(network, groups), later, batch_size }
+}
+
+// How many of the groups it takes to fill a batch. A group is never split, but it has fewer packets
+// than the network has routers.
+fn groups_in_batch(groups: [Group], batch_size: PacketCount) -> Size {
+  var taken = 0, size = 0
+  while taken < groups.size and size < batch_size {
+    size += groups[taken].size
+    taken += 1
+  }
+
+  taken
+}
+
+fn measure_batch(network: Network, groups: [Group]) -> List<Packet> {
+  claim are_measured(network, result) and result.size == total_size(groups)
 
   measured = parallel.map(groups, group => measure_group(network, group))
   measured.flat_map(group => group)
 }
 
 fn measure_group(network: Network, group: Group) -> List<Packet> {
-  claim are_measured(network, result)
+  claim are_measured(network, result) and result.size == group.size
 
   distances = shortest.distances_to(network, group.destination)
-  group.sources.map(source => Packet {
+  sources(network, group).map(source => Packet {
     source,
     destination: group.destination,
     shortest: distances.from(source),
   })
 }
 
-data Group { destination: Router, sources: List<Router> }
+fn sources(network: Network, group: Group) -> List<Router> {
+  var rng = group.rng
+    else return List.filled_by(group.size, i => other_router(network, group.destination, i))
+
+  others = network.part_of(group.destination).size() - 1
+  List.filled_by(group.size, _ => other_router(network, group.destination, rng.below(others)))
+}
 
 fn every_pair(network: Network) -> List<Group> {
-  List.filled_by(network.size(), number => {
-    destination = Router(number)
-    Group {
-      destination,
-      sources: List.filled_by(
-        network.part_of(destination).size() - 1,
-        i => other_router(network, destination, i),
-      ),
+  claim total_size(result) == pair_count(network)
+
+  var groups = List<Group>()
+  proof unfold is_split(network.parts, network.size())
+  for done, part in network.parts {
+    invariant total_size(groups)
+      == network.parts[..done].sum(each => each.size() * (each.size() - 1))
+
+    spec before = total_size(groups)
+    for number in part.first..part.end {
+      invariant total_size(groups) == before + (number - part.first) * (part.size() - 1)
+
+      groups.push(Group { destination: Router(number), size: part.size() - 1, rng: none })
     }
-  })
+  }
+
+  groups
 }
 
 // Each pair is equally likely, so a part is drawn in proportion to its number of pairs.
 fn random_pairs(network: Network, count: PacketCount, seed: Int) -> List<Group> {
+  claim total_size(result) == count
+
   var pairs_so_far = List<Int>(), total = 0
   for part in network.parts {
     total += part.size() * (part.size() - 1)
@@ -169,17 +228,18 @@ fn random_pairs(network: Network, count: PacketCount, seed: Int) -> List<Group> 
   }
 
   // The landmarks use the seed's main stream, and the packets shouldn't favor them.
-  var rng = random.stream(seed, 1), groups = List<Group>()
+  var rng = random.stream(seed, 1), groups = List<Group>(), left: Int = count
   group_size = count.isqrt()
-  for start in 0..count by group_size {
+  while left > 0 {
     ticket = rng.below(total)
     part = network.parts[pairs_so_far.partition_point(pairs => pairs <= ticket)]
     destination = Router(part.first + rng.below(part.size()))
-    sources = List.filled_by(
-      min(group_size, count - start),
-      _ => other_router(network, destination, rng.below(part.size() - 1)),
-    )
-    groups.push(Group { destination, sources })
+    size = min(group_size, left)
+    groups.push(Group { destination, size, rng })
+    left -= size
+
+    // The next group's draws come after those that `sources` will make for this one.
+    for _ in 0..size { _ = rng.below(part.size() - 1) }
   }
 
   groups
@@ -205,35 +265,76 @@ pub data Detours {
   worst: Trip,
 }
 
-pub fn detours(network: Network, scheme: Scheme, packets: [Packet]) -> Detours {
-  require not packets.is_empty()
-  proved require scheme.is_for(network) and are_measured(network, packets)
+pub fn detours(network: Network, scheme: Scheme, packets: Packets) -> Detours {
+  proved require scheme.is_for(network) and packets.are_for(network)
 
   // These are why a report may say "All arrived."
-  claim result.packet_count == packets.size
-  claim every packet in packets {
+  claim result.packet_count == packets.count()
+  claim every packet in packets.first_batch {
     taken = route.follow(network, scheme, packet.source, packet.destination)
     taken.has_arrived and taken.length <= 3 * packet.shortest
   }
 
-  trips = parallel.map(packets, packet => {
+  claim every group in packets.later {
+    every packet in measure_group(network, group) {
+      taken = route.follow(network, scheme, packet.source, packet.destination)
+      taken.has_arrived and taken.length <= 3 * packet.shortest
+    }
+  }
+
+  var tally = Tally {}, done = 0
+  tally.send(network, scheme, packets.first_batch)
+  while done < packets.later.size {
+    end = done + groups_in_batch(packets.later[done..], packets.batch_size)
+    tally.send(network, scheme, measure_batch(network, packets.later[done..end]))
+    done = end
+  }
+
+  Detours {
+    packet_count: tally.count,
+    on_shortest_path: tally.on_shortest_path,
+    mean_length: tally.lengths / F64(tally.count),
+    mean_shortest: tally.shortest_lengths / F64(tally.count),
+    mean_stretch: tally.stretches / F64(tally.count),
+    worst: tally.worst else panic("there's at least one packet"),
+  }
+}
+
+// Running totals for the packets that have been sent.
+data Tally {
+  count: Int = 0,
+  on_shortest_path: Int = 0,
+  lengths: F64 = 0.0,
+  shortest_lengths: F64 = 0.0,
+  stretches: F64 = 0.0,
+  worst: Trip? = none,
+}
+
+fn Tally.send(edit self, network: Network, scheme: Scheme, batch: [Packet]) {
+  proved require scheme.is_for(network) and are_measured(network, batch)
+  claim @count == old @count + batch.size
+  claim every packet in batch {
+    taken = route.follow(network, scheme, packet.source, packet.destination)
+    taken.has_arrived and taken.length <= 3 * packet.shortest
+  }
+
+  trips = parallel.map(batch, packet => {
     taken = route.follow(network, scheme, packet.source, packet.destination)
     taken.check_promise(packet.shortest)
     Trip { packet, length: taken.length }
   })
 
-  Detours {
-    packet_count: trips.size,
-    on_shortest_path: trips.count(trip => trip.length == trip.packet.shortest),
-    mean_length: mean(trips, trip => F64(trip.length)),
-    mean_shortest: mean(trips, trip => F64(trip.packet.shortest)),
-    mean_stretch: mean(trips, trip => trip.stretch()),
-    worst: trips.max_by(trip => trip.stretch()) else panic("there's at least one packet"),
-  }
+  // Trips are added one by one, in order, so that where a batch ends can't change how a sum is
+  // rounded, or which of several equally bad trips is named.
+  for trip in trips { @add(trip) }
 }
 
-fn mean(trips: [Trip], value: fn(Trip) -> F64) -> F64 {
-  var total = 0.0
-  for trip in trips { total += value(trip) }
-  total / F64(trips.size)
+fn Tally.add(edit self, trip: Trip) {
+  @count += 1
+  if trip.length == trip.packet.shortest { @on_shortest_path += 1 }
+  @lengths += F64(trip.length)
+  @shortest_lengths += F64(trip.packet.shortest)
+  @stretches += trip.stretch()
+  if @worst is some(worst) and worst.stretch() >= trip.stretch() { return }
+  @worst = trip
 }

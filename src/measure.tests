@@ -1,6 +1,12 @@
 import ./panics { panic_message }
 import ./plain { Atlas, bits_to_number }
-import ./samples { End, Wire, network_of, rising, routers, tangle, wired }
+import ./samples { End, Wire, network_of, rising, routers, star, tangle, wired }
+
+// Every packet, in the order that they're sent.
+fn listed(network: Network, count: PacketCount, seed: Int) -> List<Packet> {
+  all = packets(network, count, seed)
+  all.first_batch + measure_batch(network, all.later)
+}
 
 test "a triangle, worked by hand" {
   network = network_of("from mark 2, from to 1, to mark 1")
@@ -97,7 +103,7 @@ test "packets join two routers of one part, and know their distance" (seed: u32,
   }
 
   count = 1 + Int(wanted) % 8000
-  sent = packets(network, count, seed)
+  sent = listed(network, count, seed)
   expect sent.size == min(count, pairs.size) and sent.all(packet => pairs.has(packet))
   expect count < pairs.size or Set.of(sent) == pairs
 }
@@ -130,35 +136,42 @@ fn plain_packets(network: Network, count: Int, seed: Int) -> List<Packet> {
 test "the packets are the plain version's, in its order" (seed: u32, wanted: u16) {
   (network, _) = tangle(seed)
   count = 1 + Int(wanted) % 8000
-  expect packets(network, count, seed) == plain_packets(network, count, seed)
+  expect listed(network, count, seed) == plain_packets(network, count, seed)
 }
 
 test "random packets reach each part in proportion to its pairs" {
   small = List.filled_by(299, i => "a{i} a{i + 1}")
   large = List.filled_by(599, i => "b{i} b{i + 1}")
   network = network_of((small + ["alone alone"] + large).join(","))
-  in_small = packets(network, 250_000, 1).count(packet => packet.destination < 300)
+  in_small = listed(network, 250_000, 1).count(packet => packet.destination < 300)
   expect 40_000 < in_small < 60_000
 }
 
-test "the figures for detours are those of every packet's route" (seed: u32) {
+test "the figures for detours are those of every packet's route, in batches of any size" (
+  seed: u32,
+  wanted: u16,
+  size: u8,
+) {
   (network, landmarks) = tangle(seed)
   scheme = Scheme(network, landmarks)
-  sent = packets(network, 10_000, 1)
+  count = each(10_000, 1 + Int(wanted) % 2000)
+  sent = plain_packets(network, count, seed)
   if sent.is_empty() { return }
 
-  var direct = 0, lengths = 0, shortest = 0, stretches = 0.0, worst = 1.0
+  var direct = 0, lengths = 0, shortest = 0, stretches = 0.0, trips = List<Trip>()
   for packet in sent {
     length = route.follow(network, scheme, packet.source, packet.destination).length
     if length == packet.shortest { direct += 1 }
     lengths += length
     shortest += packet.shortest
     stretches += F64(length) / F64(packet.shortest)
-    worst = max(worst, F64(length) / F64(packet.shortest))
+    trips.push(Trip { packet, length })
   }
 
-  found = detours(network, scheme, sent)
-  expect found.on_shortest_path == direct and found.worst.stretch() == worst
+  batch_size = each(1 + Int(size), packets_per_batch)
+  found = detours(network, scheme, packets(network, count, seed, batch_size))
+  expect found.packet_count == sent.size and found.on_shortest_path == direct
+  expect found.worst == trips.max_by(trip => F64(trip.length) / F64(trip.packet.shortest))
   expect found.mean_length == F64(lengths) / F64(sent.size)
   expect found.mean_shortest == F64(shortest) / F64(sent.size)
   expect found.mean_stretch == stretches / F64(sent.size)
@@ -177,13 +190,26 @@ test "one lost packet or long detour, anywhere among the packets, stops the meas
 
   var sent = packets(network, 4, 1)
   expect panic_message(() => { _ = detours(network, scheme, sent) }) is none
-  sent.insert(each(0..=4), bad)
+  sent.first_batch.insert(each(0..=4), bad)
   expect panic_message(() => { _ = detours(network, scheme, sent) }) == message
+}
+
+// The tables are for a network whose routers have the same numbers, but where y and z aren't
+// joined.
+test "a lost packet stops the measurement, whichever batch it's in" {
+  network = network_of("a b, x y, y z")
+  scheme = Scheme(network_of("a b, x y, z z"), [])
+  sent = packets(network, 8, 1, each(1..=8))
+  expect panic_message(() => { _ = detours(network, scheme, sent) }) == "a packet was lost"
+}
+
+test "the default number of packets needs no search but those for the first batch" {
+  expect packets(star(500), 10_000, 1).later.is_empty()
 }
 
 test "random packets start and end at every router about equally often" {
   network = network_of("a b, b c, x y, y z, z w")
-  sent = List.filled_by(2000, seed => packets(network, 1, seed)[0])
+  sent = List.filled_by(2000, seed => listed(network, 1, seed)[0])
   for router in routers(network) {
     // Of the 18 pairs, a router is at each end of one for every other router in its part.
     fair_share = 2000 * (network.part_of(router).size() - 1) / 18
