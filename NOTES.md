@@ -1,13 +1,7 @@
 # Notes
 
 ## Open questions
-- The spec promises delivery only in a connected network. A network in several parts is accepted,
-  the promises hold within each part, and a packet for another part is dropped where it starts.
-- The spec doesn't say whether links have lengths. They may, and a link without one has length 1, so
-  that a route's length is then its number of hops.
-- Should a run that's forecast to fill memory be refused? It warns and goes on. The warning is only
-  about tables, so a huge `generate` gets none.
-- Should two spellings of one name, such as é as one character or as two, be one router? They're two.
+None.
 
 ## Rules that must always hold
 1. Every packet arrives, if any path joins its two routers.
@@ -21,9 +15,15 @@
 8. However many packets I ask for, each is really sent and counted, and they don't fill my memory.
 
 ## Other rules that a user would notice
+- A network in several parts is accepted. The promises hold within each part, and a packet for another
+  part is dropped where it starts.
+- A link may have a length. One without has length 1, so that a route's length is then its number of
+  hops.
 - A length is a whole number from 1 to 4,294,967,295.
 - A name is any printable UTF-8 word that doesn't start with `#`. Case matters. It may hold
   a zero-width joiner or non-joiner, but no other format character or special space.
+- Names are matched exactly, so two Unicode spellings of one, such as é as one character or as two,
+  are two routers.
 - A line ends with LF or CR LF. One with another kind of line break inside it is refused.
 - Of several links between two routers, only the shortest counts. A link from a router to itself
   adds the router and no link. A network with no links is refused.
@@ -42,5 +42,8 @@
 - Percentages are rounded down, so 100.0% means all.
 - If the tables are forecast to take 4 GB or more, a warning goes to standard error and the work goes
   on. The forecast is for the chosen landmarks, from a sample of 64 routers. `--pick balanced` may
-  warn twice: for the landmarks that it starts from, and for those that it ends with.
+  warn twice: for the landmarks that it starts from, and for those that it ends with. `generate` never
+  warns.
+- Two shapes are slow, and aren't worth more code: a very long line, and two hubs that each link to
+  all routers.
 - A closed output pipe, as with `| head`, ends the program quietly with 141.

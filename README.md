@@ -78,7 +78,8 @@ here is the smallest plain one: a packed port for every destination, and nothing
 Every command but `generate` builds all the tables in memory. On four cores, `summary` takes 1 to 11
 seconds for a generated network of 200,000 routers. For a million it takes 15 seconds to 2 minutes,
 and up to 4 GB. Far fewer landmarks, or far more, take much more memory, and so do landmarks that
-stand close together.
+stand close together. Two shapes are much slower than their size suggests: a very long line, and two
+hubs that each link to all routers.
 
 More packets cost time, and hardly any memory, since they're sent about 250,000 at a time. On a grid
 of 5,000 routers, `summary` sends one for every pair, 25 million in all, in about 20 seconds and 31 MB.

@@ -39,6 +39,32 @@ test "lines that end in a bare CR aren't taken for one line" with scenarios {
   })
 }
 
+test "two Unicode spellings of a name are two routers" with scenarios {
+  with_tool(() => {
+    expect run_command("summary - --at hall", input: "caf\u{e9} hall\nhall cafe\u{301}\n")
+      == printed("""
+        Network: 3 routers and 2 links
+        Landmarks: 1 (hall)
+        Clusters: 0.0 routers on average, and 0 at most
+        Labels: 3 bits
+
+        Bits in a table     average  largest  all routers
+        Thorup-Zwick           24.3       25           73
+          header               24.0                    72
+          landmark entries      0.3                     1
+          cluster entries       0.0                     0
+        Full table              0.7        2            2
+        That saves nothing. It takes a larger network, or other landmarks, to come out ahead.
+
+        Packets: 6, one each way for every joined pair of routers. All arrived.
+        On a shortest path: 100.0%
+        Average length: 1.33, against 1.33 for shortest paths
+        Average stretch: 1.000
+        Worst stretch seen: 1.000, from hall to café (1 against 1)
+        """)
+  })
+}
+
 test "generate" with scenarios {
   with_tool(() => {
     expect run_command("generate grid 4")
