@@ -231,7 +231,6 @@ proof fn path_goes_on(
   require path.origin == mark.origin, path.distance == mark.distance + link.length
   claim is_path(network, sources, link.to, path)
 
-  paths.link_joins_its_ends(network, router, link)
   first = network.rows()[sources[source_in(mark.origin)]][port_in(mark.origin)]
   paths.triangle(network, first.to, router, link.to)
 }
