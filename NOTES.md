@@ -13,6 +13,10 @@ None.
 7. With `--pick hubs`, no router that's left out has more links than one that's picked, and among
    equals none is favored for its place in the file.
 8. However many packets I ask for, each is really sent and counted, and they don't fill my memory.
+9. `change` counts every route whose length changes, and no other, with the lengths that `trace` gives
+   before and after.
+10. A list from `landmarks`, read back on the same network, gives me the same tables and routes.
+11. Whatever I add or drop, every packet with a path arrives within three times the shortest.
 
 ## Other rules that a user would notice
 - A network in several parts is accepted. The promises hold within each part, and a packet for another
@@ -33,6 +37,17 @@ None.
   port. A router that's exactly as far from a destination as its landmark is has no entry for it.
 - Where all routers have the same number of links, `hubs` picks just what `random` does for the same
   count and seed. Where there's no tie to break, the seed doesn't change the hubs.
+- A landmark file's comments, blank lines, line ends and names are as in a network. A fault in one is
+  given with the file's name as typed, even `-`, and the line's number.
+- A router that's named twice, by `--at`, a file, `--add` or `--drop`, counts once. A file with no names
+  adds none, so alone it means no landmarks, and that's the file that `landmarks` prints for none.
+- A second `--at-file` is refused, except by `compare`. So is a second input from `-`.
+- `--add` and `--drop` are both judged against the starting set, so their order doesn't matter, and
+  giving one router to both is refused.
+- Gaining or losing a nearest landmark counts as having another. The same landmark under a new number
+  doesn't.
+- Of several routes with the greatest difference, `change` names the one with the lowest destination
+  number, and then the lowest source number.
 - `-k 0` is allowed. Where a part of the network has no landmark, its clusters hold the whole part.
 - Both kinds of table have entries only for their own part of the network.
 - A table's size includes its header. Labels are counted separately, at one size for the network.
@@ -42,8 +57,10 @@ None.
 - Percentages are rounded down, so 100.0% means all.
 - If the tables are forecast to take 4 GB or more, a warning goes to standard error and the work goes
   on. The forecast is for the chosen landmarks, from a sample of 64 routers. `--pick balanced` may
-  warn twice: for the landmarks that it starts from, and for those that it ends with. `generate` never
-  warns.
+  warn twice: for the landmarks that it starts from, and for those that it ends with. With `--add` or
+  `--drop`, the warning is only for the changed set. `change`, like `compare`, holds one set of tables
+  at a time, so it warns for each set by itself, and not for their sum. `generate` and `landmarks`
+  build no tables, and never warn.
 - Two shapes are slow, and aren't worth more code: a very long line, and two hubs that each link to
   all routers.
 - A closed output pipe, as with `| head`, ends the program quietly with 141.
