@@ -17,6 +17,9 @@ pub fn counts_to_compare(network: Network) -> List<Size> {
   counts.filter(count => 1 <= count <= network.size())
 }
 
+// Returns each of the routers once, in rising order, which is how landmarks are numbered.
+pub fn in_order(routers: [Router]) -> List<Router> { Set.of(routers).keys().sorted() }
+
 // Returns `count` routers in rising order. The balanced method may return more.
 pub fn pick(network: Network, method: Method, count: Size, seed: Int) -> List<Router> {
   require count <= network.size()

@@ -7,6 +7,7 @@ pub table Problem | message: Str {
   not_utf8        | "it isn't UTF-8"
   bad_line_break  | "it has a line break that isn't LF or CR LF"
   not_a_link      | "expected two routers, and perhaps a length"
+  not_one_name    | "expected one router's name"
   bad_name        | "a router's name has a character that isn't printable"
   bad_length      | "a length has to be a whole number from 1 to 4,294,967,295"
 }
@@ -31,7 +32,8 @@ pub fn LinkList.network(self) -> Network { Network(@positions.keys(), @cables) }
 // An editor may start a new line at any of these, so a comment that ran past one would hide links.
 const other_line_breaks: [Str] = ["\r", "\u{b}", "\u{c}", "\u{85}", "\u{2028}", "\u{2029}"]
 
-fn LinkList.add_link(edit self, line: [u8]) fails Problem {
+// The words before any comment.
+pub fn words_on(line: [u8]) -> List<Str> fails Problem {
   if other_line_breaks.any(mark => line.trim().contains(mark)) { fail Problem.bad_line_break }
 
   var words = List<Str>()
@@ -40,6 +42,11 @@ fn LinkList.add_link(edit self, line: [u8]) fails Problem {
     words.push(word.utf8() else fail Problem.not_utf8)
   }
 
+  words
+}
+
+fn LinkList.add_link(edit self, line: [u8]) fails Problem {
+  words = words_on(line)
   length = match words {
     [] => return
     [_, _] => Length(1)
@@ -57,13 +64,16 @@ fn parse_length(digits: Str) -> Length? { Length.of(try digits.parse_digits(10))
 // Adds the router if it's new.
 fn LinkList.position(edit self, name: Str) -> Router fails Problem {
   if @positions.get(name) is some(known) { return known }
-  for char in name.chars {
-    if not is_fit_for_a_name(char) { fail Problem.bad_name }
-  }
-
+  check_name(name)
   position = Router(@positions.size)
   @positions[name] = position
   position
+}
+
+pub fn check_name(name: Str) fails Problem {
+  for char in name.chars {
+    if not is_fit_for_a_name(char) { fail Problem.bad_name }
+  }
 }
 
 // This keeps out a terminal's commands, and spaces and marks that would make a different router of

@@ -3,6 +3,7 @@ import cli
 import io
 import system
 import ./generate { RouterCount, Shape }
+import ./landmark_list { BadLandmark, LandmarkList }
 import ./landmarks { Method }
 import ./link_list { BadLine, LinkList }
 import ./measure { PacketCount }
@@ -27,11 +28,14 @@ data Choice {
   landmarks: Size?,  // how many landmarks to pick, by default the root of the router count
   // how to pick them, by default balanced, which may add more
   pick: Method?,
-  at: List<Text>,  // make this router a landmark, in place of picking any
-  seed: Int = 1,   // another seed makes other random choices
+  at: List<Text>,                   // make this router a landmark, in place of picking any
+  at_file: cli.FileOrDash? = none,  // do that for each router in this file, one on each line
+  seed: Int = 1,                    // another seed makes other random choices
 }
   where at.is_empty() or (landmarks is none and pick is none),
-    "--at can't go with --landmarks or --pick"
+    "--at can't go with --landmarks or --pick",
+    at_file is none or (landmarks is none and pick is none),
+    "--at-file can't go with --landmarks or --pick"
 
 data Sweep {
   landmarks: List<Size>,  // a number of landmarks to try, by default a range of them
@@ -53,7 +57,7 @@ data Blueprint {
 Command is cli.Cli
 
 Choice is cli.Cli {
-  landmarks as "-k --landmarks", pick as "--pick", at as "--at ROUTER"
+  landmarks as "-k --landmarks", pick as "--pick", at as "--at ROUTER", at_file as "--at-file FILE"
 }
 
 Sweep is cli.Cli { landmarks as "-k --landmarks", pick as "--pick" }
@@ -62,6 +66,32 @@ Blueprint is cli.Cli { shape as "SHAPE", routers as "ROUTERS" }
 
 // Input that the user has to mend.
 type Refusal { message: Text }
+
+// Whichever input came second would find standard input empty.
+fn check_inputs(files: [cli.FileOrDash]) fails Refusal {
+  if files.count(file => file.file() is none) > 1 {
+    fail Refusal { message: "only one input can be -, for standard input" }
+  }
+}
+
+// cli keeps only the last of several files, which would silently lose the others' landmarks. A List
+// would show them all, but the help would then say that the option can be repeated.
+fn check_one_landmark_file() fails Refusal {
+  args = Env.args()
+  options = args[..args.find_where(arg => arg == "--") else args.size]
+  if options.count(arg => arg.cut('=').0 == "--at-file") > 1 {
+    fail Refusal { message: "--at-file can only be given once, except to compare" }
+  }
+}
+
+fn read_network_for(choice: Choice, file: cli.FileOrDash) -> Network fails Refusal {
+  if choice.at_file is some(landmark_file) {
+    check_one_landmark_file()
+    check_inputs([file, landmark_file])
+  }
+
+  read_network(file)
+}
 
 fn read_network(file: cli.FileOrDash) -> Network fails Refusal {
   var list = LinkList()
@@ -77,6 +107,20 @@ fn read_network(file: cli.FileOrDash) -> Network fails Refusal {
   network = list.network()
   if network.link_count() == 0 { fail Refusal { message: "the network has no links" } }
   network
+}
+
+fn read_landmarks(network: Network, file: cli.FileOrDash) -> List<Router> fails Refusal {
+  var list = LandmarkList(network)
+  io.reader_or_stdin(file.path()).each_line(line => list.add_line(line)) catch e {
+    message = match e {
+      BadLandmark(bad) => "{file.text()}: line {bad.line_number}: {bad.message}"
+      io.Error(reason) => "{reason}"
+    }
+
+    fail Refusal { message }
+  }
+
+  list.routers
 }
 
 fn find_router(network: Network, name: Str) -> Router fails Refusal {
@@ -110,8 +154,10 @@ fn pick_and_warn(network: Network, method: Method, count: Size, seed: Int) -> Li
 fn build_scheme(network: Network, choice: Choice) -> Scheme fails Refusal {
   claim if succeeds { result.is_for(network) }
 
-  if not choice.at.is_empty() {
-    named = Set.of(choice.at.map(name => find_router(network, name))).keys().sorted()
+  if not choice.at.is_empty() or choice.at_file is not none {
+    var listed = choice.at.map(name => find_router(network, name))
+    if choice.at_file is some(file) { listed.append(read_landmarks(network, file)) }
+    named = landmarks.in_order(listed)
     warn_if_costly(network, named)
     return Scheme(network, named)
   }
@@ -179,11 +225,14 @@ fn print_trace(network: Network, from: Str, to: Str, choice: Choice) -> u8 {
 
 fn run(command: Command) -> u8 {
   match command {
-    :summary(file, choice, traffic) => io.write_stdout(summary(read_network(file), choice, traffic))
+    :summary(file, choice, traffic) =>
+      io.write_stdout(summary(read_network_for(choice, file), choice, traffic))
     :compare(file, sweep, traffic) =>
       io.write_stdout(comparison(read_network(file), sweep, traffic))
-    :trace(file, from, to, choice) => return print_trace(read_network(file), from, to, choice)
-    :table(file, name, choice) => io.write_stdout(router_table(read_network(file), name, choice))
+    :trace(file, from, to, choice) =>
+      return print_trace(read_network_for(choice, file), from, to, choice)
+    :table(file, name, choice) =>
+      io.write_stdout(router_table(read_network_for(choice, file), name, choice))
     :generate(plan) => {
       cables = generate.cables(plan.shape, plan.routers, plan.longest, plan.seed)
       io.write_stdout(generate.link_list(cables))

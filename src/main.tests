@@ -1,10 +1,19 @@
 // These tests run the real main on a simulated machine.
 import tasks
-import server/scenarios { CommandResult, run_command, start_command }
+import server/scenarios { CommandResult, run_command, start_command, write_file }
 import ./samples { network_of, star }
 
 const campus: [u8] = embed "../networks/campus.txt"
-const files: [(Str, [u8])] = [("split", "a b\nb c\nx y\n"), ("campus", campus)]
+
+const three =
+  "north # nearest to 7 routers\neast # nearest to 5 routers\nsouth # nearest to 6 routers\n"
+
+const files: [(Str, [u8])] = [
+  ("split", "a b\nb c\nx y\n"),
+  ("campus", campus),
+  ("three.txt", three),
+  ("none.txt", "# no landmarks\n"),
+]
 
 fn with_tool(scene: fn()) { scenarios.run(main, autostart: false, files: files, scene) }
 
@@ -460,5 +469,61 @@ test "a reader that goes away ends the tool with 141" with scenarios {
     process = start_command("summary campus")
     process.close_output()
     expect process.wait_for_exit(1m) == 141
+  })
+}
+
+test "a file names landmarks as --at does, and combines with it" with scenarios {
+  command = each("summary campus", "trace campus chem math", "table campus library")
+  with_tool(() => {
+    named = run_command("{command} --at north --at south --at east")
+    expect named.exit_code == 0 and run_command("{command} --at-file three.txt") == named
+    expect run_command(
+      "{command} --at-file - --at east --at south",
+      input: "\u{feff}south\r\nnorth\nsouth",
+    ) == named
+  })
+}
+
+test "a file with no names adds no landmarks" with scenarios {
+  with_tool(() => {
+    expect run_command("summary campus --at-file none.txt") == run_command("summary campus -k 0")
+    expect run_command("summary campus --at-file none.txt --at gym")
+      == run_command("summary campus --at gym")
+  })
+}
+
+test "a fault in a landmark file is refused, with the file's name and the line" with scenarios {
+  with_tool(() => {
+    write_file("set.txt", "a\n\nnowhere\n")
+    expect run_command("summary - --at-file set.txt", input: "a b\nb c\nb d\n")
+      == refused("set.txt: line 3: the network has no router named nowhere")
+    expect run_command("summary split --at-file -", input: "a\nb c\n")
+      == refused("-: line 2: expected one router's name")
+    expect run_command("summary split --at-file x") == refused("\"x\": no such file or folder")
+  })
+}
+
+test "a landmark file is given once, and not with a way of picking" with scenarios {
+  command = each("summary campus", "trace campus chem math", "table campus library")
+  with_tool(() => {
+    expect run_command("{command} --at-file none.txt {each("-k 2", "--pick hubs")}")
+      == refused("--at-file can't go with --landmarks or --pick (see --help)")
+    expect run_command("{command} --at-file three.txt --at-file{each(" ", "=")}none.txt")
+      == refused("--at-file can only be given once, except to compare")
+  })
+}
+
+test "only one input can be standard input" with scenarios {
+  with_tool(() => {
+    expect run_command("{each("summary -", "trace - a b", "table - a")} --at-file -", input: "a b")
+      == refused("only one input can be -, for standard input")
+  })
+}
+
+test "a router may be named like the option" with scenarios {
+  with_tool(() => {
+    write_file("odd", "--at-file b\n")
+    expect run_command("table odd --at-file none.txt --at=--at-file -- --at-file").stdout
+      .starts_with("Label of --at-file: router 0, landmark 0 (itself)")
   })
 }

@@ -1,0 +1,35 @@
+// Reads lines that are separated by commas.
+fn routers_in(lines: [u8]) -> List<Router> {
+  var list = LandmarkList(Network(["a", "b", "café", "r#2"], []))
+  for line in lines.split(',') { list.add_line(line) }
+  list.routers
+}
+
+fn fault(message: Str) -> BadLandmark { BadLandmark { line_number: 3, message } }
+
+fn fault_in(line: [u8]) -> BadLandmark? {
+  _ = routers_in(concat(["a,# b,", line])) catch bad { return bad }
+  none
+}
+
+test "comments, blank lines, tabs and any printable names" {
+  expect routers_in("# a set,, \t,\tr#2 # a b\r,café,a #b") == [3, 2, 0]
+  expect routers_in(each("", "# none")) == []
+}
+
+test "a line that isn't one router's name is refused, by its number" {
+  expect fault_in(each("a b", "a a", "a b 1")) == fault("expected one router's name")
+  expect fault_in("A") == fault("the network has no router named A")
+  expect fault_in("a#b") == fault("the network has no router named a#b")
+}
+
+test "what a network can't have on a line, a set can't either" {
+  expect fault_in(each("a\rb", "a # note\u{2028}b")) == fault(Problem.bad_line_break.message)
+  expect fault_in(each("a\u{200b}", "\u{1b}a")) == fault(Problem.bad_name.message)
+  expect fault_in(['a', 0xff]) == fault(Problem.not_utf8.message)
+}
+
+test "no bytes make the reader panic" (lines: List<u8>) {
+  routers = routers_in(lines) catch _ { return }
+  expect routers.all(router => router < 4)
+}
