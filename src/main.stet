@@ -22,6 +22,7 @@ type Command =
   | compare(network: cli.FileOrDash, Sweep, Traffic)  // do that for several choices of landmarks
   | trace(network: cli.FileOrDash, from: Text, to: Text, Choice)  // follow one packet, hop by hop
   | table(network: cli.FileOrDash, router: Text, Choice)  // print one router's label and table
+  | landmarks(network: cli.FileOrDash, Choice)  // list the landmarks, as --at-file reads them
   | generate(Blueprint)  // print a made-up network, whose SHAPE is grid or internet
 
 data Choice {
@@ -36,6 +37,10 @@ data Choice {
     "--at can't go with --landmarks or --pick",
     at_file is none or (landmarks is none and pick is none),
     "--at-file can't go with --landmarks or --pick"
+
+fn Choice.is_named(self) -> Bool { not @at.is_empty() or @at_file is not none }
+
+fn Choice.method(self) -> Method { @pick else :balanced }
 
 data Sweep {
   landmarks: List<Size>,  // a number of landmarks to try, by default a range of them
@@ -151,20 +156,33 @@ fn pick_and_warn(network: Network, method: Method, count: Size, seed: Int) -> Li
   picked
 }
 
+fn count_to_pick(network: Network, choice: Choice) -> Size fails Refusal {
+  count = choice.landmarks else landmarks.usual_count(network)
+  check_landmark_count(network, count)
+  count
+}
+
+fn starting_set(network: Network, choice: Choice) -> List<Router> fails Refusal {
+  if not choice.is_named() {
+    return landmarks.pick(network, choice.method(), count_to_pick(network, choice), choice.seed)
+  }
+
+  var named = choice.at.map(name => find_router(network, name))
+  if choice.at_file is some(file) { named.append(read_landmarks(network, file)) }
+  landmarks.in_order(named)
+}
+
 fn build_scheme(network: Network, choice: Choice) -> Scheme fails Refusal {
   claim if succeeds { result.is_for(network) }
 
-  if not choice.at.is_empty() or choice.at_file is not none {
-    var listed = choice.at.map(name => find_router(network, name))
-    if choice.at_file is some(file) { listed.append(read_landmarks(network, file)) }
-    named = landmarks.in_order(listed)
-    warn_if_costly(network, named)
-    return Scheme(network, named)
+  if not choice.is_named() {
+    count = count_to_pick(network, choice)
+    return Scheme(network, pick_and_warn(network, choice.method(), count, choice.seed))
   }
 
-  count = choice.landmarks else landmarks.usual_count(network)
-  check_landmark_count(network, count)
-  Scheme(network, pick_and_warn(network, choice.pick else :balanced, count, choice.seed))
+  chosen = starting_set(network, choice)
+  warn_if_costly(network, chosen)
+  Scheme(network, chosen)
 }
 
 fn summary(network: Network, choice: Choice, traffic: Traffic) -> Text {
@@ -233,6 +251,10 @@ fn run(command: Command) -> u8 {
       return print_trace(read_network_for(choice, file), from, to, choice)
     :table(file, name, choice) =>
       io.write_stdout(router_table(read_network_for(choice, file), name, choice))
+    :landmarks(file, choice) => {
+      network = read_network_for(choice, file)
+      io.write_stdout(report.landmark_file(network, starting_set(network, choice)))
+    }
     :generate(plan) => {
       cables = generate.cables(plan.shape, plan.routers, plan.longest, plan.seed)
       io.write_stdout(generate.link_list(cables))

@@ -504,7 +504,7 @@ test "a fault in a landmark file is refused, with the file's name and the line" 
 }
 
 test "a landmark file is given once, and not with a way of picking" with scenarios {
-  command = each("summary campus", "trace campus chem math", "table campus library")
+  command = each("summary campus", "trace campus chem math", "table campus gym", "landmarks campus")
   with_tool(() => {
     expect run_command("{command} --at-file none.txt {each("-k 2", "--pick hubs")}")
       == refused("--at-file can't go with --landmarks or --pick (see --help)")
@@ -515,7 +515,8 @@ test "a landmark file is given once, and not with a way of picking" with scenari
 
 test "only one input can be standard input" with scenarios {
   with_tool(() => {
-    expect run_command("{each("summary -", "trace - a b", "table - a")} --at-file -", input: "a b")
+    command = each("summary -", "trace - a b", "table - a", "landmarks -")
+    expect run_command("{command} --at-file -", input: "a b")
       == refused("only one input can be -, for standard input")
   })
 }
@@ -525,5 +526,37 @@ test "a router may be named like the option" with scenarios {
     write_file("odd", "--at-file b\n")
     expect run_command("table odd --at-file none.txt --at=--at-file -- --at-file").stdout
       .starts_with("Label of --at-file: router 0, landmark 0 (itself)")
+  })
+}
+
+test "landmarks" with scenarios {
+  with_tool(() => {
+    expect run_command("landmarks campus --at south --at north --at east")
+      == CommandResult { stdout: three }
+    expect run_command("landmarks split --at b --at a")
+      == printed("a # nearest to 1 router\nb # nearest to 2 routers")
+    expect run_command("landmarks campus -k 0") == CommandResult {}
+  })
+}
+
+test "a list of landmarks, read back, gives the same tables and routes" with scenarios {
+  choice = each("", "-k 0", "-k 9", "-k 9 --pick random", "-k 9 --pick hubs", "--at a3")
+  with_tool(() => {
+    write_file("net", hub_and_spokes())
+    list = run_command("landmarks net --seed 3 {choice}").stdout
+    for command in ["summary net", "trace net b1 b7", "table net a2", "landmarks net"] {
+      first = run_command("{command} --seed 3 {choice}")
+      expect first.exit_code == 0
+      expect run_command("{command} --seed 3 --at-file -", input: list) == first
+    }
+  })
+}
+
+test "any router's name reads back from a list" with scenarios {
+  with_tool(() => {
+    write_file("odd", "- r#2\nr#2 東京\n東京 cafe\u{301}\ncafe\u{301} caf\u{e9}\n\u{200d} -\n")
+    list = run_command("landmarks odd -k 6").stdout
+    expect list.count("# nearest to 1 router\n") == 6
+    expect run_command("landmarks odd --at-file -", input: list) == CommandResult { stdout: list }
   })
 }

@@ -1,6 +1,7 @@
 // Words the results for a student.
 import unicode { Align }
 import ./bits { Width }
+import ./clusters { Regions }
 import ./forwarding { Reason }
 import ./landmarks { Method }
 import ./measure { Detours, Memory }
@@ -37,6 +38,21 @@ pub fn summary(network: Network, scheme: Scheme, memory: Memory, detours: Detour
     + memory_section(network, memory)
     + "\n"
     + detour_section(network, detours)
+}
+
+// Lists the landmarks as landmark_list reads them.
+pub fn landmark_file(network: Network, landmarks: [Router]) -> Text {
+  var counts = List.filled(landmarks.size, 0)
+  for label in Regions(network, landmarks).labels {
+    if label.home is some(home) { counts[home.landmark] += 1 }
+  }
+
+  var text = ""
+  for number, landmark in landmarks {
+    text.add("{network.names[landmark]} # nearest to {counted(counts[number], "router")}\n")
+  }
+
+  text
 }
 
 // How one choice of landmarks did.

@@ -1,4 +1,5 @@
 import ./generate { Shape }
+import ./landmark_list { LandmarkList }
 import ./landmarks
 import ./panics { panic_message }
 import ./plain { Atlas, bits_to_number }
@@ -182,4 +183,17 @@ test "up to eight landmarks are named" {
   network = network_of("a b, b c, c d, d e, e f, f g, g h, h i")
   expect landmark_list(network, routers(network)[..8]) == "8 (a, b, c, d, e, f, g, h)"
   expect landmark_list(network, routers(network)) == "9" and landmark_list(network, []) == "0"
+}
+
+test "a list of landmarks has the plain version's counts, and reads back" (seed: u32) {
+  (network, landmarks) = tangle(seed)
+  atlas = Atlas(network)
+  homes = routers(network).filter_map(router => atlas.home(network, landmarks, router))
+  var list = LandmarkList(network)
+  for number, line in landmark_file(network, landmarks).lines() {
+    expect line.words().get(4) == "{homes.count(home => home.landmark == number)}"
+    list.add_line(line)
+  }
+
+  expect list.routers == landmarks
 }
