@@ -43,9 +43,16 @@ fn Choice.is_named(self) -> Bool { not @at.is_empty() or @at_file is not none }
 fn Choice.method(self) -> Method { @pick else :balanced }
 
 data Sweep {
-  landmarks: List<Size>,  // a number of landmarks to try, by default a range of them
-  pick: List<Method>,     // a way of picking them to try, by default balanced
-  seed: Int = 1,          // another seed makes other random choices
+  landmarks: List<Size>,               // a number of landmarks to try, by default a range of them
+  pick: List<Method>,                  // a way of picking them to try, by default balanced
+  at_file: List<cli.FileOrDash> = [],  // a file of landmarks to try, with a name on each line
+  seed: Int = 1,                       // another seed makes other random choices
+}
+
+// Files take the place of the usual rows, unless an option asks for picked ones too.
+fn Sweep.methods(self) -> List<Method> {
+  if not @pick.is_empty() { return @pick }
+  if @landmarks.is_empty() and not @at_file.is_empty() { [] } else { [:balanced] }
 }
 
 data Traffic {
@@ -65,7 +72,10 @@ Choice is cli.Cli {
   landmarks as "-k --landmarks", pick as "--pick", at as "--at ROUTER", at_file as "--at-file FILE"
 }
 
-Sweep is cli.Cli { landmarks as "-k --landmarks", pick as "--pick" }
+Sweep is cli.Cli {
+  landmarks as "-k --landmarks", pick as "--pick", at_file as "--at-file FILE"
+}
+
 Traffic is cli.Cli
 Blueprint is cli.Cli { shape as "SHAPE", routers as "ROUTERS" }
 
@@ -196,30 +206,47 @@ fn summary(network: Network, choice: Choice, traffic: Traffic) -> Text {
   )
 }
 
-// Only one set of tables is in memory at a time.
-fn comparison(network: Network, sweep: Sweep, traffic: Traffic) -> Text {
+// A set of landmarks, and what its row of a comparison says about where it came from.
+data Candidate { name: Text, asked_for: Size, landmarks: List<Router> }
+
+// All the refusals come before any landmarks are picked.
+fn candidates(network: Network, sweep: Sweep) -> List<Candidate> fails Refusal {
   counts = if sweep.landmarks.is_empty() {
     landmarks.counts_to_compare(network)
   } else {
     sweep.landmarks
   }
 
-  methods: List<Method> = if sweep.pick.is_empty() { [:balanced] } else { sweep.pick }
   for count in counts { check_landmark_count(network, count) }
-
-  // All the warnings come before any tables are built.
-  choices = methods.flat_map(method => {
-    counts.map(count => (method, count, pick_and_warn(network, method, count, sweep.seed)))
+  from_files = sweep.at_file.map(file => {
+    listed = landmarks.in_order(read_landmarks(network, file))
+    Candidate { name: file.text(), asked_for: listed.size, landmarks: listed }
   })
 
+  picked = sweep.methods().flat_map(method => {
+    counts.map(count => Candidate {
+      name: method.name,
+      asked_for: count,
+      landmarks: pick_and_warn(network, method, count, sweep.seed),
+    })
+  })
+
+  for candidate in from_files { warn_if_costly(network, candidate.landmarks) }
+  picked + from_files
+}
+
+// Only one set of tables is in memory at a time.
+fn comparison(network: Network, sweep: Sweep, traffic: Traffic) -> Text {
+  // All the warnings come before any tables are built.
+  choices = candidates(network, sweep)
   packets = measure.packets(network, traffic.packets, sweep.seed)
   var trials = List<Trial>()
-  for (method, count, picked) in choices {
-    scheme = Scheme(network, picked)
+  for choice in choices {
+    scheme = Scheme(network, choice.landmarks)
     trials.push(Trial {
-      method,
-      asked_for: count,
-      landmark_count: picked.size,
+      name: choice.name,
+      asked_for: choice.asked_for,
+      landmark_count: choice.landmarks.size,
       memory: measure.memory(network, scheme),
       detours: measure.detours(network, scheme, packets),
     })
@@ -245,8 +272,10 @@ fn run(command: Command) -> u8 {
   match command {
     :summary(file, choice, traffic) =>
       io.write_stdout(summary(read_network_for(choice, file), choice, traffic))
-    :compare(file, sweep, traffic) =>
+    :compare(file, sweep, traffic) => {
+      check_inputs([file] + sweep.at_file)
       io.write_stdout(comparison(read_network(file), sweep, traffic))
+    }
     :trace(file, from, to, choice) =>
       return print_trace(read_network_for(choice, file), from, to, choice)
     :table(file, name, choice) =>

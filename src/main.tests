@@ -137,7 +137,7 @@ test "each command passes each option on to the landmarks and to the packets" wi
   scheme = Scheme(network, picked)
   memory = measure.memory(network, scheme)
   detours = measure.detours(network, scheme, measure.packets(network, 40, seed))
-  trial = Trial { method, asked_for: 9, landmark_count: picked.size, memory, detours }
+  trial = Trial { name: method.name, asked_for: 9, landmark_count: picked.size, memory, detours }
   choice = "-k 9 --pick {method.name} --seed {seed}"
   options = "{choice} --packets 40"
   with_tool(() => {
@@ -558,5 +558,56 @@ test "any router's name reads back from a list" with scenarios {
     list = run_command("landmarks odd -k 6").stdout
     expect list.count("# nearest to 1 router\n") == 6
     expect run_command("landmarks odd --at-file -", input: list) == CommandResult { stdout: list }
+  })
+}
+
+test "compare gives each file a row, after the picked ones" with scenarios {
+  with_tool(() => {
+    expect run_command("compare campus --at-file three.txt --at-file none.txt --pick hubs -k 18")
+      == printed("""
+        Network: 18 routers and 23 links
+        Packets: 306, one each way for every joined pair of routers. All arrived.
+
+                    Landmarks  Landmarks     Average     Largest  Memory  Label  Average  Average    Worst
+        Pick        asked for     picked  table bits  table bits   saved   bits   length  stretch  stretch
+        hubs               18         18        65.0          75    none     10     7.37    1.000    1.000
+        three.txt           3          3        51.1          60    none      9     8.08    1.113    2.500
+        none.txt            0          0       148.6         158    none      5     7.37    1.000    1.000
+        full table                              24.6          34              5     7.37    1.000    1.000
+        """)
+  })
+}
+
+// The words of each row of a comparison, apart from the full table's.
+fn compared(options: Str, input: Str = "") -> List<List<Text>> {
+  output = run_command("compare campus {options}", input: input).stdout
+  lines = output.lines()
+  lines[5..lines.size - 1].map(line => line.words().map(word => "{word}"))
+}
+
+test "with files, compare only picks landmarks if an option asks it to" with scenarios {
+  with_tool(() => {
+    from_files = compared("--at-file ./three.txt --at-file - --at-file ./three.txt", "gym\ngym")
+    expect from_files.map(row => row[..3].join(" "))
+      == ["./three.txt 3 3", "- 1 1", "./three.txt 3 3"]
+    picking = each("-k 2", "--pick hubs", "--pick balanced")
+    expect compared("--at-file ./three.txt {picking}") == compared(picking) + [from_files[0]]
+  })
+}
+
+test "a file's row has the same random packets as the others" with scenarios {
+  with_tool(() => {
+    list = run_command("landmarks campus -k 3 --pick random --seed 4").stdout
+    rows = compared("-k 3 --pick random --seed 4 --packets 20 --at-file -", list)
+    expect rows.size == 2 and rows[0][1..] == rows[1][1..]
+  })
+}
+
+test "compare refuses a fault in any file, and a second standard input" with scenarios {
+  with_tool(() => {
+    expect run_command("compare split --at-file none.txt --at-file three.txt")
+      == refused("three.txt: line 1: the network has no router named north")
+    expect run_command("compare {each("-", "split --at-file -")} --at-file -", input: "a b")
+      == refused("only one input can be -, for standard input")
   })
 }

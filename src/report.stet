@@ -3,7 +3,6 @@ import unicode { Align }
 import ./bits { Width }
 import ./clusters { Regions }
 import ./forwarding { Reason }
-import ./landmarks { Method }
 import ./measure { Detours, Memory }
 import ./network { Network, Port, Router }
 import ./route { Hop }
@@ -57,7 +56,7 @@ pub fn landmark_file(network: Network, landmarks: [Router]) -> Text {
 
 // How one choice of landmarks did.
 pub data Trial {
-  method: Method,
+  name: Text,  // The way that they were picked, or the file that they came from.
   asked_for: Size,
   landmark_count: Size,
   memory: Memory,
@@ -79,9 +78,9 @@ pub fn comparison(network: Network, trials: [Trial]) -> Text {
     ],
   ]
 
-  for Trial { method, asked_for, landmark_count, memory, detours } in trials {
+  for Trial { name, asked_for, landmark_count, memory, detours } in trials {
     rows.push([
-      method.name,
+      name,
       asked_for.with_commas(),
       landmark_count.with_commas(),
       per_router(network, memory.all_tables.total()),

@@ -1,6 +1,6 @@
 import ./generate { Shape }
 import ./landmark_list { LandmarkList }
-import ./landmarks
+import ./landmarks { Method }
 import ./panics { panic_message }
 import ./plain { Atlas, bits_to_number }
 import ./routing_table { Footprint }
@@ -162,7 +162,7 @@ test "each row of a comparison has its own trial's figures" {
   trials = [Size(20), 60].map(count => {
     scheme = Scheme(network, landmarks.pick(network, :random, count, 1))
     Trial {
-      method: :random,
+      name: "random",
       asked_for: count,
       landmark_count: count,
       memory: measure.memory(network, scheme),
