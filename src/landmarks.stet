@@ -20,6 +20,21 @@ pub fn counts_to_compare(network: Network) -> List<Size> {
 // Returns each of the routers once, in rising order, which is how landmarks are numbered.
 pub fn in_order(routers: [Router]) -> List<Router> { Set.of(routers).keys().sorted() }
 
+// A router that can't be added because it's in the starting set, or dropped because it isn't.
+pub type Misfit = cannot_add(Router) | cannot_drop(Router)
+
+pub fn changed(start: [Router], added: [Router], dropped: [Router]) -> List<Router> fails Misfit {
+  if added.first_where(router => start.has(router)) is some(router) {
+    fail Misfit.cannot_add(router)
+  }
+
+  if dropped.first_where(router => not start.has(router)) is some(router) {
+    fail Misfit.cannot_drop(router)
+  }
+
+  in_order(start.filter(router => not dropped.has(router)) + added)
+}
+
 // Returns `count` routers in rising order. The balanced method may return more.
 pub fn pick(network: Network, method: Method, count: Size, seed: Int) -> List<Router> {
   require count <= network.size()

@@ -110,3 +110,13 @@ test "where all routers have as many links, hubs are the random ones" (
   count = Int(wanted) % (size + 1)
   expect pick(network, :hubs, count, seed) == pick(network, :random, count, seed)
 }
+
+test "a changed set is in order, and counts a repeat once" {
+  expect changed([2, 5, 7], [9, 0, 9], [5, 5]) == [0, 2, 7, 9]
+  expect changed([2, 5], [], [5, 2]) == [] and changed([], [3], []) == [3]
+}
+
+test "both kinds of change are judged against the starting set" {
+  expect changed([2, 5], [1, 5], each(List<Router>(), [5])) fails :cannot_add(5)
+  expect changed([2, 5], each(List<Router>(), [3]), [2, 3]) fails :cannot_drop(3)
+}

@@ -31,6 +31,8 @@ data Choice {
   pick: Method?,
   at: List<Text>,                   // make this router a landmark, in place of picking any
   at_file: cli.FileOrDash? = none,  // do that for each router in this file, one on each line
+  add: List<Text> = [],             // add this router to the landmarks that the other options give
+  drop: List<Text> = [],            // drop this router from them
   seed: Int = 1,                    // another seed makes other random choices
 }
   where at.is_empty() or (landmarks is none and pick is none),
@@ -39,6 +41,8 @@ data Choice {
     "--at-file can't go with --landmarks or --pick"
 
 fn Choice.is_named(self) -> Bool { not @at.is_empty() or @at_file is not none }
+
+fn Choice.has_changes(self) -> Bool { not @add.is_empty() or not @drop.is_empty() }
 
 fn Choice.method(self) -> Method { @pick else :balanced }
 
@@ -69,7 +73,12 @@ data Blueprint {
 Command is cli.Cli
 
 Choice is cli.Cli {
-  landmarks as "-k --landmarks", pick as "--pick", at as "--at ROUTER", at_file as "--at-file FILE"
+  landmarks as "-k --landmarks",
+  pick as "--pick",
+  at as "--at ROUTER",
+  at_file as "--at-file FILE",
+  add as "--add ROUTER",
+  drop as "--drop ROUTER"
 }
 
 Sweep is cli.Cli {
@@ -182,15 +191,35 @@ fn starting_set(network: Network, choice: Choice) -> List<Router> fails Refusal 
   landmarks.in_order(named)
 }
 
+// The landmarks before and after --add and --drop.
+data Sets { start: List<Router>, changed: List<Router> }
+
+fn landmark_sets(network: Network, choice: Choice) -> Sets fails Refusal {
+  // An unknown name is refused before the wait for picking.
+  added = choice.add.map(name => find_router(network, name))
+  dropped = choice.drop.map(name => find_router(network, name))
+  start = starting_set(network, choice)
+  changed = landmarks.changed(start, added, dropped) catch misfit {
+    message = match misfit {
+      :cannot_add(router) => "can't add {network.names[router]}, which is already a landmark"
+      :cannot_drop(router) => "can't drop {network.names[router]}, which isn't a landmark"
+    }
+
+    fail Refusal { message }
+  }
+
+  Sets { start, changed }
+}
+
 fn build_scheme(network: Network, choice: Choice) -> Scheme fails Refusal {
   claim if succeeds { result.is_for(network) }
 
-  if not choice.is_named() {
+  if not choice.is_named() and not choice.has_changes() {
     count = count_to_pick(network, choice)
     return Scheme(network, pick_and_warn(network, choice.method(), count, choice.seed))
   }
 
-  chosen = starting_set(network, choice)
+  chosen = landmark_sets(network, choice).changed
   warn_if_costly(network, chosen)
   Scheme(network, chosen)
 }
@@ -282,7 +311,7 @@ fn run(command: Command) -> u8 {
       io.write_stdout(router_table(read_network_for(choice, file), name, choice))
     :landmarks(file, choice) => {
       network = read_network_for(choice, file)
-      io.write_stdout(report.landmark_file(network, starting_set(network, choice)))
+      io.write_stdout(report.landmark_file(network, landmark_sets(network, choice).changed))
     }
     :generate(plan) => {
       cables = generate.cables(plan.shape, plan.routers, plan.longest, plan.seed)

@@ -611,3 +611,64 @@ test "compare refuses a fault in any file, and a second standard input" with sce
       == refused("only one input can be -, for standard input")
   })
 }
+
+test "landmarks are added to and dropped from a file's and the named ones" with scenarios {
+  with_tool(() => {
+    write_file("set.txt", "# my set\r\nsouth # nearest to 7 routers\r\n\r\n  north\r\nsouth\r\n")
+    expect run_command("landmarks campus --at-file set.txt --at east --add math --drop south")
+      == printed("""
+        north # nearest to 7 routers
+        east # nearest to 5 routers
+        math # nearest to 6 routers
+        """)
+
+    expect run_command("trace campus chem math --at-file three.txt --drop south --add physics")
+      == printed("""
+        Landmarks: 3 (north, east, physics)
+        Label of math: router 15, landmark 2 (physics), down port 1
+
+        Hop  At    Port  To    So far  Why
+          1  chem     2  math       2  not in its cluster, so head for the label's landmark
+
+        Arrived after 1 hop, with length 2.
+        A shortest path has length 2: chem math
+        Stretch: 1.000
+        """)
+  })
+}
+
+// Dropping the hub leaves its cluster too large, so balancing again would put it back.
+test "a set is changed once it's fully picked, and isn't balanced again" with scenarios {
+  with_tool(() => {
+    write_file("net", hub_and_spokes())
+    picked =
+      run_command("landmarks net -k 9 --seed 2").stdout.lines().map(line => "{line.cut(' ').0}")
+    expect picked.size > 9 and picked.has("hub") and not picked.has("b0")
+
+    list = (picked.filter(name => name != "hub") + ["b0"]).join("\n")
+    for command in ["summary net", "trace net b1 b7", "table net a2", "landmarks net"] {
+      changed = run_command("{command} -k 9 --seed 2 --drop hub --add b0 --add b0 --drop hub")
+      expect changed.exit_code == 0
+      expect changed == run_command("{command} --seed 2 --at-file -", input: list)
+    }
+  })
+}
+
+test "every landmark may be dropped" with scenarios {
+  with_tool(() => {
+    expect run_command("summary campus --at gym --at law --drop law --drop gym")
+      == run_command("summary campus -k 0")
+  })
+}
+
+test "a change that doesn't fit the starting set is refused, by name" with scenarios {
+  command = each("summary campus", "trace campus chem math", "table campus gym", "landmarks campus")
+  with_tool(() => {
+    expect run_command("{command} --at law --add law{each("", " --drop law")}")
+      == refused("can't add law, which is already a landmark")
+    expect run_command("{command} --at law --drop gym{each("", " --add gym")}")
+      == refused("can't drop gym, which isn't a landmark")
+    expect run_command("{command} {each("--add", "--drop")} moon")
+      == refused("the network has no router named moon")
+  })
+}
