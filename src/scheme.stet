@@ -60,6 +60,12 @@ pub fn Scheme.new(network: Network, landmarks: [Router]) -> Scheme {
   Scheme { landmarks: copy landmarks, tables, labels: regions.labels }
 }
 
+// The landmark that the router's label names.
+pub fn Scheme.nearest_landmark(self, router: Router) -> Router? {
+  home = try @labels[router].home
+  @landmarks[home.landmark]
+}
+
 // Returns each router's table, with its header and its cluster.
 fn begin_tables(network: Network, landmarks: [Router], regions: Regions) -> List<Table> {
   proved require regions.are_for(network)
