@@ -27,6 +27,11 @@ pub fn Climb.new(network: Network, landmark: Router?) -> Climb {
   Climb { landmark, steps }
 }
 
+// Makes this the climb to another landmark, which costs nothing if it's the same one.
+pub fn Climb.aim_at(edit self, network: Network, landmark: Router?) {
+  if @landmark != landmark { self = Climb(network, landmark) }
+}
+
 // Returns the length of the route from each router in the destination's part. The climb has to be
 // for the destination's nearest landmark, and the distances have to be to the destination.
 pub fn Climb.route_lengths(self, part: Part, distances: Distances) -> List<Int> {
