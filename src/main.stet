@@ -2,6 +2,7 @@
 import cli
 import io
 import system
+import ./change { Snapshot }
 import ./generate { RouterCount, Shape }
 import ./landmark_list { BadLandmark, LandmarkList }
 import ./landmarks { Method }
@@ -23,6 +24,7 @@ type Command =
   | trace(network: cli.FileOrDash, from: Text, to: Text, Choice)  // follow one packet, hop by hop
   | table(network: cli.FileOrDash, router: Text, Choice)  // print one router's label and table
   | landmarks(network: cli.FileOrDash, Choice)  // list the landmarks, as --at-file reads them
+  | change(network: cli.FileOrDash, Choice)  // show what --add and --drop do to tables and routes
   | generate(Blueprint)  // print a made-up network, whose SHAPE is grid or internet
 
 data Choice {
@@ -284,6 +286,16 @@ fn comparison(network: Network, sweep: Sweep, traffic: Traffic) -> Text {
   report.comparison(network, trials)
 }
 
+// As in a comparison, only one set of tables is in memory at a time, so each has its own warning.
+fn change_report(network: Network, choice: Choice) -> Text {
+  sets = landmark_sets(network, choice)
+  warn_if_costly(network, sets.start)
+  warn_if_costly(network, sets.changed)
+  before = Snapshot(network, sets.start)
+  after = Snapshot(network, sets.changed)
+  report.before_and_after(network, before, after, change.effect(network, before, after))
+}
+
 fn router_table(network: Network, name: Str, choice: Choice) -> Text {
   router = find_router(network, name)
   report.router_table(network, build_scheme(network, choice), router)
@@ -312,6 +324,13 @@ fn run(command: Command) -> u8 {
     :landmarks(file, choice) => {
       network = read_network_for(choice, file)
       io.write_stdout(report.landmark_file(network, landmark_sets(network, choice).changed))
+    }
+    :change(file, choice) => {
+      if not choice.has_changes() {
+        fail Refusal { message: "change needs an --add or a --drop" }
+      }
+
+      io.write_stdout(change_report(read_network_for(choice, file), choice))
     }
     :generate(plan) => {
       cables = generate.cables(plan.shape, plan.routers, plan.longest, plan.seed)

@@ -1,6 +1,7 @@
 // Words the results for a student.
 import unicode { Align }
 import ./bits { Width }
+import ./change { Effect, Shifts, Snapshot }
 import ./clusters { Regions }
 import ./forwarding { Reason }
 import ./measure { Detours, Memory }
@@ -110,6 +111,38 @@ pub fn comparison(network: Network, trials: [Trial]) -> Text {
   overview(network)
     + "{packets_sent(network, detours.packet_count)}\n\n"
     + unicode.format_table(rows, [Align.left] + List.filled(9, Align.right))
+}
+
+pub fn before_and_after(
+  network: Network,
+  before: Snapshot,
+  after: Snapshot,
+  effect: Effect,
+) -> Text {
+  both = [before, after]
+  rows: List<List<Text>> = [
+    ["", "before", "after"],
+    ["Landmarks"] + both.map(set => set.landmark_count.with_commas()),
+    ["Average table bits"] + both.map(set => per_router(network, set.memory.all_tables.total())),
+    ["Largest table bits"] + both.map(set => set.memory.largest_table.with_commas()),
+    ["Label bits"] + both.map(set => "{set.memory.label_bits}"),
+  ]
+
+  route_count = measure.pair_count(network)
+  overview(network)
+    + "Routers with another nearest landmark: {change.moved(before, after).size.with_commas()}\n\n"
+    + unicode.format_table(rows, [:left, :right, :right])
+    + "\nRoutes: {route_count.with_commas()}, one each way for every joined pair of routers\n"
+    + "Same length: {(route_count - effect.shorter.count - effect.longer.count).with_commas()}\n"
+    + "Shorter: {shift_figures(network, effect.shorter)}\n"
+    + "Longer: {shift_figures(network, effect.longer)}\n"
+}
+
+fn shift_figures(network: Network, shifts: Shifts) -> Text {
+  count = shifts.count.with_commas()
+  most = shifts.greatest else return count
+  average = decimal(F64(shifts.total_difference) / F64(shifts.count), 2)
+  "{count}, by {average} on average, and most from {network.names[most.source]} to {network.names[most.destination]} ({most.before.with_commas()} before, {most.after.with_commas()} after)"
 }
 
 pub fn trace(network: Network, scheme: Scheme, source: Router, destination: Router) -> Text {
