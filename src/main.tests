@@ -756,3 +756,15 @@ test "change needs a change that fits, and sends no packets" with scenarios {
       == refused("only one input can be -, for standard input")
   })
 }
+
+// The warning relies on this. The grid has no landmark, so each set of tables takes 22 MB.
+test "change holds one set of tables at a time" {
+  set_time_limit(120s)
+  grid = generate.link_list(generate.cables(:grid, 3600, 1, 1))
+  network = network_of(grid.replace("\n", ",") + "x y")
+  text = tasks.isolated(limits: tasks.Limits { memory: 36 << 20 }, () => {
+    change_report(network, Choice { landmarks: none, pick: none, at: ["x"], add: ["y"] })
+  })
+
+  expect text.contains("Routers with another nearest landmark: 1\n")
+}

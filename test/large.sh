@@ -25,6 +25,25 @@ expect_match "^A shortest path has length $((2 * (side - 1))):"
 "$PROGRAM" table internet-1 r0 --pick hubs -k 200 > out
 expect_match '^Landmarks: 200 x '
 
+# A saved set gives the same table, and a list of every router reads back too.
+"$PROGRAM" landmarks grid-100 > saved
+"$PROGRAM" table grid-100 r7 > out
+"$PROGRAM" table grid-100 r7 --at-file saved | diff out -
+"$PROGRAM" landmarks grid-100 --pick random -k $routers > out
+"$PROGRAM" landmarks grid-100 --at-file - < out | diff out -
+
+# Dropping the landmark that's nearest to the most routers moves just those. The route that grew the
+# most has the same two lengths in a trace.
+set -- $(tr -d , < saved | sort -k 5,5nr | head -n 1)
+busiest=$1
+"$PROGRAM" change grid-100 --drop $busiest | tr -d ',()' > out
+expect_match "^Routers with another nearest landmark: $5\$"
+set -- $(sed -n 's/^Longer: .* most from //p' out)
+"$PROGRAM" trace grid-100 $1 $3 | tr -d , > out
+expect_match "^Arrived after .* with length $4\.\$"
+"$PROGRAM" trace grid-100 $1 $3 --drop $busiest | tr -d , > out
+expect_match "^Arrived after .* with length $6\.\$"
+
 # Nearly all of a grid's routers tie as hubs, so those should do about as well as random landmarks.
 "$PROGRAM" generate grid 20000 --longest 10 | "$PROGRAM" summary - --pick hubs > out
 expect_match '^That saves 9[0-9]\.[0-9]% of the memory'

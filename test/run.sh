@@ -60,6 +60,28 @@ expect_text err 'with 2 landmarks, the tables may need about'
 first_message table city r0 --at r0 --at r1
 expect_text err 'with 2 landmarks, the tables may need about'
 
+# The warning is for the set that tables are built for, and not for the one that it started as.
+"$PROGRAM" landmarks city > usual
+cut -d ' ' -f 1 usual > names
+echo r0 > one
+expect_exit 0 "$PROGRAM" table city r0 -k 0 $(sed 's/^/--add /' names)
+[ ! -s err ] || { echo "these tables are small, but got: $(cat err)"; exit 1; }
+
+for command in summary change; do
+  first_message $command city $(sed '1d; s/^/--drop /' names)
+  expect_text err 'with 1 landmark, the tables may need about'
+done
+
+first_message change city --at-file one $(sed '/^r0$/d; s/^/--add /' names)
+expect_text err 'with 1 landmark, the tables may need about 49 GB'
+
+first_message compare city --at-file usual --at-file one
+expect_text err 'with 1 landmark, the tables may need about 49 GB'
+
+expect_exit 0 "$PROGRAM" landmarks city --at-file one
+expect_text out 'r0 # nearest to 160,000 routers'
+[ ! -s err ] || { echo "landmarks builds no tables, but got: $(cat err)"; exit 1; }
+
 # It's the landmarks that balancing adds that take these tables over 4 GB.
 "$PROGRAM" generate internet 400000 > internet
 first_message summary internet -k 51000
