@@ -1,7 +1,7 @@
 // Thorup and Zwick's definitions, for claims to name. Nothing here runs.
 import ./label { Label }
 import ./network { Network, Router }
-import ./paths { distance, is_way, leads, unreachable }
+import ./paths { distance, is_way, leads, leads_first, unreachable }
 import ./routing_table { Contents, Entry }
 
 // Whether `member` is closer to the router than to any landmark.
@@ -47,7 +47,8 @@ pub spec fn is_label(network: Network, landmarks: [Router], router: Int, label: 
   }
 }
 
-// Whether a table has the router's cluster, a shortest way to each landmark in reach, and no more.
+// Whether a table has the router's cluster, the lowest port that starts a shortest path to each
+// landmark in reach, and no more.
 pub spec fn is_table(
   network: Network,
   landmarks: [Router],
@@ -64,7 +65,8 @@ pub spec fn is_table(
     and every number, landmark in landmarks {
       (contents.header.own_landmark == number) == (landmark == router)
         and if landmark != router and distance(network, router, landmark) < unreachable {
-          contents.port_toward(number) is some(port) and leads(network, router, port, landmark)
+          contents.port_toward(number) is some(port)
+            and leads_first(network, router, port, landmark)
         }
     }
 }

@@ -7,7 +7,7 @@ part proofs/flood
 
 import masks
 import ./network { Link, Network, Part, Port, Router }
-import ./paths { distance, is_way, unreachable }
+import ./paths { distance, is_first_way, unreachable }
 import ./shortest
 
 pub const max_landmarks = 64
@@ -33,7 +33,7 @@ pub fn ports_toward(network: Network, part: Part, landmarks: [Router]) -> List<R
   claim result.size == part.size()
   claim every i in 0..result.size {
     every bit in 0..landmarks.size {
-      is_way(network, part.first + i, result[i].ports[bit], landmarks[bit])
+      is_first_way(network, part.first + i, result[i].ports[bit], landmarks[bit])
     }
   }
 

@@ -34,6 +34,19 @@ pub spec fn is_way(network: Network, from: Int, port: Port, to: Int) -> Bool {
   from == to or distance(network, from, to) == unreachable or leads(network, from, port, to)
 }
 
+// Whether the port starts a shortest path, and no lower one does.
+pub spec fn leads_first(network: Network, from: Int, port: Port, to: Int) -> Bool {
+  leads(network, from, port, to) and every lower in 0..Int(port) {
+    link = network.rows()[from][lower]
+    link.length + distance(network, link.to, to) != distance(network, from, to)
+  }
+}
+
+// The same, except that any port will do if there's nowhere to go or no way to get there.
+pub spec fn is_first_way(network: Network, from: Int, port: Port, to: Int) -> Bool {
+  from == to or distance(network, from, to) == unreachable or leads_first(network, from, port, to)
+}
+
 // Whether none of the router's links is a shortcut to its neighbor, given a distance for each
 // router from `first` on.
 pub spec fn is_relaxed(network: Network, distances: [Int], first: Int, router: Int) -> Bool {

@@ -8,7 +8,7 @@ import ./definitions { is_cluster, is_label, is_table }
 import ./flood
 import ./label { Label }
 import ./network { Network, Part, Port, Router, end_of, is_split }
-import ./paths { distance, is_way, unreachable }
+import ./paths { distance, is_first_way, unreachable }
 import ./routing_table { Contents, Header, LandmarkRange, Table }
 import ./shortest
 
@@ -183,7 +183,7 @@ inline fn add_batch(edit tables: [Table], batch_size: Size, port_at: pure fn(Int
 
 fn ports_toward(network: Network, part: Part, landmark: Router) -> List<Port> {
   claim result.size == part.size()
-  claim every row, port in result { is_way(network, part.first + row, port, landmark) }
+  claim every row, port in result { is_first_way(network, part.first + row, port, landmark) }
 
   distances = shortest.distances_to(network, landmark)
   List.filled_by(part.size(), row => distances.port_from(network, Router(part.first + row)))

@@ -3,7 +3,7 @@ part proofs/shortest
 
 import ./frontier { Frontier, Visit }
 import ./network { Link, Network, Part, Port, Router }
-import ./paths { distance, is_relaxed, is_way, unreachable }
+import ./paths { distance, is_relaxed, is_first_way, unreachable }
 
 pub type Distances { first: Int, by_router: List<Int>, pub readonly target: ProofOnly<Router> }
 
@@ -74,7 +74,7 @@ pub inline fn Distances.from(self, router: Router) -> Int { @by_router[router - 
 
 // The router's lowest port that starts a shortest path to the target, or 0 at the target itself.
 pub inline fn Distances.port_from(self, network: Network, router: Router) -> Port {
-  claim if @are_true(network) { is_way(network, router, result, @target) }
+  claim if @are_true(network) { is_first_way(network, router, result, @target) }
 
   whole = @from(router)
 
@@ -84,7 +84,7 @@ pub inline fn Distances.port_from(self, network: Network, router: Router) -> Por
   for port, link in reverse network.links(router) {
     invariant every i in port..links.size {
       if @are_true(network) and links[i].length + distance(network, links[i].to, @target) == whole {
-        0 <= lowest < links.size
+        0 <= lowest <= i
           and links[lowest].length + distance(network, links[lowest].to, @target) == whole
       }
     }

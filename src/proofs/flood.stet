@@ -14,7 +14,7 @@ spec fn carries(link: Link, heard: [u64], part: Part, bit: Int) -> Bool {
   heard.get(link.to - part.first) is some(bits) and has_bit(bits, bit)
 }
 
-// A bit that the row had keeps its port. Any other that a link carries gets such a link's port.
+// A bit that the row had keeps its port. Any other that a link carries gets the lowest such port.
 spec fn has_listened_for(
   before: Row,
   after: Row,
@@ -28,7 +28,9 @@ spec fn has_listened_for(
   if has_bit(before.heard, bit) {
     has_bit(after.heard, bit) and after.ports[bit] == before.ports[bit]
   } else if has_bit(after.heard, bit) {
-    links.get(after.ports[bit]) is some(link) and carries(link, heard, part, bit)
+    links.get(after.ports[bit]) is some(link)
+      and carries(link, heard, part, bit)
+      and every lower in 0..Int(after.ports[bit]) { not carries(links[lower], heard, part, bit) }
   } else {
     every link in links { not carries(link, heard, part, bit) }
   }
@@ -89,7 +91,7 @@ spec fn is_up_to_date(
   far = distance(network, router, landmark)
   if far == unreachable { return reach >= unreachable or not has_bit(row.heard, bit) }
   if has_bit(row.heard, bit) {
-    far <= reach and is_way(network, router, row.ports[bit], landmark)
+    far <= reach and is_first_way(network, router, row.ports[bit], landmark)
   } else {
     far >= reach + network.common_length()
   }
@@ -157,6 +159,15 @@ proof fn row_catches_up(
     network.link_has_common_length(router, link)
     paths.link_is_no_shortcut(network, router, link, landmark)
     prove is_up_to_date(network, link.to, rows[link.to - part.first], bit, landmark, reach)
+    prove every lower in 0..Int(after.ports[bit]) {
+      other = network.rows()[router][lower]
+      other.length + distance(network, other.to, landmark) > distance(network, router, landmark)
+    } by {
+      other = network.rows()[router][lower]
+      network.link_has_common_length(router, other)
+      prove not carries(other, heard, part, bit)
+      prove is_up_to_date(network, other.to, rows[other.to - part.first], bit, landmark, reach)
+    }
   } else if distance(network, router, landmark) < unreachable {
     link = paths.first_link(network, router, landmark)
     network.link_has_common_length(router, link)

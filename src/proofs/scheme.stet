@@ -70,7 +70,7 @@ spec fn has_ways(
   landmarks: [Router],
 ) -> Bool {
   is_extended(before, after, landmarks.size) and every column in 0..landmarks.size {
-    is_way(
+    is_first_way(
       network,
       router,
       after.landmark_ports[before.landmark_ports.size + column],
@@ -194,7 +194,7 @@ proof fn table_is_done(
   paths.part_is_closed(network, part)
   prove every number, landmark in landmarks {
     if landmark != router and distance(network, router, landmark) < unreachable {
-      after.port_toward(number) is some(port) and paths.leads(network, router, port, landmark)
+      after.port_toward(number) is some(port) and paths.leads_first(network, router, port, landmark)
     }
   } by {
     paths.no_path_leaves(network, part, router, landmark)
