@@ -89,8 +89,8 @@ fn effect_on_run(network: Network, before: Snapshot, after: Snapshot, run: [Rout
       effect_on_destination(
         part,
         destination,
-        old_climb.route_lengths(part, distances),
-        new_climb.route_lengths(part, distances),
+        old_climb.route_lengths(network, part, distances),
+        new_climb.route_lengths(network, part, distances),
       )
     )
   }

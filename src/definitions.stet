@@ -70,3 +70,18 @@ pub spec fn is_table(
         }
     }
 }
+
+// The length of the route from `at`, given the destination's nearest landmark. It heads for that
+// landmark until it's there or is closer to the destination, and then takes a shortest path.
+pub spec fn route_length(network: Network, nearest: Router?, at: Int, destination: Int) -> Int {
+  opaque
+
+  decreases distance(network, at, nearest else 0)
+
+  direct = distance(network, at, destination)
+  landmark = nearest else return direct
+  if at == landmark or distance(network, at, landmark) == unreachable { return direct }
+  if direct < distance(network, landmark, destination) { return direct }
+  link = paths.lowest_link(network, at, landmark)
+  link.length + route_length(network, nearest, link.to, destination)
+}

@@ -1,6 +1,6 @@
 // Thorup and Zwick's theorem, for the tables that this program builds and the code that forwards
 // its packets. Nothing here is built into the program.
-import ./definitions { is_cluster, is_in_cluster, is_label, is_table }
+import ./definitions { is_cluster, is_in_cluster, is_label, is_table, route_length }
 import ./forwarding
 import ./network { Network, Router }
 import ./paths { distance, has_path, unreachable }
@@ -148,6 +148,53 @@ proof fn each_hop_is_progress(
     }
 
     no_router_comes_twice(network, scheme, destination, at, link.to)
+  }
+}
+
+// Each hop takes just its own length off what `route_length` says is left.
+pub proof fn route_length_is_right(
+  network: Network,
+  scheme: Scheme,
+  destination: Router,
+  at: Router,
+  decision: forwarding.Decision,
+) {
+  require scheme.is_for(network), destination < network.size(), at < network.size()
+
+  label = scheme.labels[destination]
+  lookup = forwarding.look_up(scheme.tables[at], label)
+  nearest = scheme.home_of(destination)
+
+  require forwarding.look_up(scheme.tables[at], label) returns _,
+    decision == forwarding.choose(lookup, label),
+    budget(network, scheme, destination, at) < unreachable
+
+  claim route_length(network, nearest, at, destination) == match decision {
+    :send(port, _) => {
+      link = network.rows()[at][port]
+      link.length + route_length(network, nearest, link.to, destination)
+    }
+    else => 0
+  }
+
+  decision_is_right(network, scheme, destination, at, decision)
+  contents = scheme.tables[at].contents
+  unfold is_table(network, scheme.landmarks, at, contents)
+  unfold is_cluster(network, scheme.landmarks, at, contents.cluster)
+  unfold is_label(network, scheme.landmarks, destination, label)
+  unfold budget(network, scheme, destination, at)
+  unfold route_length(network, nearest, at, destination)
+  paths.only_itself_is_at_zero(network, at, destination)
+  if nearest is some(landmark) { paths.only_itself_is_at_zero(network, landmark, destination) }
+  if decision is :send(port, reason) {
+    prove (lookup.cluster_port is not none)
+      == is_in_cluster(network, scheme.landmarks, at, destination)
+    link = network.rows()[at][port]
+    if reason is :up and nearest is some(landmark) {
+      paths.first_port_has_lowest_link(network, at, port, landmark)
+    } else {
+      unfold route_length(network, nearest, link.to, destination)
+    }
   }
 }
 

@@ -3,7 +3,9 @@
 // A packet heads for the destination's landmark until it's there, or is closer to the destination
 // than that landmark is. From then on it takes a shortest path. So a route's length depends on that
 // one landmark and on no other.
+import ./definitions { route_length }
 import ./network { Link, Network, Part, Router }
+import ./paths { distance, lowest_link, unreachable }
 import ./shortest { Distances }
 
 // The link that a router's table gives for a landmark.
@@ -12,33 +14,104 @@ data Step { from: Router, link: Link }
 // Every other router's step toward a landmark, the nearest first. There are none with no landmark.
 pub type Climb { pub readonly landmark: Router?, steps: List<Step> }
 
+spec fn can_climb(network: Network, from: Int, top: Router) -> Bool {
+  from != top and distance(network, from, top) < unreachable
+}
+
+spec fn is_step(network: Network, step: Step, top: Router) -> Bool {
+  can_climb(network, step.from, top) and step.link == lowest_link(network, step.from, top)
+}
+
+// Whether the steps are the ones that this network's tables give, and are in order.
+pub spec fn Climb.is_for(self, network: Network) -> Bool {
+  top = @landmark else return true
+  (every step in @steps { is_step(network, step, top) })
+    and (every from in 0..network.size() {
+      if can_climb(network, from, top) {
+        any step in @steps { step.from == from }
+      }
+    })
+    and every j in 0..@steps.size {
+      every i in 0..j {
+        distance(network, @steps[i].from, top) <= distance(network, @steps[j].from, top)
+      }
+    }
+}
+
 pub fn Climb.new(network: Network, landmark: Router?) -> Climb {
+  claim result.landmark == landmark and result.is_for(network)
+
   top = landmark else return Climb { landmark, steps: [] }
   part = network.part_of(top)
   distances = shortest.distances_to(network, top)
   var steps = List<Step>()
   for number in part.first..part.end {
+    invariant every step in steps { is_step(network, step, top) and distances.has(step.from) }
+    invariant every from in part.first..number {
+      if can_climb(network, from, top) {
+        any step in steps { step.from == from }
+      }
+    }
+
     from = Router(number)
-    if from == top { continue }
-    steps.push(Step { from, link: network.links(from)[distances.port_from(network, from)] })
+    if from == top or distances.from(from) == unreachable { continue }
+    port = distances.port_from(network, from)
+    proof paths.first_port_has_lowest_link(network, from, port, top)
+    steps.push(Step { from, link: network.links(from)[port] })
+  }
+
+  prove every from in 0..network.size() {
+    if can_climb(network, from, top) { part.first <= from < part.end }
+  } by {
+    paths.part_is_closed(network, part)
+    paths.same_both_ways(network, from, top)
+    paths.no_path_leaves(network, part, top, from)
   }
 
   steps.sort_by_int(step => distances.from(step.from))
+  prove every step in steps {
+    distances.from(step.from) == distance(network, step.from, top)
+  }
+
   Climb { landmark, steps }
 }
 
 // Makes this the climb to another landmark, which costs nothing if it's the same one.
 pub fn Climb.aim_at(edit self, network: Network, landmark: Router?) {
+  proved require @is_for(network)
+  claim @landmark == landmark and @is_for(network)
+
   if @landmark != landmark { self = Climb(network, landmark) }
 }
 
 // Returns the length of the route from each router in the destination's part. The climb has to be
 // for the destination's nearest landmark, and the distances have to be to the destination.
-pub fn Climb.route_lengths(self, part: Part, distances: Distances) -> List<Int> {
+pub fn Climb.route_lengths(self, _network: Network, part: Part, distances: Distances) -> List<Int> {
+  proved require @is_for(_network) and distances.are_true(_network)
+  claim result.size == part.size()
+  claim every row, length in result {
+    length == route_length(_network, @landmark, part.first + row, distances.target)
+  }
+
   var lengths = List.filled_by(part.size(), row => distances.from(Router(part.first + row)))
   radius = distances.from(@landmark else return lengths)
-  for step in @steps {
-    if lengths[step.from - part.first] >= radius {
+  prove every row, length in lengths {
+    length == route_length(_network, @landmark, part.first + row, distances.target)
+      or (length >= radius and any step in @steps { step.from == part.first + row })
+  } by {
+    unfold route_length(_network, @landmark, part.first + row, distances.target)
+  }
+
+  for done, step in @steps {
+    // A length is right unless its router's step is still to come.
+    invariant lengths.size == part.size() and every row, length in lengths {
+      length == route_length(_network, @landmark, part.first + row, distances.target)
+        or (distance(_network, part.first + row, distances.target) >= radius
+          and any i in done..@steps.size { @steps[i].from == part.first + row })
+    }
+
+    if distances.from(step.from) >= radius {
+      proof unfold route_length(_network, @landmark, step.from, distances.target)
       lengths[step.from - part.first] = step.link.length + lengths[step.link.to - part.first]
     }
   }

@@ -7,7 +7,7 @@ fn check_against_packets(network: Network, landmarks: [Router]) {
   for destination in routers(network) {
     part = network.part_of(destination)
     climb = Climb(network, scheme.nearest_landmark(destination))
-    expect climb.route_lengths(part, shortest.distances_to(network, destination))
+    expect climb.route_lengths(network, part, shortest.distances_to(network, destination))
       == List.filled_by(part.size(), row => {
         route.follow(network, scheme, Router(part.first + row), destination).length
       })

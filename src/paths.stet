@@ -118,6 +118,30 @@ pub spec fn first_link(network: Network, from: Int, to: Int) -> Link {
   link
 }
 
+// The link at the lowest port that starts a shortest path.
+pub spec fn lowest_link(network: Network, from: Int, to: Int) -> Link {
+  opaque
+
+  require from != to, distance(network, from, to) < unreachable
+  claim 0 <= from < network.size() and network.rows()[from].has(result)
+  claim result.length + distance(network, result.to, to) == distance(network, from, to)
+
+  prove network.rows()[from].has(first_link(network, from, to))
+
+  network.rows()[from].first_where(
+    link => link.length + distance(network, link.to, to) == distance(network, from, to)
+  ) else never
+}
+
+pub proof fn first_port_has_lowest_link(network: Network, from: Int, port: Port, to: Int) {
+  require from != to,
+    distance(network, from, to) < unreachable,
+    leads_first(network, from, port, to)
+  claim network.rows()[from][port] == lowest_link(network, from, to)
+
+  unfold lowest_link(network, from, to)
+}
+
 pub proof fn triangle(network: Network, from: Int, via: Int, to: Int) {
   claim distance(network, from, to) <= distance(network, from, via) + distance(network, via, to)
   decreases distance(network, from, via)

@@ -1,4 +1,5 @@
 // Carries a packet along the links that the routers choose.
+import ./definitions { route_length }
 import ./forwarding { Reason }
 import ./guarantee { budget, longest_path, routers_left }
 import ./network { Link, Network, Port, Router }
@@ -44,12 +45,16 @@ spec fn is_decided_locally(scheme: Scheme, destination: Router, hops: [Hop]) -> 
 
 pub fn follow(network: Network, scheme: Scheme, source: Router, destination: Router) -> Route {
   spec shortest = distance(network, source, destination)
+  spec nearest = scheme.home_of(destination)
   proved require scheme.is_for(network)
   claim is_walk(network, source, result.hops)
     and is_decided_locally(scheme, destination, result.hops)
   claim result.length == result.hops.sum(hop => hop.link.length)
   claim result.has_arrived == (position(source, result.hops, result.hops.size) == destination)
   claim if shortest <= longest_path { result.has_arrived and result.length <= 3 * shortest }
+  claim if shortest <= longest_path {
+    result.length == route_length(network, nearest, source, destination)
+  }
 
   label = scheme.labels[destination]
   var hops = List<Hop>(), length = 0, at = source
@@ -70,10 +75,19 @@ pub fn follow(network: Network, scheme: Scheme, source: Router, destination: Rou
         and hops.size + routers_left(network, scheme, destination, at) <= network.size()
     }
 
+    invariant if shortest <= longest_path {
+      length + route_length(network, nearest, at, destination)
+        == route_length(network, nearest, source, destination)
+    }
+
     decreases network.size() - hops.size
 
     decision = forwarding.decide(scheme.tables[at], label)
     proof guarantee.decision_is_right(network, scheme, destination, at, decision)
+    proof if shortest <= longest_path {
+      guarantee.route_length_is_right(network, scheme, destination, at, decision)
+    }
+
     match decision {
       :deliver => return Route { hops, length, has_arrived: true }
       :drop => return Route { hops, length, has_arrived: false }

@@ -61,7 +61,14 @@ pub fn Scheme.new(network: Network, landmarks: [Router]) -> Scheme {
 }
 
 // The landmark that the router's label names.
+pub spec fn Scheme.home_of(self, router: Int) -> Router? {
+  home = try @labels.get(router)?.home
+  @landmarks.get(home.landmark)
+}
+
 pub fn Scheme.nearest_landmark(self, router: Router) -> Router? {
+  claim result == @home_of(router)
+
   home = try @labels[router].home
   @landmarks[home.landmark]
 }

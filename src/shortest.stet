@@ -12,6 +12,8 @@ pub spec fn Distances.are_true(self, network: Network) -> Bool {
   every i in 0..@by_router.size { @by_router[i] == distance(network, @first + i, @target) }
 }
 
+pub spec fn Distances.has(self, router: Router) -> Bool { 0 <= router - @first < @by_router.size }
+
 pub fn distances_to(network: Network, target: Router) -> Distances {
   claim result.target == target and result.are_true(network)
 
