@@ -89,6 +89,7 @@ pub fn Climb.aim_at(edit self, network: Network, landmark: Router?) {
 pub fn Climb.route_lengths(self, _network: Network, part: Part, distances: Distances) -> List<Int> {
   proved require @is_for(_network) and distances.are_true(_network)
   claim result.size == part.size()
+  claim if @landmark is some(landmark) { distances.has(landmark) }
   claim every row, length in result {
     length == route_length(_network, @landmark, part.first + row, distances.target)
   }

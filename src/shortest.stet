@@ -16,6 +16,9 @@ pub spec fn Distances.has(self, router: Router) -> Bool { 0 <= router - @first <
 
 pub fn distances_to(network: Network, target: Router) -> Distances {
   claim result.target == target and result.are_true(network)
+  claim every router: Router {
+    result.has(router) == (network.part_of(target).first <= router < network.part_of(target).end)
+  }
 
   part = network.part_of(target)
   var by_router = List.filled(part.size(), unreachable)
