@@ -18,12 +18,30 @@ pub fn counts_to_compare(network: Network) -> List<Size> {
 }
 
 // Returns each of the routers once, in rising order, which is how landmarks are numbered.
-pub fn in_order(routers: [Router]) -> List<Router> { Set.of(routers).keys().sorted() }
+pub fn in_order(routers: [Router]) -> List<Router> {
+  claim every i in 1..result.size { result[i - 1] < result[i] }
+  claim every router: Router { result.has(router) == routers.has(router) }
+
+  Set.of(routers).keys().sorted()
+}
 
 // A router that can't be added because it's in the starting set, or dropped because it isn't.
 pub type Misfit = cannot_add(Router) | cannot_drop(Router)
 
 pub fn changed(start: [Router], added: [Router], dropped: [Router]) -> List<Router> fails Misfit {
+  claim succeeds
+    == (added.all(router => not start.has(router)) and dropped.all(router => start.has(router)))
+  claim if succeeds {
+    every router: Router {
+      result.has(router) == (added.has(router) or (start.has(router) and not dropped.has(router)))
+    }
+  }
+
+  // `Scheme.new` requires this, and then every packet arrives within three times the shortest.
+  claim if succeeds {
+    every i in 1..result.size { result[i - 1] < result[i] }
+  }
+
   if added.first_where(router => start.has(router)) is some(router) {
     fail Misfit.cannot_add(router)
   }
