@@ -116,7 +116,6 @@ pub fn effect(network: Network, before: Snapshot, after: Snapshot) -> Effect {
   })
 
   var total = Effect {}
-  proof nothing_yet(network, before, after, total)
   for done, run in runs {
     invariant is_effect(
       network,
@@ -153,11 +152,7 @@ fn effect_on_run(network: Network, before: Snapshot, after: Snapshot, run: [Rout
   claim is_effect(network, before, after, run, result)
 
   var total = Effect {}, old_climb = Climb(network, none), new_climb = Climb(network, none)
-  proof nothing_yet(network, before, after, total)
   for done, destination in run {
-    invariant old_climb.is_for(network) and new_climb.is_for(network)
-    invariant is_effect(network, before, after, run[..done], total)
-
     old_climb.aim_at(network, before.nearest[destination])
     new_climb.aim_at(network, after.nearest[destination])
     part = network.part_of(destination)
@@ -178,7 +173,6 @@ fn effect_on_run(network: Network, before: Snapshot, after: Snapshot, run: [Rout
       rows_are_routes(
         network, before, after, :longer, destination, part, old_lengths, new_lengths, more.longer,
       )
-      prove run[done..done + 1] == [destination]
       effects_add_up(network, before, after, run, done, done + 1, was, more, total)
     }
   }

@@ -182,19 +182,10 @@ pub proof fn route_length_is_right(
   unfold is_table(network, scheme.landmarks, at, contents)
   unfold is_cluster(network, scheme.landmarks, at, contents.cluster)
   unfold is_label(network, scheme.landmarks, destination, label)
-  unfold budget(network, scheme, destination, at)
-  unfold route_length(network, nearest, at, destination)
   paths.only_itself_is_at_zero(network, at, destination)
-  if nearest is some(landmark) { paths.only_itself_is_at_zero(network, landmark, destination) }
   if decision is :send(port, reason) {
     prove (lookup.cluster_port is not none)
       == is_in_cluster(network, scheme.landmarks, at, destination)
-    link = network.rows()[at][port]
-    if reason is :up and nearest is some(landmark) {
-      paths.first_port_has_lowest_link(network, at, port, landmark)
-    } else {
-      unfold route_length(network, nearest, link.to, destination)
-    }
   }
 }
 

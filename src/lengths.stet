@@ -56,6 +56,8 @@ pub fn Climb.new(network: Network, landmark: Router?) -> Climb {
     from = Router(number)
     if from == top or distances.from(from) == unreachable { continue }
     port = distances.port_from(network, from)
+
+    // The tables break a tie the same way, which is why they aren't needed here.
     proof paths.first_port_has_lowest_link(network, from, port, top)
     steps.push(Step { from, link: network.links(from)[port] })
   }
@@ -69,10 +71,6 @@ pub fn Climb.new(network: Network, landmark: Router?) -> Climb {
   }
 
   steps.sort_by_int(step => distances.from(step.from))
-  prove every step in steps {
-    distances.from(step.from) == distance(network, step.from, top)
-  }
-
   Climb { landmark, steps }
 }
 
@@ -96,13 +94,6 @@ pub fn Climb.route_lengths(self, _network: Network, part: Part, distances: Dista
 
   var lengths = List.filled_by(part.size(), row => distances.from(Router(part.first + row)))
   radius = distances.from(@landmark else return lengths)
-  prove every row, length in lengths {
-    length == route_length(_network, @landmark, part.first + row, distances.target)
-      or (length >= radius and any step in @steps { step.from == part.first + row })
-  } by {
-    unfold route_length(_network, @landmark, part.first + row, distances.target)
-  }
-
   for done, step in @steps {
     // A length is right unless its router's step is still to come.
     invariant lengths.size == part.size() and every row, length in lengths {
@@ -112,7 +103,6 @@ pub fn Climb.route_lengths(self, _network: Network, part: Part, distances: Dista
     }
 
     if distances.from(step.from) >= radius {
-      proof unfold route_length(_network, @landmark, step.from, distances.target)
       lengths[step.from - part.first] = step.link.length + lengths[step.link.to - part.first]
     }
   }

@@ -138,8 +138,6 @@ pub proof fn first_port_has_lowest_link(network: Network, from: Int, port: Port,
     distance(network, from, to) < unreachable,
     leads_first(network, from, port, to)
   claim network.rows()[from][port] == lowest_link(network, from, to)
-
-  unfold lowest_link(network, from, to)
 }
 
 pub proof fn triangle(network: Network, from: Int, via: Int, to: Int) {

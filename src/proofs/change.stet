@@ -16,10 +16,6 @@ proof fn tallies_add_up(
   require is_tally(network, before, after, way, first, a)
   require is_tally(network, before, after, way, second, b), is_sum(a, b, sum)
   claim is_tally(network, before, after, way, first + second, sum)
-
-  unfold is_tally(network, before, after, way, first, a)
-  unfold is_tally(network, before, after, way, second, b)
-  unfold is_tally(network, before, after, way, first + second, sum)
 }
 
 spec fn is_sum(a: Shifts, b: Shifts, sum: Shifts) -> Bool {
@@ -41,11 +37,6 @@ spec fn covers(named: Shift?, other: Shift?) -> Bool {
     )
 }
 
-proof fn nothing_yet(network: Network, before: Snapshot, after: Snapshot, effect: Effect) {
-  require effect == Effect {}
-  claim is_effect(network, before, after, [], effect)
-}
-
 proof fn effects_add_up(
   network: Network,
   before: Snapshot,
@@ -65,6 +56,8 @@ proof fn effects_add_up(
 
   (first, second) = (destinations[..done], destinations[done..end])
   prove first + second == destinations[..end]
+
+  // The two ways are tallied apart, and each adds up for the same reason.
   tallies_add_up(network, before, after, :shorter, first, second, a.shorter, b.shorter, sum.shorter)
   tallies_add_up(network, before, after, :longer, first, second, a.longer, b.longer, sum.longer)
 }
@@ -118,7 +111,6 @@ proof fn no_route_from_outside(network: Network, set: Snapshot, to: Router, part
   claim set.length(network, from, to) == distance(network, from, to)
 
   nearest = set.nearest.get(to) else none
-  unfold route_length(network, nearest, from, to)
   if nearest is some(landmark) and distance(network, from, landmark) < unreachable {
     paths.part_is_closed(network, part)
     paths.same_both_ways(network, from, landmark)
@@ -143,11 +135,11 @@ proof fn rows_are_routes(
   require is_row_tally(to, part, way, old_lengths, new_lengths, old_lengths.size, shifts)
   claim is_tally(network, before, after, way, [to], shifts)
 
-  paths.part_is_closed(network, part)
   prove every from in 0..network.size() {
     gain(network, before, after, way, from, to)
       == row_gain(way, old_lengths, new_lengths, from - part.first)
   } by {
+    // A source in another part has no route with either set, so it gains nothing.
     if not part.first <= from < part.end {
       no_route_from_outside(network, before, to, part, from)
       no_route_from_outside(network, after, to, part, from)
@@ -155,9 +147,6 @@ proof fn rows_are_routes(
   }
 
   rows_add_up(network, before, after, way, to, part.first, old_lengths, new_lengths, network.size())
-  unfold count_to(network, before, after, way, to)
-  unfold total_to(network, before, after, way, to)
-  unfold is_tally(network, before, after, way, [to], shifts)
 }
 
 proof fn rows_add_up(
@@ -202,9 +191,6 @@ proof fn unmoved_is_unchanged(
   require before.nearest.get(to) == after.nearest.get(to)
   claim count_to(network, before, after, way, to) == 0
     and total_to(network, before, after, way, to) == 0
-
-  unfold count_to(network, before, after, way, to)
-  unfold total_to(network, before, after, way, to)
 }
 
 proof fn the_rest_are_unchanged(
@@ -233,7 +219,4 @@ proof fn the_rest_are_unchanged(
   } by {
     unmoved_is_unchanged(network, before, after, way, to)
   }
-
-  unfold is_tally(network, before, after, way, destinations, shifts)
-  unfold is_tally(network, before, after, way, all, shifts)
 }
