@@ -63,23 +63,78 @@ here is the smallest plain one: a packed port for every destination, and nothing
 
 `./detours summary city.txt` shows one choice of landmarks in more detail.
 
+## Changing the landmarks
+Save a run's landmarks, add one, and see what that did:
+
+    $ ./detours landmarks city.txt > usual.txt
+    $ head -n 3 usual.txt
+    r2541 # nearest to 250 routers
+    r1568 # nearest to 247 routers
+    r309 # nearest to 158 routers
+
+    $ ./detours change city.txt --at-file usual.txt --add r10000
+    Network: 20,000 routers and 39,717 links
+    Routers with another nearest landmark: 67
+
+                         before    after
+    Landmarks               141      142
+    Average table bits  2,543.7  2,542.9
+    Largest table bits    6,100    6,102
+    Label bits               25       25
+
+    Routes: 399,980,000, one each way for every joined pair of routers
+    Same length: 398,914,002
+    Shorter: 716,046, by 11.22 on average, and most from r12801 to r10275 (147 before, 99 after)
+    Longer: 349,952, by 8.47 on average, and most from r2444 to r10275 (394 before, 450 after)
+
+Those figures are exact, for every route. One more landmark makes some routes longer, because
+packets for the routers around it now head for it. Follow the one that grew the most:
+
+    $ ./detours trace city.txt r2444 r10275 --at-file usual.txt | grep Arrived
+    Arrived after 133 hops, with length 394.
+    $ ./detours trace city.txt r2444 r10275 --at-file usual.txt --add r10000 | grep Arrived
+    Arrived after 151 hops, with length 450.
+
+Then keep the new set, and compare the two. Random packets barely notice the difference.
+
+    $ ./detours landmarks city.txt --at-file usual.txt --add r10000 > more.txt
+    $ ./detours compare city.txt --at-file usual.txt --at-file more.txt
+    Network: 20,000 routers and 39,717 links
+    Packets: 10,000, between random routers. All arrived.
+
+                Landmarks  Landmarks     Average     Largest  Memory  Label  Average  Average    Worst
+    Pick        asked for     picked  table bits  table bits   saved   bits   length  stretch  stretch
+    usual.txt         141        141     2,543.7       6,100   93.6%     25   305.68    1.041    1.968
+    more.txt          142        142     2,542.9       6,102   93.6%     25   305.78    1.041    1.968
+    full table                          39,993.0      39,998             15   296.36    1.000    1.000
+
+## Options and costs
 | Option | Meaning |
 |-|-|
 | `-k N` | How many landmarks to pick. The default is the square root of the number of routers. |
 | `--pick balanced` | The default, and Thorup and Zwick's method. It picks N at random, and adds more until no cluster has over 4/N of all the routers. |
 | `--pick random`, `--pick hubs` | Exactly N, at random or those with the most links. The seed draws among hubs that tie for the last places. |
 | `--at ROUTER` | Name the landmarks yourself, one `--at` each. Not for `compare`. |
+| `--at-file FILE` | Name them in a file, or `-`, with one on each line and comments as in a network. It combines with `--at`, and neither goes with `-k` or `--pick`. |
+| `--add ROUTER`, `--drop ROUTER` | Change the set that the other options give, once it's fully picked. Nothing is balanced again. Each can be repeated, and `change` needs at least one. Not for `compare`. |
 | `--seed N` | Make other random choices. |
 | `--packets N` | How many packets `summary` and `compare` send, 10,000 by default. If that's enough, they send one for every pair of routers. |
 
-`compare` takes `-k` and `--pick` several times. The exit code is 1 if a traced packet has no path,
-2 for a mistake in the input, and 3 if the output couldn't be written.
+`compare` takes `-k`, `--pick` and `--at-file` several times, and together. Each file gets a row after
+the picked ones, and with only files there are no picked rows. The exit code is 1 if a traced packet
+has no path, 2 for a mistake in the input, and 3 if the output couldn't be written.
 
-Every command but `generate` builds all the tables in memory. On four cores, `summary` takes 1 to 11
-seconds for a generated network of 200,000 routers. For a million it takes 15 seconds to 2 minutes,
-and up to 4 GB. Far fewer landmarks, or far more, take much more memory, and so do landmarks that
-stand close together. Two shapes are much slower than their size suggests: a very long line, and two
-hubs that each link to all routers.
+Every command but `generate` and `landmarks` builds all the tables in memory. On four cores, `summary`
+takes 1 to 11 seconds for a generated network of 200,000 routers. For a million it takes 15 seconds to
+2 minutes, and up to 4 GB. Far fewer landmarks, or far more, take much more memory, and so do landmarks
+that stand close together. Two shapes are much slower than their size suggests: a very long line, and
+two hubs that each link to all routers.
+
+`change` builds one set of tables at a time, so it needs about as much memory as `summary` does for
+the costlier set. Adding or dropping one of the default landmarks takes under a second on the grid of
+20,000, and up to about 10 seconds on one of 200,000. Larger changes take longer, since each router
+with another nearest landmark costs a search of the network. Dropping the busiest hub of an internet
+of 200,000 takes about a minute.
 
 More packets cost time, and hardly any memory, since they're sent about 250,000 at a time. On a grid
 of 5,000 routers, `summary` sends one for every pair, 25 million in all, in about 20 seconds and 31 MB.
@@ -92,8 +147,9 @@ of 5,000 routers, `summary` sends one for every pair, 25 million in all, in abou
 - A route follows the network's own links, and its length is the sum of theirs. Each hop is what that
   router decides from its table and the destination's label (src/route.stet).
 - A table's cluster entries are for all of the router's cluster and no other router. It also has a
-  port for each landmark in reach, and all those ports start shortest paths. A label names a nearest
-  landmark and a shortest way down (src/definitions.stet, src/scheme.stet).
+  port for each landmark in reach, and all those ports start shortest paths. A landmark's is the lowest
+  that does. A label names a nearest landmark and a shortest way down (src/definitions.stet,
+  src/scheme.stet).
 - The lengths that the searches find, and that routes are measured against, are those of the shortest
   paths (src/shortest.stet, src/measure.stet).
 - A report counts as many packets as were asked for, or as there are pairs if that's fewer, and every
@@ -110,12 +166,19 @@ of 5,000 routers, `summary` sends one for every pair, 25 million in all, in abou
 - `--pick hubs` never passes over a router for one with fewer links, and it and `random` give a list of
   exactly N (src/landmarks.stet). That none is listed twice, and that ties are drawn fairly, is only
   tested.
+- A changed set has just the starting landmarks that weren't dropped and those that were added, each
+  once and in order. It's refused just when an added router is in the starting set, or a dropped one
+  isn't (src/landmarks.stet).
+- `change` counts every route that gets shorter or longer, and no other, with the lengths of the routes
+  that `trace` follows. The sums of their differences are exact, and the route that it names has the
+  greatest, with a tie going to the lowest destination and then source (src/change.stet,
+  src/lengths.stet). Dividing for the average, and subtracting for "Same length", are only tested.
 
 **Where the proofs stop**
 - They're about runs in which the tables get built. That the builder finishes, without a crash, is
   only tested.
-- Delivery is proved for paths of up to 2^63 / 3, which is over 700 million links of the greatest
-  length.
+- Delivery, and that `change` has the lengths that `trace` has, are proved for paths of up to
+  2^63 / 3, which is over 700 million links of the greatest length.
 - They start once the text is read, and end before the report is worded.
 
 **Enforced by the compiler**
@@ -125,12 +188,16 @@ of 5,000 routers, `summary` sends one for every pair, 25 million in all, in abou
   (src/main.stet).
 
 **Checked as it runs,** besides being proved: each packet that has a path has to arrive within three
-times the shortest length, or the program stops without a report.
+times the shortest length, or the program stops without a report. `change` sends no packets.
 
 **Only tested**
-- That a tie goes to the lowest landmark and port, and that no table has an entry twice, or one for
-  another part of the network. Tables and labels are compared with a slow version written from the
-  definitions (src/plain.tests), on generated networks.
+- That a tie goes to the lowest landmark, and to the lowest port in a cluster or a label, and that no
+  table has an entry twice, or one for another part of the network. Tables and labels are compared with
+  a slow version written from the definitions (src/plain.tests), on generated networks.
+- Reading landmark files, the counts that `landmarks` prints, and that its list reads back as the same
+  tables and routes.
+- That `change` holds one set of tables at a time. Its figures are also compared with sending a packet
+  between every two routers, before and after, on generated networks.
 - That a packet with no path is dropped where it starts, and the shortest path that `trace` names.
 - The sizes of labels and full tables, the saving, the memory warning and the wording.
 - The averages, the share of packets on a shortest path, and which stretch is the worst, and that
