@@ -1,13 +1,18 @@
 # Notes
 
 ## Open questions
-None.
+- Is it right that `--neighbors` leaves out a link that would break rule 2? The ticket gives every
+  neighbor an entry with the port of its link, but a link can be far longer than the shortest path. With
+  `a b 7`, `a top 1`, `top b 1` and the landmark top, a packet from a to b would travel 7 against 2. Rule 2
+  wins, on just the links where the two clash. A link that's longer than today's route but breaks no
+  rule is taken, as the ticket says, so the option can make a route longer.
 
 ## Rules that must always hold
 1. Every packet arrives, if any path joins its two routers.
 2. No route is more than three times as long as the shortest one.
 3. Each hop is decided from only the current router's table and the destination's label.
-4. A router has entries for only the landmarks and its own cluster.
+4. A router has entries for only the landmarks and its own cluster, which with `--neighbors` takes in
+   the routers that it's linked to.
 5. The table bits that I'm shown are the bits that the routers really use, with nothing left out.
 6. The same network, options and seed always give me the same output.
 7. With `--pick hubs`, no router that's left out has more links than one that's picked, and among
@@ -17,6 +22,9 @@ None.
    before and after.
 10. A list from `landmarks`, read back on the same network, gives me the same tables and routes.
 11. Whatever I add or drop, every packet with a path arrives within three times the shortest.
+12. With `--neighbors`, no table has two entries for one router.
+13. `--neighbors` doesn't change the landmarks, the labels, the packets or the full table's figures, and
+    a run without it doesn't pay for it.
 
 ## Other rules that a user would notice
 - A network in several parts is accepted. The promises hold within each part, and a packet for another
@@ -34,7 +42,13 @@ None.
 - Routers are numbered breadth first from the first one in the file, and landmarks in the same order.
   A router's ports are numbered from 0 in the order of its neighbors' numbers.
 - Between equally near landmarks the lowest number wins, and between equally short paths the lowest
-  port. A router that's exactly as far from a destination as its landmark is has no entry for it.
+  port. A router that's exactly as far from a destination as its landmark is has no entry for it,
+  unless `--neighbors` adds one.
+- With `--neighbors`, a router gets no entry for a neighbor if some packet that would take that link,
+  starting there or passing through, would travel over three times its shortest path. Exactly three
+  times is allowed. Each direction of a link is judged by itself, and nothing is printed about it.
+- An entry that `--neighbors` adds has its link's port, even if a lower port is as short. A landmark
+  uses such an entry in place of the label's port.
 - Where all routers have the same number of links, `hubs` picks just what `random` does for the same
   count and seed. Where there's no tie to break, the seed doesn't change the hubs.
 - A landmark file's comments, blank lines, line ends and names are as in a network. A fault in one is
@@ -60,7 +74,8 @@ None.
   warn twice: for the landmarks that it starts from, and for those that it ends with. With `--add` or
   `--drop`, the warning is only for the changed set. `change`, like `compare`, holds one set of tables
   at a time, so it warns for each set by itself, and not for their sum. `generate` and `landmarks`
-  build no tables, and never warn.
+  build no tables, and never warn. The forecast leaves out the entries that `--neighbors` adds, which
+  take less memory than the network's own links.
 - Two shapes are slow, and aren't worth more code: a very long line, and two hubs that each link to
   all routers.
 - A closed output pipe, as with `| head`, ends the program quietly with 141.
