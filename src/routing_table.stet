@@ -140,6 +140,20 @@ inline fn Table.add_landmark_port(edit self, port: Port, port_width: Width) {
     proof_only(Contents { ..@contents, landmark_ports: @contents.landmark_ports + [port] })
 }
 
+// The same table with other cluster entries. They come before the landmarks' ports, so it's all
+// packed again.
+pub fn Table.with_cluster(self, cluster: [Entry]) -> Table {
+  proved require @is_complete() and is_rising(cluster)
+  claim result.contents.header == Header { ..@contents.header, cluster_size: cluster.size }
+  claim result.contents.cluster == cluster
+  claim result.contents.landmark_ports == @contents.landmark_ports
+
+  header = @header()
+  var table = Table(Header { ..header, cluster_size: cluster.size }, cluster)
+  table.add_landmark_ports(header.landmarks.count, index => @stored_port(header, index))
+  table
+}
+
 pub fn Table.bit_count(self) -> Size {
   // The header accounts for every bit that's stored.
   claim if @is_complete() { result == @contents.header.footprint().total() }
@@ -203,6 +217,12 @@ pub fn Table.landmark_port(self, landmark: Int) -> Port? {
   header = @header()
   index = landmark - header.landmarks.first
   if not 0 <= index < header.landmarks.count or header.own_landmark == landmark { return none }
+  @stored_port(header, index)
+}
+
+inline fn Table.stored_port(self, header: Header, index: Int) -> Port {
+  proved require header == @contents.header and 0 <= index < header.landmarks.count
+  claim if @is_complete() { result == @contents.landmark_ports[index] }
 
   proof starts_rise(header, index, header.landmarks.count)
   footprint = header.footprint()

@@ -44,3 +44,27 @@ test "a table gives back what was put in it, and nothing else" (
     expect table.landmark_port(number) == stored.map(port => Port(port))
   }
 }
+
+test "a table with another cluster is what it would have been from the start" (
+  clusters: (List<(u8, u8)>, List<(u8, u8)>),
+  landmark_ports: List<u8>,
+) {
+  tables = [clusters.0, clusters.1].map(pairs => {
+    ports = Map.of_pairs(pairs)
+    cluster = ports.keys().sorted().map(key => Entry { destination: key, port: ports[key] })
+    header = Header {
+      number_width: 13,
+      port_width: 9,
+      router: 300,
+      landmarks: LandmarkRange { first: 7, count: landmark_ports.size },
+      own_landmark: if landmark_ports.is_empty() { none } else { 7 },
+      cluster_size: cluster.size,
+    }
+
+    var table = Table(header, cluster)
+    table.add_landmark_ports(landmark_ports.size, i => landmark_ports[i])
+    table
+  })
+
+  expect tables[0].with_cluster(tables[1].cluster()).bits == tables[1].bits
+}
