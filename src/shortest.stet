@@ -114,3 +114,24 @@ pub fn Distances.path_from(self, network: Network, source: Router) -> List<Route
 
   path
 }
+
+// Returns the distance to the target from each router that's closer than `limit`. Its time depends
+// only on those routers' links, and not on the size of the network.
+pub fn distances_below(network: Network, target: Router, limit: Int) -> Map<Router, Int> {
+  require limit > 0
+
+  var found = Map<Router, Int>(), frontier = Frontier(network.has_equal_lengths)
+  found[target] = 0
+  frontier.add(Visit { distance: 0, router: target })
+  loop {
+    visit = frontier.take_nearest() else return found
+    if visit.distance > found[visit.router] { continue }
+    for link in network.links(visit.router) {
+      next = Visit { distance: visit.distance + link.length, router: link.to }
+      if next.distance < limit and next.distance < (found.get(link.to) else limit) {
+        found[link.to] = next.distance
+        frontier.add(next)
+      }
+    }
+  }
+}
