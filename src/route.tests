@@ -1,12 +1,19 @@
+import ./neighbors
 import ./network { Cable, Length }
 import ./panics { panic_message }
 import ./plain { Atlas }
 import ./samples { End, Wire, network_of, rising, routers, star, tangle, wired }
 
-// Sends a packet between every two routers, and measures its route on the network itself.
 fn check_every_packet(network: Network, landmarks: [Router]) {
   atlas = Atlas(network)
-  scheme = Scheme(network, landmarks)
+  var scheme = Scheme(network, landmarks)
+  check_routes(network, atlas, scheme)
+  neighbors.introduce(network, edit scheme)
+  check_routes(network, atlas, scheme)
+}
+
+// Sends a packet between every two routers, and measures its route on the network itself.
+fn check_routes(network: Network, atlas: Atlas, scheme: Scheme) {
   for source in routers(network) {
     for destination in routers(network) {
       route = follow(network, scheme, source, destination)

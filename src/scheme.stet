@@ -7,9 +7,9 @@ import ./clusters { Regions }
 import ./definitions { is_cluster, is_label, is_table }
 import ./flood
 import ./label { Label }
-import ./network { Network, Part, Port, Router, end_of, is_split }
+import ./network { Length, Network, Part, Port, Router, end_of, is_split }
 import ./paths { distance, is_first_way, unreachable }
-import ./routing_table { Contents, Header, LandmarkRange, Table }
+import ./routing_table { Contents, Entry, Header, LandmarkRange, Table }
 import ./shortest
 
 // A search gives one landmark's entry in every table. Doing this many searches before writing means
@@ -71,6 +71,31 @@ pub fn Scheme.nearest_landmark(self, router: Router) -> Router? {
 
   home = try @labels[router].home
   @landmarks[home.landmark]
+}
+
+// `direct` has, for each destination, the neighbors that get an entry with the port of their link
+// to it. Each table is replaced as soon as it's packed again, so that there's never a second set.
+pub fn Scheme.add_direct_links(edit self, network: Network, direct: [Map<Router, Length>]) {
+  @tables.parallel_each((router, edit table) => {
+    table = with_direct_links(table, network, Router(router), direct)
+  })
+}
+
+fn with_direct_links(
+  table: Table,
+  network: Network,
+  router: Router,
+  direct: [Map<Router, Length>],
+) -> Table {
+  var entries = table.cluster()
+  for port, link in network.links(router) {
+    if direct[link.to].has(router) {
+      entries.push(Entry { destination: link.to, port: Port(port) })
+    }
+  }
+
+  entries.sort_by_int(entry => entry.destination)
+  table.with_cluster(entries)
 }
 
 // Returns each router's table, with its header and its cluster.

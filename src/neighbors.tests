@@ -1,0 +1,107 @@
+import random
+import ./network { Cable, Port }
+import ./plain { Atlas }
+import ./route
+import ./routing_table { Entry }
+import ./samples { End, Wire, network_of, rising, routers, tangle, wired }
+
+fn with_neighbors(network: Network, landmarks: [Router]) -> Scheme {
+  var scheme = Scheme(network, landmarks)
+  introduce(network, edit scheme)
+  scheme
+}
+
+fn check_against_plain(network: Network, landmarks: [Router]) {
+  atlas = Atlas(network)
+  before = Scheme(network, landmarks)
+  after = with_neighbors(network, landmarks)
+  expect after.landmarks == landmarks and after.labels == before.labels
+
+  introduced = routers(network).map(to => atlas.introduced(network, landmarks, to))
+  for router in routers(network) {
+    var cluster = atlas.cluster(network, landmarks, router)
+    for port, link in network.links(router) {
+      if introduced[link.to].has(router) {
+        cluster.push(Entry { destination: link.to, port: Port(port) })
+      }
+    }
+
+    table = after.tables[router]
+    expect table.cluster() == cluster.sorted_by(entry => entry.destination)
+    expect table.bit_count() == table.header().footprint().total()
+    for number in 0..landmarks.size {
+      expect table.landmark_port(number) == before.tables[router].landmark_port(number)
+    }
+
+    // No router has two entries.
+    listed = table.cluster().map(entry => entry.destination) + landmarks
+    expect Set.of(listed).size == listed.size
+  }
+
+  // Each link that was left out would break the promise, if it alone were put back.
+  for to, direct in introduced {
+    for stranger in atlas.strangers(network, landmarks, Router(to)) {
+      if direct.has(stranger) { continue }
+      expect atlas.culprit(network, landmarks, direct + [stranger], Router(to)) == stranger
+    }
+  }
+}
+
+test "small networks' tables match the plain version" (wires: List<Wire>, landmarks: List<End>) {
+  check_against_plain(wired(wires), rising(landmarks))
+}
+
+test "larger networks' tables match the plain version" (seed: u32) {
+  (network, landmarks) = tangle(seed)
+  check_against_plain(network, landmarks)
+}
+
+// A tree of short links with longer ones across it has many links that are near the bound.
+test "networks with links that are nearly too long match the plain version" (seed: u32) {
+  var rng = random.new(seed), cables = List<Cable>()
+  size = 5 + rng.below(12)
+  for b in 1..size {
+    cables.push(Cable { a: Router(rng.below(b)), b: Router(b), length: Length(1 + rng.below(2)) })
+    cables.push(Cable { a: Router(rng.below(b)), b: Router(b), length: Length(1 + rng.below(14)) })
+  }
+
+  network = Network(List.filled_by(size, position => "r{position}"), cables)
+  check_against_plain(network, rng.sample(routers(network), 1 + rng.below(3)).sorted())
+}
+
+// The routers that a packet visits, when the only landmark is top.
+fn visits(links: Str, from: Str, to: Str) -> Text {
+  network = network_of(links)
+  [top, source, destination] =
+    ["top", from, to].filter_map(name => network.find(name)) else panic("no such router")
+  taken = route.follow(network, with_neighbors(network, [top]), source, destination)
+  taken.hops.map(hop => network.names[hop.link.to]).join(" ")
+}
+
+test "a link is taken up to three times the shortest path, and no further" {
+  expect visits("a b {each(2, 3, 6)}, a top, top b", "a", "b") == "b"
+  expect visits("a b {each(7, 4_294_967_295)}, a top, top b", "a", "b") == "top b"
+}
+
+test "a neighbor that's in the cluster keeps its shortest path" {
+  expect visits("a b 3, a c, c b, b top 9", "a", "b") == "c b"
+}
+
+test "a landmark takes its link in place of the label's port" {
+  expect visits("top b 6, top c, c b, a top", "a", "b") == "top b"
+  expect visits("top b 7, top c, c b, a top", "a", "b") == "top c b"
+}
+
+// From mid the shortest path is 4, and from s it's 3. The way to top from s goes through mid.
+test "a link is left out for the sake of a packet that's passing through" {
+  rest = "s mid, mid top 2, top b 2, s c 2, c b"
+  expect visits("mid b 8, {rest}", "s", "b") == "mid b"
+  expect visits("mid b 9, {rest}", "s", "b") == "mid top b"
+  expect visits("mid b 9, {rest}", "mid", "b") == "top b"
+}
+
+test "a packet that turns off earlier doesn't count against a link, unless it's sent on" {
+  rest = "mid b 9, s mid, mid top 2, top b 2, s c 2, c b"
+  expect visits("s b 9, {rest}", "mid", "b") == "b"
+  expect visits("s b 10, {rest}", "mid", "b") == "top b"
+}
