@@ -8,6 +8,7 @@ import ./landmark_list { BadLandmark, LandmarkList }
 import ./landmarks { Method }
 import ./link_list { BadLine, LinkList }
 import ./measure { PacketCount }
+import ./neighbors
 import ./network { Length, Network, Router }
 import ./report { Trial }
 import ./scheme { Scheme }
@@ -19,10 +20,14 @@ claim never uses Clock
 // Builds Thorup-Zwick routing tables, and shows how much memory a bounded detour saves.
 // A NETWORK is a file, or - for standard input, with a line for each link: ROUTER ROUTER [LENGTH].
 type Command =
-  | summary(network: cli.FileOrDash, Choice, Traffic)  // weigh the memory saved against the detours
-  | compare(network: cli.FileOrDash, Sweep, Traffic)  // do that for several choices of landmarks
-  | trace(network: cli.FileOrDash, from: Text, to: Text, Choice)  // follow one packet, hop by hop
-  | table(network: cli.FileOrDash, router: Text, Choice)  // print one router's label and table
+  // weigh the memory saved against the detours
+  | summary(network: cli.FileOrDash, Choice, Traffic, Extras)
+  // do that for several choices of landmarks
+  | compare(network: cli.FileOrDash, Sweep, Traffic, Extras)
+  // follow one packet, hop by hop
+  | trace(network: cli.FileOrDash, from: Text, to: Text, Choice, Extras)
+  // print one router's label and table
+  | table(network: cli.FileOrDash, router: Text, Choice, Extras)
   | landmarks(network: cli.FileOrDash, Choice)  // list the landmarks, as --at-file reads them
   | change(network: cli.FileOrDash, Choice)  // show what --add and --drop do to tables and routes
   | generate(Blueprint)  // print a made-up network, whose SHAPE is grid or internet
@@ -65,6 +70,10 @@ data Traffic {
   packets: PacketCount = 10_000,  // how many packets to send, at most
 }
 
+data Extras {
+  neighbors: Bool = false,  // add each router's neighbors to its cluster
+}
+
 data Blueprint {
   shape: Shape,
   routers: RouterCount,
@@ -88,6 +97,7 @@ Sweep is cli.Cli {
 }
 
 Traffic is cli.Cli
+Extras is cli.Cli
 Blueprint is cli.Cli { shape as "SHAPE", routers as "ROUTERS" }
 
 // Input that the user has to mend.
@@ -213,21 +223,33 @@ fn landmark_sets(network: Network, choice: Choice) -> Sets fails Refusal {
   Sets { start, changed }
 }
 
-fn build_scheme(network: Network, choice: Choice) -> Scheme fails Refusal {
+fn build_tables(network: Network, chosen: [Router], extras: Extras) -> Scheme {
+  claim result.is_for(network)
+
+  var scheme = Scheme(network, chosen)
+  if extras.neighbors { neighbors.introduce(network, edit scheme) }
+  scheme
+}
+
+fn build_scheme(network: Network, choice: Choice, extras: Extras) -> Scheme fails Refusal {
   claim if succeeds { result.is_for(network) }
 
   if not choice.is_named() and not choice.has_changes() {
     count = count_to_pick(network, choice)
-    return Scheme(network, pick_and_warn(network, choice.method(), count, choice.seed))
+    return build_tables(
+      network,
+      pick_and_warn(network, choice.method(), count, choice.seed),
+      extras,
+    )
   }
 
   chosen = landmark_sets(network, choice).changed
   warn_if_costly(network, chosen)
-  Scheme(network, chosen)
+  build_tables(network, chosen, extras)
 }
 
-fn summary(network: Network, choice: Choice, traffic: Traffic) -> Text {
-  scheme = build_scheme(network, choice)
+fn summary(network: Network, choice: Choice, traffic: Traffic, extras: Extras) -> Text {
+  scheme = build_scheme(network, choice, extras)
   packets = measure.packets(network, traffic.packets, choice.seed)
   report.summary(
     network,
@@ -267,13 +289,13 @@ fn candidates(network: Network, sweep: Sweep) -> List<Candidate> fails Refusal {
 }
 
 // Only one set of tables is in memory at a time.
-fn comparison(network: Network, sweep: Sweep, traffic: Traffic) -> Text {
+fn comparison(network: Network, sweep: Sweep, traffic: Traffic, extras: Extras) -> Text {
   // All the warnings come before any tables are built.
   choices = candidates(network, sweep)
   packets = measure.packets(network, traffic.packets, sweep.seed)
   var trials = List<Trial>()
   for choice in choices {
-    scheme = Scheme(network, choice.landmarks)
+    scheme = build_tables(network, choice.landmarks, extras)
     trials.push(Trial {
       name: choice.name,
       asked_for: choice.asked_for,
@@ -296,31 +318,32 @@ fn change_report(network: Network, choice: Choice) -> Text {
   report.before_and_after(network, before, after, change.effect(network, before, after))
 }
 
-fn router_table(network: Network, name: Str, choice: Choice) -> Text {
+fn router_table(network: Network, name: Str, choice: Choice, extras: Extras) -> Text {
   router = find_router(network, name)
-  report.router_table(network, build_scheme(network, choice), router)
+  report.router_table(network, build_scheme(network, choice, extras), router)
 }
 
 // The code is 1 if the packet can't be delivered.
-fn print_trace(network: Network, from: Str, to: Str, choice: Choice) -> u8 {
+fn print_trace(network: Network, from: Str, to: Str, choice: Choice, extras: Extras) -> u8 {
   source = find_router(network, from)
   destination = find_router(network, to)
-  io.write_stdout(report.trace(network, build_scheme(network, choice), source, destination))
+  scheme = build_scheme(network, choice, extras)
+  io.write_stdout(report.trace(network, scheme, source, destination))
   if network.part_of(source) == network.part_of(destination) { 0 } else { 1 }
 }
 
 fn run(command: Command) -> u8 {
   match command {
-    :summary(file, choice, traffic) =>
-      io.write_stdout(summary(read_network_for(choice, file), choice, traffic))
-    :compare(file, sweep, traffic) => {
+    :summary(file, choice, traffic, extras) =>
+      io.write_stdout(summary(read_network_for(choice, file), choice, traffic, extras))
+    :compare(file, sweep, traffic, extras) => {
       check_inputs([file] + sweep.at_file)
-      io.write_stdout(comparison(read_network(file), sweep, traffic))
+      io.write_stdout(comparison(read_network(file), sweep, traffic, extras))
     }
-    :trace(file, from, to, choice) =>
-      return print_trace(read_network_for(choice, file), from, to, choice)
-    :table(file, name, choice) =>
-      io.write_stdout(router_table(read_network_for(choice, file), name, choice))
+    :trace(file, from, to, choice, extras) =>
+      return print_trace(read_network_for(choice, file), from, to, choice, extras)
+    :table(file, name, choice, extras) =>
+      io.write_stdout(router_table(read_network_for(choice, file), name, choice, extras))
     :landmarks(file, choice) => {
       network = read_network_for(choice, file)
       io.write_stdout(report.landmark_file(network, landmark_sets(network, choice).changed))

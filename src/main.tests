@@ -12,6 +12,7 @@ const files: [(Str, [u8])] = [
   ("split", "a b\nb c\nx y\n"),
   ("campus", campus),
   ("three.txt", three),
+  ("one.txt", "core\n"),
   ("none.txt", "# no landmarks\n"),
 ]
 
@@ -287,6 +288,7 @@ test "a packet for every pair doesn't fill memory" {
       network,
       Choice { landmarks: none, pick: none, at: ["r0"] },
       Traffic { packets: 1_000_000_000 },
+      Extras {},
     )
   })
 
@@ -310,12 +312,14 @@ test "no command's memory grows with its packets" {
         network,
         Sweep { landmarks: [Size(part_count)], pick: [:hubs] },
         Traffic { packets },
+        Extras {},
       )
     } else {
       summary(
         network,
         Choice { landmarks: Size(part_count), pick: :hubs, at: [] },
         Traffic { packets },
+        Extras {},
       )
     }
   })
@@ -767,4 +771,190 @@ test "change holds one set of tables at a time" {
   })
 
   expect text.contains("Routers with another nearest landmark: 1\n")
+}
+
+test "with --neighbors a packet goes straight over a link, even if it's passing through"
+    with scenarios {
+  with_tool(() => {
+    expect run_command("trace campus chem math --neighbors --at north --at south --at east")
+      == printed("""
+        Landmarks: 3 (north, east, south)
+        Label of math: router 15, landmark 2 (south), down port 1
+
+        Hop  At    Port  To    So far  Why
+          1  chem     2  math       2  the destination is in its cluster
+
+        Arrived after 1 hop, with length 2.
+        A shortest path has length 2: chem math
+        Stretch: 1.000
+        """)
+
+    expect run_command("trace campus clinic math --neighbors --at north --at south --at east")
+      == printed("""
+        Landmarks: 3 (north, east, south)
+        Label of math: router 15, landmark 2 (south), down port 1
+
+        Hop  At      Port  To    So far  Why
+          1  clinic     1  chem       2  not in its cluster, so head for the label's landmark
+          2  chem       2  math       4  the destination is in its cluster
+
+        Arrived after 2 hops, with length 4.
+        A shortest path has length 4: clinic chem math
+        Stretch: 1.000
+        """)
+  })
+}
+
+test "neighbors are cluster entries like any other, in a landmark's table too" with scenarios {
+  with_tool(() => {
+    expect run_command("table campus chem --neighbors --at north --at south --at east")
+      == printed("""
+        Label of chem: router 16, landmark 2 (south), down port 2
+
+        Entry       Name     Port  Next     Bits
+        landmark 0  north       0  biology  00
+        landmark 1  east        1  clinic   01
+        landmark 2  south       0  biology  00
+        router 10   biology     0  biology  01010 00
+        router 12   clinic      1  clinic   01100 01
+        router 15   math        2  math     01111 10
+
+        Header: 39 bits
+        Landmarks: 3 x 2 = 6 bits
+        Cluster: 3 x (5 + 2) = 21 bits
+        In all: 66 bits, against 34 for a full table
+        """)
+
+    expect run_command("table campus north --neighbors --at north --at south --at east")
+      == printed("""
+        Label of north: router 0, landmark 0 (itself)
+
+        Entry       Name     Port  Next     Bits
+        landmark 0  north       -  (here)   00
+        landmark 1  east        1  east     01
+        landmark 2  south       0  core     00
+        router 1    core        0  core     00001 00
+        router 3    library     2  library  00011 10
+        router 4    law         3  law      00100 11
+
+        Header: 39 bits
+        Landmarks: 3 x 2 = 6 bits
+        Cluster: 3 x (5 + 2) = 21 bits
+        In all: 66 bits, against 34 for a full table
+        """)
+  })
+}
+
+test "a neighbor's entry has its link's port, though a lower one is as short" with scenarios {
+  with_tool(() => {
+    links = "a b 1\na c 2\nb c 1\nc top 1\ntop d 3\nd a 3\n"
+    expect run_command("table - a --neighbors --at top", input: links) == printed("""
+      Label of a: router 0, landmark 0 (top), down port 0
+
+      Entry       Name  Port  Next  Bits
+      landmark 0  top      0  b     00
+      router 1    b        0  b     001 00
+      router 2    c        1  c     010 01
+      router 3    d        2  d     011 10
+
+      Header: 29 bits
+      Landmarks: 1 x 2 = 2 bits
+      Cluster: 3 x (3 + 2) = 15 bits
+      In all: 46 bits, against 8 for a full table
+      """)
+  })
+}
+
+test "summary counts the neighbors, with a changed set of landmarks" with scenarios {
+  with_tool(() => {
+    expect run_command(
+      "summary campus --neighbors --at north --at south --at core --drop core --add east"
+    )
+      == printed("""
+        Network: 18 routers and 23 links
+        Landmarks: 3 (north, east, south)
+        Clusters: 2.3 routers on average, and 4 at most
+        Labels: 9 bits
+
+        Bits in a table     average  largest  all routers
+        Thorup-Zwick           58.2       73        1,047
+          header               39.0                   702
+          landmark entries      4.3                    78
+          cluster entries      14.8                   267
+        Full table             24.6       34          442
+        That saves nothing. It takes a larger network, or other landmarks, to come out ahead.
+
+        Packets: 306, one each way for every joined pair of routers. All arrived.
+        On a shortest path: 81.3%
+        Average length: 7.89, against 7.37 for shortest paths
+        Average stretch: 1.072
+        Worst stretch seen: 2.333, from east to clinic (14 against 6)
+        """)
+  })
+}
+
+test "compare gives the neighbors to every row but the full table's" with scenarios {
+  with_tool(() => {
+    expect run_command("compare campus --neighbors --at-file one.txt --at-file three.txt")
+      == printed("""
+        Network: 18 routers and 23 links
+        Packets: 306, one each way for every joined pair of routers. All arrived.
+
+                    Landmarks  Landmarks     Average     Largest  Memory  Label  Average  Average    Worst
+        Pick        asked for     picked  table bits  table bits   saved   bits   length  stretch  stretch
+        one.txt             1          1        77.8          90    none      7     8.44    1.129    2.333
+        three.txt           3          3        58.2          73    none      9     7.89    1.072    2.333
+        full table                              24.6          34              5     7.37    1.000    1.000
+        """)
+  })
+}
+
+test "--neighbors leaves the picked landmarks, the packets and the full table alone"
+    with scenarios {
+  options = "- -k 9 --pick {each(Method.all).name} --packets 40"
+  with_tool(() => {
+    links = run_command("generate internet 200 --longest 9").stdout
+    [before, after] = ["", " --neighbors"].map(flag => {
+      run_command("summary {options}{flag}", input: links).stdout
+        + run_command("compare {options}{flag}", input: links).stdout
+    }) else panic("there are two runs")
+
+    expect before != after
+    for start in ["Landmarks:", "Labels:", "Full table", "Packets:", "full table"] {
+      line = before.lines().first_where(line => line.starts_with(start)) else panic("no such line")
+      expect after.lines().has(line)
+    }
+  })
+}
+
+test "a link that would break the bound is left out" with scenarios {
+  with_tool(() => {
+    links = "a b 7\na top\ntop b\n"
+    expect run_command("trace - a b --at top --neighbors", input: links) == printed("""
+      Landmarks: 1 (top)
+      Label of b: router 1, landmark 0 (top), down port 1
+
+      Hop  At   Port  To   So far  Why
+        1  a       1  top       1  not in its cluster, so head for the label's landmark
+        2  top     1  b         2  the destination is in its cluster
+
+      Arrived after 2 hops, with length 2.
+      A shortest path has length 2: a top b
+      Stretch: 1.000
+      """)
+
+    // Only top's two entries are new.
+    text = run_command("summary - --at top --neighbors", input: links).stdout
+    expect text.contains("Clusters: 0.7 routers on average, and 2 at most\n")
+    expect text.contains("On a shortest path: 100.0%\n")
+  })
+}
+
+test "change and landmarks refuse --neighbors" with scenarios {
+  with_tool(() => {
+    for command in ["change - --neighbors --at top --add a", "landmarks - --neighbors"] {
+      expect run_command(command, input: "a b 1\na c 2\nb c 1\nc top 1\ntop d 3\nd a 3\n")
+        == refused("unknown option --neighbors (see --help)")
+    }
+  })
 }
