@@ -3,7 +3,6 @@
 // A link can be far longer than the shortest path between its ends, so an entry for it can break
 // the promise that no route is over three times the shortest. Just those entries are left out.
 import parallel
-import ./forwarding
 import ./label { Home }
 import ./network { Length, Network, Router }
 import ./scheme { Scheme }
@@ -43,7 +42,7 @@ fn direct_links(network: Network, scheme: Scheme, destination: Router) -> Map<Ro
 
   // From d away, a route is at most d + 2 * radius + excess. So only nearby sources can be over 3d.
   sources = shortest.distances_below(network, destination, radius + excess.ceil_div(2))
-  leave_out_overlong(network, scheme, destination, sources, edit direct)
+  leave_out_overlong(network, scheme, Area { home, radius, sources }, edit direct)
   direct
 }
 
@@ -58,18 +57,21 @@ fn distance_to_home(network: Network, scheme: Scheme, home: Home, from: Router) 
   length
 }
 
+// A destination's landmark and its distance from it, and the distance to it from each router
+// nearby.
+data Area { home: Home, radius: Int, sources: Map<Router, Int> }
+
 // Leaving out a link sends its packets on toward the landmark, where they may make another link
 // overlong. It never relieves one, so what's left doesn't depend on the order.
 fn leave_out_overlong(
   network: Network,
   scheme: Scheme,
-  destination: Router,
-  sources: Map<Router, Int>,
+  area: Area,
   edit direct: Map<Router, Length>,
 ) {
   loop {
-    overlong = sources.filter_map((source, least) => {
-      turn = try turn_off(network, scheme, destination, direct, source)
+    overlong = area.sources.filter_map((source, least) => {
+      turn = try turn_off(network, scheme, area, direct, source)
       if turn.route_length > 3 * least { turn.at } else { none }
     })
 
@@ -85,15 +87,17 @@ data Turn { at: Router, route_length: Int }
 fn turn_off(
   network: Network,
   scheme: Scheme,
-  destination: Router,
+  area: Area,
   direct: Map<Router, Length>,
   source: Router,
 ) -> Turn? {
   var at = source, length = 0
   loop {
     if direct.get(at) is some(last) { return Turn { at, route_length: length + last } }
-    :send(port, :up) =
-      forwarding.decide(scheme.tables[at], scheme.labels[destination]) else return none
+
+    // This says whether the destination is in the cluster, much faster than the table does.
+    if area.sources.get(at) is some(least) and least < area.radius { return none }
+    port = try scheme.tables[at].landmark_port(area.home.landmark)
     link = network.links(at)[port]
     length += link.length
     at = link.to
