@@ -30,7 +30,7 @@ pub type Network {
   adjacency: Adjacency,
 }
   claim @adjacency.rows.size == @names.size <= 1 << 32
-  claim is_two_way(@adjacency.rows)
+  claim is_two_way(@adjacency.rows) and has_no_twins(@adjacency.rows)
   claim is_split(@parts, @names.size)
   claim every part in @parts { no_link_crosses(@adjacency.rows, part.end) }
   claim if @has_equal_lengths { has_one_length(@adjacency.rows, @adjacency.first_length()) }
@@ -50,6 +50,12 @@ pub spec fn is_two_way(rows: [List<Link>]) -> Bool {
       link.to < rows.size and has_link(rows[link.to], from, link.length)
     }
   }
+}
+
+// Whether no router has two links to the same neighbor.
+pub spec fn has_no_twins(rows: [List<Link>]) -> Bool {
+  opaque
+  every from in 0..rows.size { is_by_neighbor(rows[from]) }
 }
 
 // Whether the parts take up 0..size, in order.
@@ -89,6 +95,15 @@ pub spec fn Network.common_length(self) -> Length { @adjacency.first_length() }
 pub proof fn Network.link_has_common_length(self, from: Int, link: Link) {
   require @has_equal_lengths, 0 <= from < @size(), @rows()[from].has(link)
   claim link.length == @common_length()
+}
+
+pub proof fn Network.link_is_mirrored(self, from: Router, link: Link) {
+  require from < @size(), @rows()[from].has(link)
+  claim link.to < @size() and @rows()[link.to].has(Link { to: from, length: link.length })
+  claim every other in @rows()[from] { other.to != link.to or other == link }
+
+  unfold is_two_way(@rows())
+  unfold has_no_twins(@rows())
 }
 
 // The cables' ends are positions in `names`. A cable from a router to itself is left out, and of
@@ -175,6 +190,7 @@ type Adjacency { starts: List<Size>, links: List<Link>, rows: ProofOnly<List<Lis
 
 fn Adjacency.new(router_count: Size, cables: [Cable]) -> Adjacency {
   claim result.rows.size == router_count and is_wired(result.rows, cables)
+  claim has_no_twins(result.rows)
 
   ends = sorted_ends(cables)
   var starts: List<Size> = [0], links = List<Link>(), at = 0
@@ -212,10 +228,14 @@ fn add_row(edit links: List<Link>, ends: [Cable], router: Int, from: Int) -> Int
   proved require is_grouped(ends) and is_first_end(ends, router, from)
   claim (old links).is_prefix_of(links) and is_first_end(ends, router + 1, result)
   claim is_row(ends, ends.size, router, links[old links.size..])
+  claim is_by_neighbor(links[old links.size..])
 
   start = links.size
   var at = from
   while at < ends.size and ends[at].a == router {
+    invariant is_by_neighbor(links[start..])
+    invariant links.size == start or (at > from and links[links.size - 1].to == ends[at - 1].b)
+
     end = ends[at]
     if links.size > start and links[links.size - 1].to == end.b {
       edit repeated = links[links.size - 1]

@@ -41,7 +41,15 @@ spec fn are_ends_of(ends: [Cable], cables: [Cable]) -> Bool {
 
 spec fn is_grouped(ends: [Cable]) -> Bool {
   every j in 0..ends.size {
-    every i in 0..j { ends[i].a <= ends[j].a }
+    every i in 0..j {
+      ends[i].a < ends[j].a or (ends[i].a == ends[j].a and ends[i].b <= ends[j].b)
+    }
+  }
+}
+
+spec fn is_by_neighbor(row: [Link]) -> Bool {
+  every j in 0..row.size {
+    every i in 0..j { row[i].to < row[j].to }
   }
 }
 
