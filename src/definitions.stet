@@ -1,6 +1,6 @@
 // Thorup and Zwick's definitions, for claims to name. Nothing here runs.
 import ./label { Label }
-import ./network { Network, Router }
+import ./network { Length, Link, Network, Router }
 import ./paths { distance, is_way, leads, leads_first, unreachable }
 import ./routing_table { Contents, Entry }
 
@@ -56,9 +56,20 @@ pub spec fn is_table(
   contents: Contents,
 ) -> Bool {
   opaque
+  is_cluster(network, landmarks, router, contents.cluster)
+    and knows_landmarks(network, landmarks, router, contents)
+}
+
+// What `is_table` says of all but the cluster.
+pub spec fn knows_landmarks(
+  network: Network,
+  landmarks: [Router],
+  router: Int,
+  contents: Contents,
+) -> Bool {
+  opaque
   range = contents.header.landmarks
   contents.header.router == router
-    and is_cluster(network, landmarks, router, contents.cluster)
     and contents.landmark_ports.size == range.count
     and 0 <= range.first
     and range.first + range.count <= landmarks.size
@@ -84,4 +95,130 @@ pub spec fn route_length(network: Network, nearest: Router?, at: Int, destinatio
   if direct < distance(network, landmark, destination) { return direct }
   link = paths.lowest_link(network, at, landmark)
   link.length + route_length(network, nearest, link.to, destination)
+}
+
+// What --neighbors adds. A destination's `direct` has the neighbors that send its packets straight
+// over their links, and the lengths of those links.
+
+// Whether the entries are for all of the router's cluster, each by a shortest path, and for the
+// other routers that it has a direct link to, each by that link, and for nothing else.
+pub spec fn is_wider_cluster(
+  network: Network,
+  landmarks: [Router],
+  directs: [Map<Router, Length>],
+  router: Router,
+  entries: [Entry],
+) -> Bool {
+  opaque
+  (every entry in entries {
+    if is_in_cluster(network, landmarks, router, entry.destination) {
+      leads(network, router, entry.port, entry.destination)
+    } else {
+      network.rows().get(router)?.get(entry.port) is some(link)
+        and link.to == entry.destination
+        and directs.get(link.to)?.get(router) == link.length
+    }
+  })
+    and every member in 0..network.size() {
+      if is_in_cluster(network, landmarks, router, member)
+          or directs.get(member)?.get(router) is not none {
+        any entry in entries { entry.destination == member }
+      }
+    }
+}
+
+// Whether the router has no entry for the destination without --neighbors.
+pub spec fn is_stranger(
+  network: Network,
+  landmarks: [Router],
+  router: Router,
+  destination: Router,
+) -> Bool {
+  not landmarks.has(destination) and not is_in_cluster(network, landmarks, router, destination)
+}
+
+// Whether a packet that's at `at` comes to `via` on its way up to the destination's landmark.
+pub spec fn passes(
+  network: Network,
+  nearest: Router,
+  direct: Map<Router, Length>,
+  destination: Router,
+  at: Router,
+  via: Router,
+) -> Bool {
+  opaque
+
+  decreases distance(network, at, nearest)
+
+  if at == via { return true }
+  if at == nearest or direct.has(at) or distance(network, at, nearest) == unreachable {
+    return false
+  }
+
+  if distance(network, at, destination) < distance(network, nearest, destination) { return false }
+  passes(network, nearest, direct, destination, paths.lowest_link(network, at, nearest).to, via)
+}
+
+// Whether the packet from `source` comes to the far end of the destination's link, and would have
+// gone over three times its shortest path if it took that link.
+pub spec fn is_overlong_for(
+  network: Network,
+  nearest: Router,
+  direct: Map<Router, Length>,
+  destination: Router,
+  link: Link,
+  source: Router,
+) -> Bool {
+  so_far = distance(network, source, nearest) - distance(network, link.to, nearest)
+  passes(network, nearest, direct, destination, source, link.to)
+    and so_far + link.length > 3 * distance(network, source, destination)
+}
+
+pub spec fn is_overlong(
+  network: Network,
+  nearest: Router,
+  direct: Map<Router, Length>,
+  destination: Router,
+  link: Link,
+) -> Bool {
+  any source: Router {
+    is_overlong_for(network, nearest, direct, destination, link, source)
+  }
+}
+
+// Whether each is a real link from a stranger, and is overlong for no packet.
+pub spec fn are_allowed(
+  network: Network,
+  landmarks: [Router],
+  nearest: Router?,
+  direct: Map<Router, Length>,
+  destination: Router,
+) -> Bool {
+  opaque
+  every from: Router {
+    if direct.get(from) is some(length) {
+      link = Link { to: from, length }
+      network.rows().get(destination) is some(links)
+        and links.has(link)
+        and is_stranger(network, landmarks, from, destination)
+        and nearest is some(landmark)
+        and not is_overlong(network, landmark, direct, destination, link)
+    }
+  }
+}
+
+// Whether each link from a stranger is among them, unless it's overlong for some packet.
+pub spec fn are_all_allowed(
+  network: Network,
+  landmarks: [Router],
+  nearest: Router?,
+  direct: Map<Router, Length>,
+  destination: Router,
+) -> Bool {
+  opaque
+  network.rows().get(destination) is some(links) and every link in links {
+    if is_stranger(network, landmarks, link.to, destination) and not direct.has(link.to) {
+      nearest is some(landmark) and is_overlong(network, landmark, direct, destination, link)
+    }
+  }
 }

@@ -1,8 +1,11 @@
 // Thorup and Zwick's theorem, for the tables that this program builds and the code that forwards
 // its packets. Nothing here is built into the program.
-import ./definitions { is_cluster, is_in_cluster, is_label, is_table, route_length }
+import ./definitions {
+  are_allowed, is_in_cluster, is_label, is_overlong_for, is_wider_cluster, knows_landmarks, passes,
+  route_length,
+}
 import ./forwarding
-import ./network { Network, Router }
+import ./network { Length, Link, Network, Router }
 import ./paths { distance, has_path, unreachable }
 import ./route { Route, follow }
 import ./scheme { Scheme }
@@ -11,7 +14,8 @@ import ./scheme { Scheme }
 pub const longest_path = unreachable / 3
 
 // If any path joins two routers, a packet gets from one to the other, by a route that's at most
-// three times as long as that path. `Scheme.new` claims that its result `is_for` the network.
+// three times as long as that path. `Scheme.new` claims that its result `is_for` the network, and
+// `neighbors.introduce` that it still is.
 pub fn every_packet_arrives(
   network: Network,
   scheme: Scheme,
@@ -34,20 +38,24 @@ pub fn every_packet_arrives(
   follow(network, scheme, source, destination)
 }
 
-// The most that a packet still has to travel: straight there from a router that knows the
-// destination, and by way of the destination's landmark from any other.
-pub spec fn budget(network: Network, scheme: Scheme, destination: Router, at: Int) -> Int {
+// How far a packet still has to travel: straight there from a router that's near the destination or
+// has a direct link to it, and from any other by way of the next router toward its landmark.
+pub spec fn budget(network: Network, scheme: Scheme, destination: Router, at: Router) -> Int {
   opaque
 
   claim result >= 0
+  decreases distance(network, at, scheme.home_of(destination) else 0)
 
   if at == destination or is_in_cluster(network, scheme.landmarks, at, destination) {
     return distance(network, at, destination)
   }
 
-  home = scheme.labels.get(destination)?.home else return unreachable
-  landmark = scheme.landmarks.get(home.landmark) else return unreachable
-  distance(network, at, landmark) + distance(network, landmark, destination)
+  if scheme.directs.get(destination)?.get(at) is some(length) { return length }
+  landmark = scheme.home_of(destination) else return unreachable
+  if at == landmark { return distance(network, at, destination) }
+  if distance(network, at, landmark) == unreachable { return unreachable }
+  link = paths.lowest_link(network, at, landmark)
+  link.length + budget(network, scheme, destination, link.to)
 }
 
 // If the source is d from the destination and doesn't know it, the landmark is at most d from the
@@ -60,14 +68,70 @@ pub proof fn budget_starts_within_three(
 ) {
   require scheme.is_for(network),
     destination < network.size(),
-    distance(network, source, destination) < unreachable
+    distance(network, source, destination) <= longest_path
   claim budget(network, scheme, destination, source) <= 3 * distance(network, source, destination)
 
-  if scheme.labels[destination].home is some(home) {
-    landmark = scheme.landmarks[home.landmark]
-    paths.triangle(network, source, destination, landmark)
-    paths.same_both_ways(network, destination, landmark)
+  unfold is_label(network, scheme.landmarks, destination, scheme.labels[destination])
+  if source == destination or is_in_cluster(network, scheme.landmarks, source, destination) {
+    return
   }
+
+  landmark = scheme.home_of(destination) else never
+  direct = scheme.directs[destination]
+  paths.triangle(network, source, destination, landmark)
+  paths.same_both_ways(network, destination, landmark)
+  unfold are_allowed(network, scheme.landmarks, landmark, direct, destination)
+  allowance = 3 * distance(network, source, destination)
+  prove every via: Router {
+    if direct.get(via) is some(length) {
+      not is_overlong_for(network, landmark, direct, destination, Link { to: via, length }, source)
+    }
+  }
+
+  budget_is_within(network, scheme, destination, landmark, source, allowance)
+}
+
+// A packet goes by way of the landmark, or by a shorter way, or takes a direct link that it passes.
+proof fn budget_is_within(
+  network: Network,
+  scheme: Scheme,
+  destination: Router,
+  landmark: Router,
+  at: Router,
+  allowance: Int,
+) {
+  require scheme.is_for(network), destination < network.size()
+  require scheme.home_of(destination) == landmark, distance(network, at, landmark) < unreachable
+  require distance(network, at, landmark) + distance(network, landmark, destination) <= allowance
+
+  direct = scheme.directs[destination]
+
+  require every via: Router {
+    if direct.get(via) is some(length) and passes(network, landmark, direct, destination, at, via) {
+      distance(network, at, landmark) - distance(network, via, landmark) + length <= allowance
+    }
+  }
+
+  claim budget(network, scheme, destination, at) <= allowance
+
+  decreases distance(network, at, landmark)
+
+  unfold is_label(network, scheme.landmarks, destination, scheme.labels[destination])
+  unfold budget(network, scheme, destination, at)
+  paths.triangle(network, at, landmark, destination)
+  prove passes(network, landmark, direct, destination, at, at)
+  if at == destination or is_in_cluster(network, scheme.landmarks, at, destination) { return }
+  if at == landmark or direct.has(at) { return }
+  link = paths.lowest_link(network, at, landmark)
+  prove every via: Router {
+    if passes(network, landmark, direct, destination, link.to, via) {
+      passes(network, landmark, direct, destination, at, via)
+    }
+  } by {
+    unfold passes(network, landmark, direct, destination, at, via)
+  }
+
+  budget_is_within(network, scheme, destination, landmark, link.to, allowance - link.length)
 }
 
 // Whether the router delivers the packet at its destination, or else sends it over a link that
@@ -76,7 +140,7 @@ pub spec fn is_progress(
   network: Network,
   scheme: Scheme,
   destination: Router,
-  at: Int,
+  at: Router,
   decision: forwarding.Decision,
 ) -> Bool {
   match decision {
@@ -134,19 +198,23 @@ proof fn each_hop_is_progress(
 
   claim is_progress(network, scheme, destination, at, forwarding.choose(lookup, label))
 
-  unfold is_table(network, scheme.landmarks, at, contents)
-  unfold is_cluster(network, scheme.landmarks, at, contents.cluster)
+  unfold knows_landmarks(network, scheme.landmarks, at, contents)
+  unfold is_wider_cluster(network, scheme.landmarks, scheme.directs, at, contents.cluster)
   unfold budget(network, scheme, destination, at)
   if at == destination { return }
   prove (lookup.cluster_port is not none)
-    == is_in_cluster(network, scheme.landmarks, at, destination)
+    == (is_in_cluster(network, scheme.landmarks, at, destination)
+      or scheme.directs[destination].has(at))
+  unfold is_label(network, scheme.landmarks, destination, label)
   if forwarding.choose(lookup, label) is :send(port, reason) {
     link = network.rows()[at][port]
     paths.link_joins_its_ends(network, at, link)
     if reason is :up and label.home is some(home) {
-      paths.triangle(network, link.to, scheme.landmarks[home.landmark], destination)
+      paths.first_port_has_lowest_link(network, at, port, scheme.landmarks[home.landmark])
     }
 
+    paths.only_itself_is_at_zero(network, link.to, destination)
+    unfold budget(network, scheme, destination, link.to)
     no_router_comes_twice(network, scheme, destination, at, link.to)
   }
 }
@@ -167,7 +235,8 @@ pub proof fn route_length_is_right(
 
   require forwarding.look_up(scheme.tables[at], label) returns _,
     decision == forwarding.choose(lookup, label),
-    budget(network, scheme, destination, at) < unreachable
+    budget(network, scheme, destination, at) < unreachable,
+    scheme.is_plain()
 
   claim route_length(network, nearest, at, destination) == match decision {
     :send(port, _) => {
@@ -179,8 +248,8 @@ pub proof fn route_length_is_right(
 
   decision_is_right(network, scheme, destination, at, decision)
   contents = scheme.tables[at].contents
-  unfold is_table(network, scheme.landmarks, at, contents)
-  unfold is_cluster(network, scheme.landmarks, at, contents.cluster)
+  unfold knows_landmarks(network, scheme.landmarks, at, contents)
+  unfold is_wider_cluster(network, scheme.landmarks, scheme.directs, at, contents.cluster)
   unfold is_label(network, scheme.landmarks, destination, label)
   paths.only_itself_is_at_zero(network, at, destination)
   if decision is :send(port, reason) {
@@ -190,13 +259,13 @@ pub proof fn route_length_is_right(
 }
 
 // How many routers the packet could still visit, given that its budget falls at each hop.
-pub spec fn routers_left(network: Network, scheme: Scheme, destination: Router, at: Int) -> Int {
+pub spec fn routers_left(network: Network, scheme: Scheme, destination: Router, at: Router) -> Int {
   opaque
 
   claim 0 <= result <= network.size()
 
   range_list(0, network.size()).count(
-    router => budget(network, scheme, destination, router)
+    router => budget(network, scheme, destination, Router(router))
       <= budget(network, scheme, destination, at)
   )
 }
@@ -205,10 +274,10 @@ proof fn no_router_comes_twice(
   network: Network,
   scheme: Scheme,
   destination: Router,
-  at: Int,
-  next: Int,
+  at: Router,
+  next: Router,
 ) {
-  require 0 <= at < network.size()
+  require at < network.size()
   require budget(network, scheme, destination, next) < budget(network, scheme, destination, at)
   claim routers_left(network, scheme, destination, next)
     < routers_left(network, scheme, destination, at)

@@ -30,7 +30,7 @@ pub type Network {
   adjacency: Adjacency,
 }
   claim @adjacency.rows.size == @names.size <= 1 << 32
-  claim is_two_way(@adjacency.rows) and has_no_twins(@adjacency.rows)
+  claim is_two_way(@adjacency.rows) and is_simple(@adjacency.rows)
   claim is_split(@parts, @names.size)
   claim every part in @parts { no_link_crosses(@adjacency.rows, part.end) }
   claim if @has_equal_lengths { has_one_length(@adjacency.rows, @adjacency.first_length()) }
@@ -52,10 +52,12 @@ pub spec fn is_two_way(rows: [List<Link>]) -> Bool {
   }
 }
 
-// Whether no router has two links to the same neighbor.
-pub spec fn has_no_twins(rows: [List<Link>]) -> Bool {
+// Whether no router has a link to itself, or two to the same neighbor.
+pub spec fn is_simple(rows: [List<Link>]) -> Bool {
   opaque
-  every from in 0..rows.size { is_by_neighbor(rows[from]) }
+  every from in 0..rows.size {
+    is_by_neighbor(rows[from]) and every link in rows[from] { link.to != from }
+  }
 }
 
 // Whether the parts take up 0..size, in order.
@@ -99,11 +101,12 @@ pub proof fn Network.link_has_common_length(self, from: Int, link: Link) {
 
 pub proof fn Network.link_is_mirrored(self, from: Router, link: Link) {
   require from < @size(), @rows()[from].has(link)
+  claim link.to != from
   claim link.to < @size() and @rows()[link.to].has(Link { to: from, length: link.length })
   claim every other in @rows()[from] { other.to != link.to or other == link }
 
   unfold is_two_way(@rows())
-  unfold has_no_twins(@rows())
+  unfold is_simple(@rows())
 }
 
 // The cables' ends are positions in `names`. A cable from a router to itself is left out, and of
@@ -190,7 +193,7 @@ type Adjacency { starts: List<Size>, links: List<Link>, rows: ProofOnly<List<Lis
 
 fn Adjacency.new(router_count: Size, cables: [Cable]) -> Adjacency {
   claim result.rows.size == router_count and is_wired(result.rows, cables)
-  claim has_no_twins(result.rows)
+  claim is_simple(result.rows)
 
   ends = sorted_ends(cables)
   var starts: List<Size> = [0], links = List<Link>(), at = 0

@@ -52,7 +52,7 @@ pub fn follow(network: Network, scheme: Scheme, source: Router, destination: Rou
   claim result.length == result.hops.sum(hop => hop.link.length)
   claim result.has_arrived == (position(source, result.hops, result.hops.size) == destination)
   claim if shortest <= longest_path { result.has_arrived and result.length <= 3 * shortest }
-  claim if shortest <= longest_path {
+  claim if shortest <= longest_path and scheme.is_plain() {
     result.length == route_length(network, nearest, source, destination)
   }
 
@@ -75,7 +75,7 @@ pub fn follow(network: Network, scheme: Scheme, source: Router, destination: Rou
         and hops.size + routers_left(network, scheme, destination, at) <= network.size()
     }
 
-    invariant if shortest <= longest_path {
+    invariant if shortest <= longest_path and scheme.is_plain() {
       length + route_length(network, nearest, at, destination)
         == route_length(network, nearest, source, destination)
     }
@@ -84,7 +84,7 @@ pub fn follow(network: Network, scheme: Scheme, source: Router, destination: Rou
 
     decision = forwarding.decide(scheme.tables[at], label)
     proof guarantee.decision_is_right(network, scheme, destination, at, decision)
-    proof if shortest <= longest_path {
+    proof if shortest <= longest_path and scheme.is_plain() {
       guarantee.route_length_is_right(network, scheme, destination, at, decision)
     }
 

@@ -73,6 +73,12 @@ pub spec fn is_rising(cluster: [Entry]) -> Bool {
   }
 }
 
+pub spec fn has_no_repeats(cluster: [Entry]) -> Bool {
+  every j in 0..cluster.size {
+    every i in 0..j { cluster[i].destination != cluster[j].destination }
+  }
+}
+
 // Whether it has a port for each landmark that its header counts.
 pub spec fn Table.is_complete(self) -> Bool {
   @contents.landmark_ports.size == @contents.header.landmarks.count
@@ -143,14 +149,23 @@ inline fn Table.add_landmark_port(edit self, port: Port, port_width: Width) {
 // The same table with other cluster entries. They come before the landmarks' ports, so it's all
 // packed again.
 pub fn Table.with_cluster(self, cluster: [Entry]) -> Table {
+  // No router may have two entries.
+  require every i in 1..cluster.size { cluster[i - 1].destination < cluster[i].destination }
   proved require @is_complete() and is_rising(cluster)
   claim result.contents.header == Header { ..@contents.header, cluster_size: cluster.size }
-  claim result.contents.cluster == cluster
+  claim result.contents.cluster == cluster and has_no_repeats(cluster)
   claim result.contents.landmark_ports == @contents.landmark_ports
 
   header = @header()
   var table = Table(Header { ..header, cluster_size: cluster.size }, cluster)
-  table.add_landmark_ports(header.landmarks.count, index => @stored_port(header, index))
+  for index in 0..header.landmarks.count {
+    invariant table.contents.header == Header { ..header, cluster_size: cluster.size }
+    invariant table.contents.cluster == cluster
+    invariant table.contents.landmark_ports == @contents.landmark_ports[..index]
+
+    table.add_landmark_port(@stored_port(header, index), header.port_width)
+  }
+
   table
 }
 

@@ -4,12 +4,14 @@ part proofs/scheme
 import parallel
 import ./bits { width_for }
 import ./clusters { Regions }
-import ./definitions { is_cluster, is_label, is_table }
+import ./definitions {
+  are_allowed, is_cluster, is_label, is_table, is_wider_cluster, knows_landmarks,
+}
 import ./flood
 import ./label { Label }
-import ./network { Length, Network, Part, Port, Router, end_of, is_split }
+import ./network { Length, Link, Network, Part, Port, Router, end_of, is_split }
 import ./paths { distance, is_first_way, unreachable }
-import ./routing_table { Contents, Entry, Header, LandmarkRange, Table }
+import ./routing_table { Contents, Entry, Header, LandmarkRange, Table, has_no_repeats }
 import ./shortest
 
 // A search gives one landmark's entry in every table. Doing this many searches before writing means
@@ -21,6 +23,7 @@ pub type Scheme {
   pub readonly landmarks: List<Router>,
   pub readonly tables: List<Table>,
   pub readonly labels: List<Label>,
+  pub readonly directs: ProofOnly<List<Map<Router, Length>>>,  // as given to `add_direct_links`
 }
   claim every table in @tables { table.is_complete() }
 
@@ -28,16 +31,25 @@ pub type Scheme {
 pub spec fn Scheme.is_for(self, network: Network) -> Bool {
   @tables.size == network.size()
     and @labels.size == network.size()
+    and @directs.size == network.size()
     and every router in 0..network.size() {
-      is_table(network, @landmarks, router, @tables[router].contents)
+      contents = @tables[router].contents
+      is_wider_cluster(network, @landmarks, @directs, Router(router), contents.cluster)
+        and knows_landmarks(network, @landmarks, router, contents)
         and is_label(network, @landmarks, router, @labels[router])
+        and are_allowed(network, @landmarks, @home_of(router), @directs[router], Router(router))
     }
+}
+
+// Whether it has only Thorup and Zwick's own entries.
+pub spec fn Scheme.is_plain(self) -> Bool {
+  every direct in @directs { direct.is_empty() }
 }
 
 // The landmarks have to be in rising order.
 pub fn Scheme.new(network: Network, landmarks: [Router]) -> Scheme {
   require every i in 1..landmarks.size { landmarks[i - 1] < landmarks[i] }
-  claim result.landmarks == landmarks and result.is_for(network)
+  claim result.landmarks == landmarks and result.is_for(network) and result.is_plain()
 
   regions = Regions(network, landmarks)
   var tables = begin_tables(network, landmarks, regions)
@@ -57,7 +69,15 @@ pub fn Scheme.new(network: Network, landmarks: [Router]) -> Scheme {
   }
 
   proof tables_are_complete(network, landmarks, tables)
-  Scheme { landmarks: copy landmarks, tables, labels: regions.labels }
+  scheme = Scheme {
+    landmarks: copy landmarks,
+    tables,
+    labels: regions.labels,
+    directs: proof_only(range_list(0, network.size()).map(_ => Map<Router, Length>())),
+  }
+
+  proof plain_scheme_is_for(network, scheme)
+  scheme
 }
 
 // The landmark that the router's label names.
@@ -73,23 +93,47 @@ pub fn Scheme.nearest_landmark(self, router: Router) -> Router? {
   @landmarks[home.landmark]
 }
 
-// `direct` has, for each destination, the neighbors that get an entry with the port of their link
+// `directs` has, for each destination, the neighbors that get an entry with the port of their link
 // to it. Each table is replaced as soon as it's packed again, so that there's never a second set.
-pub fn Scheme.add_direct_links(edit self, network: Network, direct: [Map<Router, Length>]) {
+pub fn Scheme.add_direct_links(edit self, network: Network, directs: [Map<Router, Length>]) {
+  proved require @is_for(network) and @is_plain() and @allows(network, directs)
+  claim @landmarks == old @landmarks and @labels == old @labels and identical(@directs, directs)
+  claim @is_for(network)
+  claim every table in @tables { has_no_repeats(table.contents.cluster) }
+
+  spec before = self
   @tables.parallel_each((router, edit table) => {
-    table = with_direct_links(table, network, Router(router), direct)
+    invariant @tables.size == network.size()
+    invariant every i in 0..router { is_widened(network, before, directs, Router(i), @tables[i]) }
+    invariant every i in router..@tables.size { @tables[i] == before.tables[i] }
+
+    table = with_direct_links(table, network, Router(router), directs)
+    proof table_is_widened(network, before, directs, Router(router), table)
   })
+
+  @directs = proof_only(directs)
+}
+
+pub spec fn Scheme.allows(self, network: Network, directs: [Map<Router, Length>]) -> Bool {
+  directs.size == network.size() and every to in 0..network.size() {
+    are_allowed(network, @landmarks, @home_of(to), directs[to], Router(to))
+  }
 }
 
 fn with_direct_links(
   table: Table,
   network: Network,
   router: Router,
-  direct: [Map<Router, Length>],
+  directs: [Map<Router, Length>],
 ) -> Table {
+  proved require table.is_complete()
+  claim is_repacked(network, directs, router, table.contents, result.contents)
+
   var entries = table.cluster()
   for port, link in network.links(router) {
-    if direct[link.to].has(router) {
+    invariant has_added(network, directs, router, port, table.contents.cluster, entries)
+
+    if directs[link.to].has(router) {
       entries.push(Entry { destination: link.to, port: Port(port) })
     }
   }

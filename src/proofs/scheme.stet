@@ -245,3 +245,128 @@ proof fn tables_are_complete(network: Network, landmarks: [Router], tables: [Tab
   require are_done_up_to(network, landmarks, tables, tables.size)
   claim every router in 0..tables.size { tables[router].is_complete() }
 }
+
+proof fn plain_scheme_is_for(network: Network, scheme: Scheme) {
+  require are_done_up_to(network, scheme.landmarks, scheme.tables, network.size())
+  require scheme.is_plain(), scheme.directs.size == network.size()
+  require scheme.labels.size == network.size()
+  require every router, label in scheme.labels {
+    is_label(network, scheme.landmarks, router, label)
+  }
+
+  claim scheme.is_for(network)
+
+  prove every router in 0..network.size() {
+    contents = scheme.tables[router].contents
+    is_wider_cluster(network, scheme.landmarks, scheme.directs, Router(router), contents.cluster)
+      and knows_landmarks(network, scheme.landmarks, router, contents)
+  } by {
+    unfold is_table(network, scheme.landmarks, router, scheme.tables[router].contents)
+    unfold is_cluster(network, scheme.landmarks, router, scheme.tables[router].contents.cluster)
+  }
+}
+
+// Direct links
+
+// Whether `after` has the entries in `before`, and one for each direct link at the first `count`
+// ports, and no others.
+spec fn has_added(
+  network: Network,
+  directs: [Map<Router, Length>],
+  router: Router,
+  count: Int,
+  before: [Entry],
+  after: [Entry],
+) -> Bool {
+  network.rows().get(router) is some(links)
+    and (every entry in before { after.has(entry) })
+    and (every port in 0..min(count, links.size) {
+      if directs.get(links[port].to)?.get(router) is not none {
+        any entry in after { entry.destination == links[port].to }
+      }
+    })
+    and every entry in after {
+      before.has(entry)
+        or (links.get(entry.port) is some(link)
+          and link.to == entry.destination
+          and directs.get(link.to)?.get(router) is not none)
+    }
+}
+
+spec fn is_repacked(
+  network: Network,
+  directs: [Map<Router, Length>],
+  router: Router,
+  before: Contents,
+  after: Contents,
+) -> Bool {
+  opaque
+  after.header == Header { ..before.header, cluster_size: after.header.cluster_size }
+    and after.landmark_ports == before.landmark_ports
+    and has_no_repeats(after.cluster)
+    and network.rows().get(router) is some(links)
+    and has_added(network, directs, router, links.size, before.cluster, after.cluster)
+}
+
+spec fn is_widened(
+  network: Network,
+  before: Scheme,
+  directs: [Map<Router, Length>],
+  router: Router,
+  table: Table,
+) -> Bool {
+  table.is_complete()
+    and has_no_repeats(table.contents.cluster)
+    and knows_landmarks(network, before.landmarks, router, table.contents)
+    and is_wider_cluster(network, before.landmarks, directs, router, table.contents.cluster)
+}
+
+proof fn direct_link_is_own(
+  network: Network,
+  scheme: Scheme,
+  directs: [Map<Router, Length>],
+  router: Router,
+  to: Router,
+) {
+  require scheme.allows(network, directs), directs.get(to)?.get(router) is not none
+
+  link = Link { to, length: directs[to][router] }
+  claim router < network.size() and network.rows()[router].has(link)
+  claim every other in network.rows()[router] { other.to != to or other == link }
+  claim not definitions.is_in_cluster(network, scheme.landmarks, router, to)
+
+  unfold are_allowed(network, scheme.landmarks, scheme.home_of(to), directs[to], to)
+  network.link_is_mirrored(to, Link { to: router, length: link.length })
+  network.link_is_mirrored(router, link)
+}
+
+proof fn table_is_widened(
+  network: Network,
+  scheme: Scheme,
+  directs: [Map<Router, Length>],
+  router: Router,
+  table: Table,
+) {
+  require scheme.is_for(network), scheme.is_plain(), scheme.allows(network, directs)
+  require router < network.size()
+
+  before = scheme.tables[router].contents
+
+  require is_repacked(network, directs, router, before, table.contents)
+
+  claim is_widened(network, scheme, directs, router, table)
+
+  unfold is_repacked(network, directs, router, before, table.contents)
+  unfold knows_landmarks(network, scheme.landmarks, router, before)
+  prove knows_landmarks(network, scheme.landmarks, router, table.contents)
+  unfold is_wider_cluster(network, scheme.landmarks, scheme.directs, router, before.cluster)
+  prove every to: Router {
+    if directs.get(to)?.get(router) is some(length) {
+      network.rows()[router].has(Link { to, length })
+        and (every other in network.rows()[router] { other.to != to or other.length == length })
+        and not definitions.is_in_cluster(network, scheme.landmarks, router, to)
+    }
+  } by {
+    direct_link_is_own(network, scheme, directs, router, to)
+  }
+}
