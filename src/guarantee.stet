@@ -71,22 +71,14 @@ pub proof fn budget_starts_within_three(
     distance(network, source, destination) <= longest_path
   claim budget(network, scheme, destination, source) <= 3 * distance(network, source, destination)
 
-  unfold is_label(network, scheme.landmarks, destination, scheme.labels[destination])
   if source == destination or is_in_cluster(network, scheme.landmarks, source, destination) {
     return
   }
 
   landmark = scheme.home_of(destination) else never
-  direct = scheme.directs[destination]
   paths.triangle(network, source, destination, landmark)
   paths.same_both_ways(network, destination, landmark)
-  unfold are_allowed(network, scheme.landmarks, landmark, direct, destination)
   allowance = 3 * distance(network, source, destination)
-  prove every via: Router {
-    if direct.get(via) is some(length) {
-      not is_overlong_for(network, landmark, direct, destination, Link { to: via, length }, source)
-    }
-  }
 
   budget_is_within(network, scheme, destination, landmark, source, allowance)
 }
@@ -118,18 +110,9 @@ proof fn budget_is_within(
 
   unfold is_label(network, scheme.landmarks, destination, scheme.labels[destination])
   unfold budget(network, scheme, destination, at)
-  paths.triangle(network, at, landmark, destination)
-  prove passes(network, landmark, direct, destination, at, at)
   if at == destination or is_in_cluster(network, scheme.landmarks, at, destination) { return }
   if at == landmark or direct.has(at) { return }
   link = paths.lowest_link(network, at, landmark)
-  prove every via: Router {
-    if passes(network, landmark, direct, destination, link.to, via) {
-      passes(network, landmark, direct, destination, at, via)
-    }
-  } by {
-    unfold passes(network, landmark, direct, destination, at, via)
-  }
 
   budget_is_within(network, scheme, destination, landmark, link.to, allowance - link.length)
 }
@@ -214,7 +197,6 @@ proof fn each_hop_is_progress(
     }
 
     paths.only_itself_is_at_zero(network, link.to, destination)
-    unfold budget(network, scheme, destination, link.to)
     no_router_comes_twice(network, scheme, destination, at, link.to)
   }
 }

@@ -126,7 +126,6 @@ fn link_toward(network: Network, scheme: Scheme, home: Home, at: Router) -> Link
   table = scheme.tables[at]
   proof unfold definitions.knows_landmarks(network, scheme.landmarks, at, table.contents)
   port = try table.landmark_port(home.landmark)
-  proof paths.first_port_has_lowest_link(network, at, port, landmark)
   network.links(at)[port]
 }
 
@@ -156,7 +155,6 @@ fn leave_out_overlong(
     count = direct.size
     spec first = direct
     for source, _ in area.sources {
-      invariant is_thinned(network, landmark, destination, old direct, direct)
       invariant direct.size < count or identical(direct, first)
       invariant every done: Router {
         if direct.size == count and area.sources.has(done) and not _rest.has(done) {

@@ -104,9 +104,6 @@ pub proof fn Network.link_is_mirrored(self, from: Router, link: Link) {
   claim link.to != from
   claim link.to < @size() and @rows()[link.to].has(Link { to: from, length: link.length })
   claim every other in @rows()[from] { other.to != link.to or other == link }
-
-  unfold is_two_way(@rows())
-  unfold is_simple(@rows())
 }
 
 // The cables' ends are positions in `names`. A cable from a router to itself is left out, and of
@@ -236,7 +233,6 @@ fn add_row(edit links: List<Link>, ends: [Cable], router: Int, from: Int) -> Int
   start = links.size
   var at = from
   while at < ends.size and ends[at].a == router {
-    invariant is_by_neighbor(links[start..])
     invariant links.size == start or (at > from and links[links.size - 1].to == ends[at - 1].b)
 
     end = ends[at]

@@ -159,10 +159,6 @@ pub fn Table.with_cluster(self, cluster: [Entry]) -> Table {
   header = @header()
   var table = Table(Header { ..header, cluster_size: cluster.size }, cluster)
   for index in 0..header.landmarks.count {
-    invariant table.contents.header == Header { ..header, cluster_size: cluster.size }
-    invariant table.contents.cluster == cluster
-    invariant table.contents.landmark_ports == @contents.landmark_ports[..index]
-
     table.add_landmark_port(@stored_port(header, index), header.port_width)
   }
 

@@ -103,9 +103,7 @@ pub fn Scheme.add_direct_links(edit self, network: Network, directs: [Map<Router
 
   spec before = self
   @tables.parallel_each((router, edit table) => {
-    invariant @tables.size == network.size()
     invariant every i in 0..router { is_widened(network, before, directs, Router(i), @tables[i]) }
-    invariant every i in router..@tables.size { @tables[i] == before.tables[i] }
 
     table = with_direct_links(table, network, Router(router), directs)
     proof table_is_widened(network, before, directs, Router(router), table)

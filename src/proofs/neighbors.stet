@@ -25,7 +25,6 @@ proof fn strangers_are_known(network: Network, scheme: Scheme, destination: Rout
     stranger_is_known(network, scheme, destination, link)
   }
 
-  unfold definitions.is_label(network, scheme.landmarks, destination, scheme.labels[destination])
   if nearest is some(landmark) { paths.same_both_ways(network, landmark, destination) }
 }
 
@@ -43,12 +42,10 @@ proof fn stranger_is_known(network: Network, scheme: Scheme, destination: Router
       })
 
   paths.link_joins_its_ends(network, destination, link)
-  network.link_is_mirrored(destination, link)
   cluster = scheme.tables[link.to].contents.cluster
   unfold definitions.is_label(network, scheme.landmarks, destination, scheme.labels[destination])
   unfold definitions.is_wider_cluster(network, scheme.landmarks, scheme.directs, link.to, cluster)
   paths.only_itself_is_at_zero(network, destination, destination)
-  if nearest is some(landmark) { paths.only_itself_is_at_zero(network, landmark, destination) }
 }
 
 proof fn clusters_have_no_landmark(network: Network, scheme: Scheme) {
@@ -203,8 +200,6 @@ proof fn passing_takes_a_step(
             paths.lowest_link(network, at, landmark).to,
             via,
           )))
-  } by {
-    unfold passes(network, landmark, direct, destination, at, via)
   }
 }
 
@@ -222,8 +217,6 @@ proof fn fewer_links_stop_fewer_packets(
   claim passes(network, landmark, fewer, destination, at, via)
   decreases distance(network, at, landmark)
 
-  unfold passes(network, landmark, more, destination, at, via)
-  unfold passes(network, landmark, fewer, destination, at, via)
   if at != via {
     next = paths.lowest_link(network, at, landmark).to
     fewer_links_stop_fewer_packets(network, landmark, destination, more, fewer, next, via)
@@ -252,8 +245,6 @@ proof fn link_is_left_out(
   } by {
     fewer_links_stop_fewer_packets(network, landmark, destination, was, kept, at, via)
   }
-
-  unfold is_thinned(network, landmark, destination, offered, was)
 }
 
 // Why only nearby sources have to be tried.
@@ -276,7 +267,6 @@ proof fn far_source_is_safe(
 
   paths.same_both_ways(network, landmark, destination)
   paths.triangle(network, source, destination, landmark)
-  unfold passes(network, landmark, direct, destination, source, link.to)
 }
 
 proof fn links_are_right(
@@ -310,30 +300,16 @@ proof fn links_are_right(
   claim are_allowed(network, landmarks, landmark, kept, destination)
   claim are_all_allowed(network, landmarks, landmark, kept, destination)
 
-  unfold is_thinned(network, landmark, destination, offered, kept)
   prove every to: Router, source: Router {
     if kept.get(to) is some(length) {
       not is_overlong_for(network, landmark, kept, destination, Link { to, length }, source)
     }
   } by {
     link = Link { to, length: kept[to] }
-    paths.link_joins_its_ends(network, destination, link)
-    network.link_is_mirrored(destination, link)
     if 2 * distance(network, source, destination)
           >= 2 * distance(network, landmark, destination) + excess
         or (excess == 0 and source != to) {
       far_source_is_safe(network, landmark, kept, destination, link, source, excess)
     }
-  }
-
-  prove every link in network.rows()[destination] {
-    if is_stranger(network, landmarks, link.to, destination) and not kept.has(link.to) {
-      is_overlong(network, landmark, kept, destination, link)
-    }
-  } by {
-    network.link_is_mirrored(destination, link)
-    prove passes(network, landmark, kept, destination, link.to, link.to)
-    prove offered.has(link.to)
-      or is_overlong_for(network, landmark, kept, destination, link, link.to)
   }
 }

@@ -262,7 +262,6 @@ proof fn plain_scheme_is_for(network: Network, scheme: Scheme) {
       and knows_landmarks(network, scheme.landmarks, router, contents)
   } by {
     unfold is_table(network, scheme.landmarks, router, scheme.tables[router].contents)
-    unfold is_cluster(network, scheme.landmarks, router, scheme.tables[router].contents.cluster)
   }
 }
 
@@ -336,8 +335,9 @@ proof fn direct_link_is_own(
   claim not definitions.is_in_cluster(network, scheme.landmarks, router, to)
 
   unfold are_allowed(network, scheme.landmarks, scheme.home_of(to), directs[to], to)
+
+  // The link was judged from the destination's end, and it's the same link from the router's.
   network.link_is_mirrored(to, Link { to: router, length: link.length })
-  network.link_is_mirrored(router, link)
 }
 
 proof fn table_is_widened(
@@ -357,7 +357,6 @@ proof fn table_is_widened(
   claim is_widened(network, scheme, directs, router, table)
 
   unfold is_repacked(network, directs, router, before, table.contents)
-  unfold knows_landmarks(network, scheme.landmarks, router, before)
   prove knows_landmarks(network, scheme.landmarks, router, table.contents)
   unfold is_wider_cluster(network, scheme.landmarks, scheme.directs, router, before.cluster)
   prove every to: Router {

@@ -202,7 +202,6 @@ proof fn near_router_is_found(
   claim found.get(router) == distance(network, router, target)
   decreases distance(network, router, target)
 
-  unfold is_nearing(network, target, limit, found, frontier, none)
   if router != target {
     link = paths.first_link(network, router, target)
     near_router_is_found(network, target, limit, found, frontier, link.to)
