@@ -1,4 +1,6 @@
 import random
+import ./generate
+import ./landmarks
 import ./network { Cable, Port }
 import ./plain { Atlas }
 import ./route
@@ -67,6 +69,26 @@ test "networks with links that are nearly too long match the plain version" (see
 
   network = Network(List.filled_by(size, position => "r{position}"), cables)
   check_against_plain(network, rng.sample(routers(network), 1 + rng.below(3)).sorted())
+}
+
+test "on a generated internet, every route between linked routers takes one hop" {
+  network =
+    network_of(generate.link_list(generate.cables(:internet, 2000, 1, 1)).replace("\n", ","))
+  picked = landmarks.pick(network, :balanced, landmarks.usual_count(network), 1)
+  expect count_by_hops(network, Scheme(network, picked)) == [0, 7708, 63, 199]
+  expect count_by_hops(network, with_neighbors(network, picked)) == [0, 7970, 0, 0]
+}
+
+// How many routes between linked routers take each number of hops.
+fn count_by_hops(network: Network, scheme: Scheme) -> List<Int> {
+  var counts = List.filled(4, 0)
+  for from in routers(network) {
+    for link in network.links(from) {
+      counts[route.follow(network, scheme, from, link.to).hops.size] += 1
+    }
+  }
+
+  counts
 }
 
 // The routers that a packet visits, when the only landmark is top.

@@ -18,6 +18,16 @@ for shape in grid internet; do
   done
 done
 
+# Both of these have links that are too long to take.
+for network in grid-100 internet-100; do
+  "$PROGRAM" summary $network --neighbors > out
+  expect_match '^That saves 9[5-9]\.[0-9]% of the memory'
+  expect_match '^Packets: 10,000, between random routers. All arrived'
+done
+
+"$PROGRAM" trace internet-1 $(tail -n 1 internet-1) --neighbors > out
+expect_match '^Arrived after 1 hop,'
+
 # Opposite corners of a square grid are two sides apart.
 "$PROGRAM" trace grid-1 r0 r$((routers - 1)) | tr -d , > out
 expect_match "^A shortest path has length $((2 * (side - 1))):"
@@ -56,7 +66,13 @@ for landmark in middle tip99999; do
   [ ! -s err ] || { echo "these tables are small, but got: $(cat err)"; exit 1; }
 done
 
+# With its neighbors, a landmark in the middle has an entry for every tip.
+"$PROGRAM" table star middle --at middle --neighbors | tail -n 2 > out
+expect_match '^Cluster: 99,999 x \(17 \+ 17\)'
+
 # The work is shared among threads, which mustn't show in the results.
 "$PROGRAM" compare internet-1 -k $side --pick balanced --pick hubs > out
 "$PROGRAM" compare - -k $side --pick balanced --pick hubs < internet-1 | diff out -
+expect_match '^hubs +[0-9,]+ .* 9[5-9]\.[0-9]%'
+"$PROGRAM" compare internet-1 -k $side --pick hubs --neighbors > out
 expect_match '^hubs +[0-9,]+ .* 9[5-9]\.[0-9]%'
