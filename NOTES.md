@@ -78,4 +78,6 @@
   take less memory than the network's own links.
 - Two shapes are slow, and aren't worth more code: a very long line, and two hubs that each link to
   all routers.
+- `--neighbors` decides exactly which links to leave out, however long that takes. At worst it's a
+  search of the network for each router with a link that's nearly too long.
 - A closed output pipe, as with `| head`, ends the program quietly with 141.

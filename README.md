@@ -63,6 +63,38 @@ here is the smallest plain one: a packed port for every destination, and nothing
 
 `./detours summary city.txt` shows one choice of landmarks in more detail.
 
+## Knowing the neighbors
+The campus packet took four hops, though a link joins chem to math. With `--neighbors`, a router's
+cluster also takes in the routers that it's linked to:
+
+    $ ./detours trace networks/campus.txt chem math --at north --at south --at east --neighbors
+    Landmarks: 3 (north, east, south)
+    Label of math: router 15, landmark 2 (south), down port 1
+
+    Hop  At    Port  To    So far  Why
+      1  chem     2  math       2  the destination is in its cluster
+
+    Arrived after 1 hop, with length 2.
+    A shortest path has length 2: chem math
+    Stretch: 1.000
+
+Here's what that costs, in the bits of the average table, the largest and all of them:
+
+    $ ./detours generate internet 2000 > net.txt
+    $ ./detours summary net.txt | grep -E 'Thorup|saves'
+    Thorup-Zwick          249.8    1,751      499,503
+    That saves 93.0% of the memory.
+    $ ./detours summary net.txt --neighbors | grep -E 'Thorup|saves'
+    Thorup-Zwick          265.9    2,241      531,793
+    That saves 92.5% of the memory.
+
+On the city's grid, most neighbors are in the cluster already, and the average only goes from 2,543.7
+bits to 2,545.8.
+
+Where lengths differ, a link needn't be a shortest path, so going straight over it can make a route
+longer. If it would take any packet over three times its shortest path, even one that's passing
+through, the router gets no entry for that neighbor. So the bound of three still holds.
+
 ## Changing the landmarks
 Save a run's landmarks, add one, and see what that did:
 
@@ -117,6 +149,7 @@ Then keep the new set, and compare the two. Random packets barely notice the dif
 | `--at ROUTER` | Name the landmarks yourself, one `--at` each. Not for `compare`. |
 | `--at-file FILE` | Name them in a file, or `-`, with one on each line and comments as in a network. It combines with `--at`, and neither goes with `-k` or `--pick`. |
 | `--add ROUTER`, `--drop ROUTER` | Change the set that the other options give, once it's fully picked. Nothing is balanced again. Each can be repeated, and `change` needs at least one. Not for `compare`. |
+| `--neighbors` | Add each router's neighbors to its cluster. For `summary`, `compare`, `trace` and `table`. |
 | `--seed N` | Make other random choices. |
 | `--packets N` | How many packets `summary` and `compare` send, 10,000 by default. If that's enough, they send one for every pair of routers. |
 
@@ -136,20 +169,29 @@ the costlier set. Adding or dropping one of the default landmarks takes under a 
 with another nearest landmark costs a search of the network. Dropping the busiest hub of an internet
 of 200,000 takes about a minute.
 
+`--neighbors` adds under a second to a generated network of 200,000 routers, and hardly any memory. But
+a link that's longer than the way around, through the landmark, costs a search for packets that it
+would take too far. That's slow if many such links are as long as the network is wide. With random links
+whose lengths are spread evenly over the powers of two up to 1,024, 10,000 routers take 3 seconds, and
+50,000 take nearly 3 minutes.
+
 More packets cost time, and hardly any memory, since they're sent about 250,000 at a time. On a grid
 of 5,000 routers, `summary` sends one for every pair, 25 million in all, in about 20 seconds and 31 MB.
 
 ## What's proved, checked and tested
-**Proved,** for every network and every choice of landmarks
+**Proved,** for every network and every choice of landmarks, with or without `--neighbors`
 - If a path joins two routers, a packet gets from one to the other, by a route at most three times as
   long as that path, and forwarding it can't crash or loop (src/guarantee.stet). This is about the
   code that the commands call, on the packed tables that they build.
 - A route follows the network's own links, and its length is the sum of theirs. Each hop is what that
   router decides from its table and the destination's label (src/route.stet).
-- A table's cluster entries are for all of the router's cluster and no other router. It also has a
+- Without `--neighbors`, a table's cluster entries are for all of the router's cluster and no other router. It also has a
   port for each landmark in reach, and all those ports start shortest paths. A landmark's is the lowest
   that does. A label names a nearest landmark and a shortest way down (src/definitions.stet,
   src/scheme.stet).
+- `--neighbors` keeps all of that, and the same landmarks and labels. It adds an entry, with the link's
+  port, for each neighbor that isn't a landmark or in the cluster, except just where some packet would
+  then travel over three times its shortest path. It adds no other (src/neighbors.stet).
 - The lengths that the searches find, and that routes are measured against, are those of the shortest
   paths (src/shortest.stet, src/measure.stet).
 - A report counts as many packets as were asked for, or as there are pairs if that's fewer, and every
@@ -161,8 +203,8 @@ of 5,000 routers, `summary` sends one for every pair, 25 million in all, in abou
   and the largest size that are worked out for a report are those of the stored bits
   (src/measure.stet).
 - The network has no router or link that wasn't read. Each link that was read between two routers is
-  there in both directions, or else a shorter one is. A router is found by its exact name
-  (src/network.stet).
+  there in both directions, or else a shorter one is. No router has two links to one neighbor. A router
+  is found by its exact name (src/network.stet).
 - `--pick hubs` never passes over a router for one with fewer links, and it and `random` give a list of
   exactly N (src/landmarks.stet). That none is listed twice, and that ties are drawn fairly, is only
   tested.
@@ -190,10 +232,14 @@ of 5,000 routers, `summary` sends one for every pair, 25 million in all, in abou
 **Checked as it runs,** besides being proved: each packet that has a path has to arrive within three
 times the shortest length, or the program stops without a report. `change` sends no packets.
 
+**Checked as it runs,** and not proved: with `--neighbors`, no cluster lists a router twice. That none
+lists a landmark is proved, so no table has two entries for one router.
+
 **Only tested**
 - That a tie goes to the lowest landmark, and to the lowest port in a cluster or a label, and that no
-  table has an entry twice, or one for another part of the network. Tables and labels are compared with
-  a slow version written from the definitions (src/plain.tests), on generated networks.
+  table has an entry twice without `--neighbors`, or one for another part of the network. Tables and
+  labels are compared with a slow version written from the definitions (src/plain.tests), on generated
+  networks, with and without `--neighbors`.
 - Reading landmark files, the counts that `landmarks` prints, and that its list reads back as the same
   tables and routes.
 - That `change` holds one set of tables at a time. Its figures are also compared with sending a packet
