@@ -185,13 +185,14 @@ of 5,000 routers, `summary` sends one for every pair, 25 million in all, in abou
   code that the commands call, on the packed tables that they build.
 - A route follows the network's own links, and its length is the sum of theirs. Each hop is what that
   router decides from its table and the destination's label (src/route.stet).
-- Without `--neighbors`, a table's cluster entries are for all of the router's cluster and no other router. It also has a
-  port for each landmark in reach, and all those ports start shortest paths. A landmark's is the lowest
-  that does. A label names a nearest landmark and a shortest way down (src/definitions.stet,
-  src/scheme.stet).
-- `--neighbors` keeps all of that, and the same landmarks and labels. It adds an entry, with the link's
-  port, for each neighbor that isn't a landmark or in the cluster, except just where some packet would
-  then travel over three times its shortest path. It adds no other (src/neighbors.stet).
+- Without `--neighbors`, a table's cluster entries are for all of the router's cluster and no other
+  router. It also has a port for each landmark in reach, and all those ports start shortest paths. A
+  landmark's is the lowest that does. A label names a nearest landmark and a shortest way down
+  (src/definitions.stet, src/scheme.stet).
+- With `--neighbors`, the same holds of those entries, and the landmarks and labels don't change. A table
+  also has an entry, with the link's port, for each neighbor that isn't a landmark or in the cluster,
+  except just where some packet would then travel over three times its shortest path. It has no others
+  (src/neighbors.stet).
 - The lengths that the searches find, and that routes are measured against, are those of the shortest
   paths (src/shortest.stet, src/measure.stet).
 - A report counts as many packets as were asked for, or as there are pairs if that's fewer, and every
