@@ -185,27 +185,27 @@ of 5,000 routers, `summary` sends one for every pair, 25 million in all, in abou
   code that the commands call, on the packed tables that they build.
 - A route follows the network's own links, and its length is the sum of theirs. Each hop is what that
   router decides from its table and the destination's label (src/route.stet).
-- Without `--neighbors`, a table's cluster entries are for all of the router's cluster and no other
-  router. It also has a port for each landmark in reach, and all those ports start shortest paths. A
-  landmark's is the lowest that does. A label names a nearest landmark and a shortest way down
-  (src/definitions.stet, src/scheme.stet).
-- With `--neighbors`, the same holds of those entries, and the landmarks and labels don't change. A table
-  also has an entry, with the link's port, for each neighbor that isn't a landmark or in the cluster,
-  except just where some packet would then travel over three times its shortest path. It has no others
-  (src/neighbors.stet).
+- A table has an entry for each landmark in reach, and for each router that's closer to the table's
+  owner than to any landmark. Those entries' ports start shortest paths, and toward a landmark it's the
+  lowest port that does. Without `--neighbors`, the cluster lists no other router (src/definitions.stet,
+  src/scheme.stet).
+- A label names a nearest landmark, and a shortest way down from it (src/scheme.stet).
+- `--neighbors` adds an entry, with the link's port, for each neighbor that isn't a landmark or in the
+  cluster already. It leaves one out just when some packet would then travel over three times its
+  shortest path. It adds nothing else, and changes no landmark or label (src/neighbors.stet).
 - The lengths that the searches find, and that routes are measured against, are those of the shortest
   paths (src/shortest.stet, src/measure.stet).
 - A report counts as many packets as were asked for, or as there are pairs if that's fewer, and every
   one of them arrived (src/measure.stet). Working out the number of pairs, and which routers each
   packet joins, are only tested.
-- A packed field reads back, and adding one keeps those before it. The function that sizes numbers and
-  ports returns the fewest bits that will do, and no 64-bit word is wasted (src/bits.stet).
-- A table's bits are its header and its entries, and nothing more (src/routing_table.stet). The total
-  and the largest size that are worked out for a report are those of the stored bits
-  (src/measure.stet).
-- The network has no router or link that wasn't read. Each link that was read between two routers is
-  there in both directions, or else a shorter one is. No router has two links to one neighbor. A router
-  is found by its exact name (src/network.stet).
+- A packed table gives back what was put in it. Its bits are its header and its entries, and nothing
+  more, and they're stored in as few 64-bit words as will hold them (src/routing_table.stet,
+  src/bits.stet).
+- A report's total and largest table bits are those of the stored tables (src/measure.stet). That a
+  table uses the fewest bits that will do for a router's number and for a port is only tested.
+- The network has just the routers and links that were read, and each link goes both ways. Of several
+  links between two routers, only the shortest is kept, and none from a router to itself. A router
+  that's named on the command line is found by its exact name (src/network.stet).
 - `--pick hubs` never passes over a router for one with fewer links, and it and `random` give a list of
   exactly N (src/landmarks.stet). That none is listed twice, and that ties are drawn fairly, is only
   tested.
@@ -213,16 +213,19 @@ of 5,000 routers, `summary` sends one for every pair, 25 million in all, in abou
   once and in order. It's refused just when an added router is in the starting set, or a dropped one
   isn't (src/landmarks.stet).
 - `change` counts every route that gets shorter or longer, and no other, with the lengths of the routes
-  that `trace` follows. The sums of their differences are exact, and the route that it names has the
-  greatest, with a tie going to the lowest destination and then source (src/change.stet,
-  src/lengths.stet). Dividing for the average, and subtracting for "Same length", are only tested.
+  that `trace` follows without `--neighbors`. It adds up their differences exactly, and names the routes
+  that shrank and grew the most. A tie goes to the lowest destination, and then the lowest source
+  (src/change.stet, src/lengths.stet). Dividing for the average, and subtracting for "Same length", are
+  only tested.
 
 **Where the proofs stop**
-- They're about runs in which the tables get built. That the builder finishes, without a crash, is
-  only tested.
+- Forwarding a packet is proved to finish without a crash. For the other jobs, such as building the
+  tables, adding neighbors and `change`, what's proved is that the answer is right if there is one. That
+  they finish is only tested, and nothing is proved about how long they take.
 - Delivery, and that `change` has the lengths that `trace` has, are proved for paths of up to
   2^63 / 3, which is over 700 million links of the greatest length.
-- They start once the text is read, and end before the report is worded.
+- The proofs start once the files and options are read, and end before the report is worded. That each
+  command acts on its options, such as `--neighbors`, is only tested.
 
 **Enforced by the compiler**
 - The function that decides a hop is given one table and one label, and can reach nothing else
@@ -246,12 +249,13 @@ lists a landmark is proved, so no table has two entries for one router.
 - That `change` holds one set of tables at a time. Its figures are also compared with sending a packet
   between every two routers, before and after, on generated networks.
 - That a packet with no path is dropped where it starts, and the shortest path that `trace` names.
-- The sizes of labels and full tables, the saving, the memory warning and the wording.
+- The sizes of clusters, labels and full tables, the saving, the memory warning and the wording.
 - The averages, the share of packets on a shortest path, and which stretch is the worst, and that
   sending packets in batches changes none of them.
 - That memory doesn't grow with the number of packets.
-- Reading networks, merging repeated links, the options, picking landmarks and packets, the limit on
-  a balanced cluster, and that a seed repeats a run.
+- Reading networks, the options, picking landmarks and packets, and that a seed repeats a run.
+- The limit on a balanced cluster. It doesn't count the entries that `--neighbors` adds, so those can
+  take a cluster past it.
 - A packet is sent between every two routers of generated networks, and of every one with four
   routers and lengths 1 or 2. test/large.sh runs each command on 90,000 routers, and slow/million.sh
   on a million. test/packets.sh sends 25 million packets.
