@@ -1,0 +1,26 @@
+#!/bin/sh
+# Checks that the built program, $PROGRAM, doesn't keep a student waiting. Each limit is set by a run
+# that's known to be quick, so that it holds on a slow or busy machine too.
+set -eu
+
+# Runs the program, saves what it prints in the file quick, and sets the limit for `in_time`.
+set_pace() {
+  start=$(date +%s)
+  "$PROGRAM" "$@" > quick
+  limit=$((2 * ($(date +%s) - start) + 10))
+}
+
+in_time() {
+  timeout $limit "$PROGRAM" "$@" > out || { echo "$*: failed, or took over $limit s"; exit 1; }
+}
+
+check_neighbors() {
+  set_pace summary "$@"
+  in_time summary "$@" --neighbors
+}
+
+"$PROGRAM" generate internet 50000 | awk '{ print $1, $2, 10 ^ (NR % 3) }' > costs
+check_neighbors costs
+
+awk 'BEGIN { for (i = 0; i < 200000; i++) print "hub", i, 1 "\n" i, (i + 1) % 200000, 5 }' > wheel
+check_neighbors wheel --at hub
