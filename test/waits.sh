@@ -24,3 +24,15 @@ check_neighbors costs
 
 awk 'BEGIN { for (i = 0; i < 200000; i++) print "hub", i, 1 "\n" i, (i + 1) % 200000, 5 }' > wheel
 check_neighbors wheel --at hub
+
+# Whatever a network's shape, its links' lengths mustn't make the option slow.
+"$PROGRAM" generate internet 30000 > internet
+"$PROGRAM" generate grid 20000 > grid
+awk 'BEGIN { for (i = 1; i < 20000; i++) print i, int(rand() * i) "\n" i, int(rand() * i) }' > mesh
+awk 'BEGIN { for (i = 1; i < 400; i++) for (j = 0; j < i; j++) print i, j }' > complete
+for shape in internet grid mesh complete; do
+  for lengths in '10 ^ int(3 * x)' '2 ^ int(11 * x)' '1 + int(1e9 * x)' '(x < 0.8 ? 1 : 1e6)'; do
+    awk "{ x = rand(); print \$1, \$2, $lengths }" $shape > "$shape with $lengths"
+    check_neighbors "$shape with $lengths"
+  done
+done
