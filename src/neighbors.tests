@@ -91,6 +91,23 @@ fn count_by_hops(network: Network, scheme: Scheme) -> List<Int> {
   counts
 }
 
+test "on a generated internet with lengths, thousands of routes get shorter and none longer" {
+  network =
+    network_of(generate.link_list(generate.cables(:internet, 600, 100, 1)).replace("\n", ","))
+  picked = landmarks.pick(network, :balanced, landmarks.usual_count(network), 1)
+  growths = route_growths(network, picked)
+  expect (growths.count(growth => growth < 0), growths.count(growth => growth > 0)) == (6342, 0)
+}
+
+// By how much the option lengthens the route between each two routers.
+fn route_growths(network: Network, landmarks: [Router]) -> List<Int> {
+  before = Scheme(network, landmarks)
+  after = with_neighbors(network, landmarks)
+  routers(network).flat_map(from => routers(network).map(to => {
+    route.follow(network, after, from, to).length - route.follow(network, before, from, to).length
+  }))
+}
+
 // The routers that a packet visits, when the only landmark is top.
 fn visits(links: Str, from: Str, to: Str) -> Text {
   network = network_of(links)
