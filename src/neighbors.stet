@@ -8,9 +8,11 @@ import parallel
 import ./definitions {
   are_all_allowed, are_allowed, is_overlong, is_overlong_for, is_stranger, passes,
 }
+import ./guarantee { longest_path }
 import ./label { Home }
 import ./network { Length, Link, Network, Router }
 import ./paths { distance, unreachable }
+import ./route
 import ./routing_table { has_no_repeats }
 import ./scheme { Scheme }
 import ./shortest
@@ -21,6 +23,15 @@ pub fn introduce(network: Network, edit scheme: Scheme) {
 
   // This is all that guarantee.stet needs, so every packet still arrives within three times.
   claim scheme.is_for(network)
+
+  // No route is longer than it was.
+  claim every source: Router, destination: Router {
+    if route.follow(network, old scheme, source, destination) returns before
+        and route.follow(network, scheme, source, destination) returns after
+        and distance(network, source, destination) <= longest_path {
+      after.length <= before.length
+    }
+  }
 
   // A neighbor is only left out if its link would take some packet over three times.
   claim every to in 0..network.size() {

@@ -3,7 +3,6 @@ import ./generate
 import ./landmarks
 import ./network { Cable, Port }
 import ./plain { Atlas }
-import ./route
 import ./routing_table { Entry }
 import ./samples { End, Wire, network_of, rising, routers, tangle, wired }
 
@@ -18,6 +17,7 @@ fn check_against_plain(network: Network, landmarks: [Router]) {
   before = Scheme(network, landmarks)
   after = with_neighbors(network, landmarks)
   expect after.landmarks == landmarks and after.labels == before.labels
+  expect route_growths(network, landmarks).all(growth => growth <= 0)
 
   introduced = routers(network).map(to => atlas.introduced(network, landmarks, to))
   for router in routers(network) {
