@@ -1,18 +1,14 @@
 # Notes
 
 ## Open questions
-- Is it right that `--neighbors` leaves out a link that would break rule 2? The ticket gives every
-  neighbor an entry with the port of its link, but a link can be far longer than the shortest path. With
-  `a b 7`, `a top 1`, `top b 1` and the landmark top, a packet from a to b would travel 7 against 2. Rule 2
-  wins, on just the links where the two clash. A link that's longer than today's route but breaks no
-  rule is taken, as the ticket says, so the option can make a route longer.
+None.
 
 ## Rules that must always hold
 1. Every packet arrives, if any path joins its two routers.
 2. No route is more than three times as long as the shortest one.
 3. Each hop is decided from only the current router's table and the destination's label.
 4. A router has entries for only the landmarks and its own cluster, which with `--neighbors` takes in
-   the routers that it's linked to.
+   routers that it's linked to.
 5. The table bits that I'm shown are the bits that the routers really use, with nothing left out.
 6. The same network, options and seed always give me the same output.
 7. With `--pick hubs`, no router that's left out has more links than one that's picked, and among
@@ -25,6 +21,7 @@
 12. With `--neighbors`, no table has two entries for one router.
 13. `--neighbors` doesn't change the landmarks, the labels, the packets or the full table's figures, and
     a run without it doesn't pay for it.
+14. No route is longer with `--neighbors` than without it.
 
 ## Other rules that a user would notice
 - A network in several parts is accepted. The promises hold within each part, and a packet for another
@@ -44,9 +41,6 @@
 - Between equally near landmarks the lowest number wins, and between equally short paths the lowest
   port. A router that's exactly as far from a destination as its landmark is has no entry for it,
   unless `--neighbors` adds one.
-- With `--neighbors`, a router gets no entry for a neighbor if some packet that would take that link,
-  starting there or passing through, would travel over three times its shortest path. Exactly three
-  times is allowed. Each direction of a link is judged by itself, and nothing is printed about it.
 - An entry that `--neighbors` adds has its link's port, even if a lower port is as short. A landmark
   uses such an entry in place of the label's port.
 - Where all routers have the same number of links, `hubs` picks just what `random` does for the same
@@ -78,6 +72,4 @@
   take less memory than the network's own links.
 - Two shapes are slow, and aren't worth more code: a very long line, and two hubs that each link to
   all routers.
-- `--neighbors` decides exactly which links to leave out, however long that takes. At worst it's a
-  search of the network for each router with a link that's nearly too long.
 - A closed output pipe, as with `| head`, ends the program quietly with 141.

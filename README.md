@@ -91,9 +91,13 @@ Here's what that costs, in the bits of the average table, the largest and all of
 On the city's grid, most neighbors are in the cluster already, and the average only goes from 2,543.7
 bits to 2,545.8.
 
-Where lengths differ, a link needn't be a shortest path, so going straight over it can make a route
-longer. If it would take any packet over three times its shortest path, even one that's passing
-through, the router gets no entry for that neighbor. So the bound of three still holds.
+Where lengths differ, a link can be longer than the route that a packet takes already. So a router gets
+a new entry for a neighbor just when their link is no longer than that router's route to that neighbor
+without the option. If the two are equal, it gets the entry. Each direction is judged by itself, and
+landmarks follow the same rule. Nothing is printed about a link that's left out.
+
+So no route is longer with `--neighbors` than without it, and the bound of three still holds. On
+`generate internet 600 --longest 100`, 6,342 routes get shorter.
 
 ## Changing the landmarks
 Save a run's landmarks, add one, and see what that did:
@@ -149,7 +153,7 @@ Then keep the new set, and compare the two. Random packets barely notice the dif
 | `--at ROUTER` | Name the landmarks yourself, one `--at` each. Not for `compare`. |
 | `--at-file FILE` | Name them in a file, or `-`, with one on each line and comments as in a network. It combines with `--at`, and neither goes with `-k` or `--pick`. |
 | `--add ROUTER`, `--drop ROUTER` | Change the set that the other options give, once it's fully picked. Nothing is balanced again. Each can be repeated, and `change` needs at least one. Not for `compare`. |
-| `--neighbors` | Add each router's neighbors to its cluster. For `summary`, `compare`, `trace` and `table`. |
+| `--neighbors` | Add each router's neighbors to its cluster, unless the link is longer than the route. For `summary`, `compare`, `trace` and `table`. |
 | `--seed N` | Make other random choices. |
 | `--packets N` | How many packets `summary` and `compare` send, 10,000 by default. If that's enough, they send one for every pair of routers. |
 
@@ -169,11 +173,10 @@ the costlier set. Adding or dropping one of the default landmarks takes under a 
 with another nearest landmark costs a search of the network. Dropping the busiest hub of an internet
 of 200,000 takes about a minute.
 
-`--neighbors` adds under a second to a generated network of 200,000 routers, and hardly any memory. But
-a link that's longer than the way around, through the landmark, costs a search for packets that it
-would take too far. That's slow if many such links are as long as the network is wide. With random links
-whose lengths are spread evenly over the powers of two up to 1,024, 10,000 routers take 3 seconds, and
-50,000 take nearly 3 minutes.
+`--neighbors` adds a second or less to a grid or an internet of 200,000 routers, whatever its lengths,
+and hardly any memory. Judging a link costs about as much as sending a packet between its ends, so it
+takes longer if many links join routers that are hundreds of hops apart. On a grid of 200,000 with as
+many long backup links between random routers, it adds 10 to 20 seconds.
 
 More packets cost time, and hardly any memory, since they're sent about 250,000 at a time. On a grid
 of 5,000 routers, `summary` sends one for every pair, 25 million in all, in about 20 seconds and 31 MB.
@@ -191,8 +194,11 @@ of 5,000 routers, `summary` sends one for every pair, 25 million in all, in abou
   src/scheme.stet).
 - A label names a nearest landmark, and a shortest way down from it (src/scheme.stet).
 - `--neighbors` adds an entry, with the link's port, for each neighbor that isn't a landmark or in the
-  cluster already. It leaves one out just when some packet would then travel over three times its
-  shortest path. It adds nothing else, and changes no landmark or label (src/neighbors.stet).
+  cluster already. It leaves one out just when the link is longer than the router's route to that
+  neighbor without the option. It adds nothing else, and changes no landmark or label
+  (src/neighbors.stet).
+- Where a path joins two routers, their route is no longer with `--neighbors` than without it
+  (src/neighbors.stet).
 - The lengths that the searches find, and that routes are measured against, are those of the shortest
   paths (src/shortest.stet, src/measure.stet).
 - A report counts as many packets as were asked for, or as there are pairs if that's fewer, and every
@@ -222,8 +228,8 @@ of 5,000 routers, `summary` sends one for every pair, 25 million in all, in abou
 - Forwarding a packet is proved to finish without a crash. For the other jobs, such as building the
   tables, adding neighbors and `change`, what's proved is that the answer is right if there is one. That
   they finish is only tested, and nothing is proved about how long they take.
-- Delivery, and that `change` has the lengths that `trace` has, are proved for paths of up to
-  2^63 / 3, which is over 700 million links of the greatest length.
+- Delivery, that `--neighbors` lengthens no route, and that `change` has the lengths that `trace` has,
+  are proved for paths of up to 2^63 / 3, which is over 700 million links of the greatest length.
 - The proofs start once the files and options are read, and end before the report is worded. That each
   command acts on its options, such as `--neighbors`, is only tested.
 
@@ -259,3 +265,4 @@ lists a landmark is proved, so no table has two entries for one router.
 - A packet is sent between every two routers of generated networks, and of every one with four
   routers and lengths 1 or 2. test/large.sh runs each command on 90,000 routers, and slow/million.sh
   on a million. test/packets.sh sends 25 million packets.
+- How long `--neighbors` takes, which test/waits.sh tries on many shapes and kinds of length.

@@ -137,56 +137,8 @@ pub spec fn is_stranger(
   not landmarks.has(destination) and not is_in_cluster(network, landmarks, router, destination)
 }
 
-// Whether a packet that's at `at` comes to `via` on its way up to the destination's landmark.
-pub spec fn passes(
-  network: Network,
-  nearest: Router,
-  direct: Map<Router, Length>,
-  destination: Router,
-  at: Router,
-  via: Router,
-) -> Bool {
-  opaque
-
-  decreases distance(network, at, nearest)
-
-  if at == via { return true }
-  if at == nearest or direct.has(at) or distance(network, at, nearest) == unreachable {
-    return false
-  }
-
-  if distance(network, at, destination) < distance(network, nearest, destination) { return false }
-  passes(network, nearest, direct, destination, paths.lowest_link(network, at, nearest).to, via)
-}
-
-// Whether the packet from `source` comes to the far end of the destination's link, and would have
-// gone over three times its shortest path if it took that link.
-pub spec fn is_overlong_for(
-  network: Network,
-  nearest: Router,
-  direct: Map<Router, Length>,
-  destination: Router,
-  link: Link,
-  source: Router,
-) -> Bool {
-  so_far = distance(network, source, nearest) - distance(network, link.to, nearest)
-  passes(network, nearest, direct, destination, source, link.to)
-    and so_far + link.length > 3 * distance(network, source, destination)
-}
-
-pub spec fn is_overlong(
-  network: Network,
-  nearest: Router,
-  direct: Map<Router, Length>,
-  destination: Router,
-  link: Link,
-) -> Bool {
-  any source: Router {
-    is_overlong_for(network, nearest, direct, destination, link, source)
-  }
-}
-
-// Whether each is a real link from a stranger, and is overlong for no packet.
+// Whether each is a real link from a stranger, and is no longer than the stranger's route without
+// it.
 pub spec fn are_allowed(
   network: Network,
   landmarks: [Router],
@@ -197,17 +149,15 @@ pub spec fn are_allowed(
   opaque
   every from: Router {
     if direct.get(from) is some(length) {
-      link = Link { to: from, length }
       network.rows().get(destination) is some(links)
-        and links.has(link)
+        and links.has(Link { to: from, length })
         and is_stranger(network, landmarks, from, destination)
-        and nearest is some(landmark)
-        and not is_overlong(network, landmark, direct, destination, link)
+        and length <= route_length(network, nearest, from, destination)
     }
   }
 }
 
-// Whether each link from a stranger is among them, unless it's overlong for some packet.
+// Whether each link from a stranger is among them, unless it's longer than that route.
 pub spec fn are_all_allowed(
   network: Network,
   landmarks: [Router],
@@ -218,7 +168,7 @@ pub spec fn are_all_allowed(
   opaque
   network.rows().get(destination) is some(links) and every link in links {
     if is_stranger(network, landmarks, link.to, destination) and not direct.has(link.to) {
-      nearest is some(landmark) and is_overlong(network, landmark, direct, destination, link)
+      link.length > route_length(network, nearest, link.to, destination)
     }
   }
 }

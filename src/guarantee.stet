@@ -1,8 +1,7 @@
 // Thorup and Zwick's theorem, for the tables that this program builds and the code that forwards
 // its packets. Nothing here is built into the program.
 import ./definitions {
-  are_allowed, is_in_cluster, is_label, is_overlong_for, is_wider_cluster, knows_landmarks, passes,
-  route_length,
+  are_allowed, is_in_cluster, is_label, is_wider_cluster, knows_landmarks, route_length,
 }
 import ./forwarding
 import ./network { Length, Link, Network, Router }
@@ -70,7 +69,10 @@ pub proof fn budget_starts_within_three(
     destination < network.size(),
     distance(network, source, destination) <= longest_path
   claim budget(network, scheme, destination, source) <= 3 * distance(network, source, destination)
+  claim budget(network, scheme, destination, source)
+    <= route_length(network, scheme.home_of(destination), source, destination)
 
+  unfold is_label(network, scheme.landmarks, destination, scheme.labels[destination])
   if source == destination or is_in_cluster(network, scheme.landmarks, source, destination) {
     return
   }
@@ -78,43 +80,50 @@ pub proof fn budget_starts_within_three(
   landmark = scheme.home_of(destination) else never
   paths.triangle(network, source, destination, landmark)
   paths.same_both_ways(network, destination, landmark)
-  allowance = 3 * distance(network, source, destination)
-
-  budget_is_within(network, scheme, destination, landmark, source, allowance)
+  route_is_between(network, landmark, source, destination)
+  budget_is_within_route(network, scheme, destination, landmark, source)
 }
 
-// A packet goes by way of the landmark, or by a shorter way, or takes a direct link that it passes.
-proof fn budget_is_within(
+// Without --neighbors, a route is no longer than the way through the landmark.
+pub proof fn route_is_between(network: Network, landmark: Router, at: Router, destination: Router) {
+  require distance(network, at, landmark) < unreachable
+  claim distance(network, at, destination)
+    <= route_length(network, landmark, at, destination)
+    <= distance(network, at, landmark) + distance(network, landmark, destination)
+
+  decreases distance(network, at, landmark)
+
+  unfold route_length(network, landmark, at, destination)
+  if at == landmark { return }
+  link = paths.lowest_link(network, at, landmark)
+  paths.link_is_no_shortcut(network, at, link, destination)
+  route_is_between(network, landmark, link.to, destination)
+}
+
+// A packet keeps to its route without --neighbors until it meets a direct link, which is no longer
+// than the rest of that route.
+proof fn budget_is_within_route(
   network: Network,
   scheme: Scheme,
   destination: Router,
   landmark: Router,
   at: Router,
-  allowance: Int,
 ) {
   require scheme.is_for(network), destination < network.size()
   require scheme.home_of(destination) == landmark, distance(network, at, landmark) < unreachable
-  require distance(network, at, landmark) + distance(network, landmark, destination) <= allowance
-
-  direct = scheme.directs[destination]
-
-  require every via: Router {
-    if direct.get(via) is some(length) and passes(network, landmark, direct, destination, at, via) {
-      distance(network, at, landmark) - distance(network, via, landmark) + length <= allowance
-    }
-  }
-
-  claim budget(network, scheme, destination, at) <= allowance
+  claim budget(network, scheme, destination, at) <= route_length(network, landmark, at, destination)
 
   decreases distance(network, at, landmark)
 
   unfold is_label(network, scheme.landmarks, destination, scheme.labels[destination])
+  unfold are_allowed(network, scheme.landmarks, landmark, scheme.directs[destination], destination)
   unfold budget(network, scheme, destination, at)
-  if at == destination or is_in_cluster(network, scheme.landmarks, at, destination) { return }
-  if at == landmark or direct.has(at) { return }
+  unfold route_length(network, landmark, at, destination)
+  paths.only_itself_is_at_zero(network, at, destination)
+  paths.only_itself_is_at_zero(network, landmark, destination)
+  if at == landmark { return }
   link = paths.lowest_link(network, at, landmark)
-
-  budget_is_within(network, scheme, destination, landmark, link.to, allowance - link.length)
+  budget_is_within_route(network, scheme, destination, landmark, link.to)
 }
 
 // Whether the router delivers the packet at its destination, or else sends it over a link that

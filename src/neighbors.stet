@@ -1,13 +1,11 @@
 // Lets routers know the routers that they're linked to.
 //
-// A link can be far longer than the shortest path between its ends, so an entry for it can break
-// the promise that no route is over three times the shortest. Just those entries are left out.
+// A link can be longer than the route that a router already has to its other end, and then an entry
+// for it would only make routes longer. Just those entries are left out.
 part proofs/neighbors
 
 import parallel
-import ./definitions {
-  are_all_allowed, are_allowed, is_overlong, is_overlong_for, is_stranger, passes,
-}
+import ./definitions { are_all_allowed, are_allowed, is_stranger, route_length }
 import ./guarantee { longest_path }
 import ./label { Home }
 import ./network { Length, Link, Network, Router }
@@ -15,7 +13,6 @@ import ./paths { distance, unreachable }
 import ./route
 import ./routing_table { has_no_repeats }
 import ./scheme { Scheme }
-import ./shortest
 
 pub fn introduce(network: Network, edit scheme: Scheme) {
   proved require scheme.is_for(network) and scheme.is_plain()
@@ -33,7 +30,7 @@ pub fn introduce(network: Network, edit scheme: Scheme) {
     }
   }
 
-  // A neighbor is only left out if its link would take some packet over three times.
+  // A neighbor is only left out if its link is longer than the route that it would replace.
   claim every to in 0..network.size() {
     are_all_allowed(network, scheme.landmarks, scheme.home_of(to), scheme.directs[to], Router(to))
   }
@@ -64,46 +61,55 @@ fn direct_links(network: Network, scheme: Scheme, destination: Router) -> Map<Ro
   landmark = scheme.landmarks[home.landmark]
   if landmark == destination { return direct }
 
-  // `excess` is the most by which a link is longer than the way around, through the landmark.
   radius = distance_to_home(network, scheme, home, destination)
-  var excess = 0
   for done, link in network.links(destination) {
-    invariant excess >= 0 and (excess == 0 or radius + excess < 1 << 33)
-    invariant are_within(network, scheme.landmarks, landmark, direct, destination, excess)
+    invariant are_allowed(network, scheme.landmarks, landmark, direct, destination)
     invariant every i in 0..done {
-      is_settled(network, scheme.landmarks, direct, destination, network.rows()[destination][i])
-    }
-
-    proof {
-      paths.link_joins_its_ends(network, destination, link)
-      paths.triangle(network, link.to, destination, landmark)
-      paths.triangle(network, link.to, landmark, destination)
+      seen = network.rows()[destination][i]
+      direct.has(seen.to)
+        or not is_stranger(network, scheme.landmarks, seen.to, destination)
+        or seen.length > route_length(network, landmark, seen.to, destination)
     }
 
     if scheme.tables[link.to].cluster_port(destination) is not none { continue }
-    if link.length > radius {
-      around = distance_to_home(network, scheme, home, link.to) + radius
-
-      // The neighbor's own packets rule this one out, which keeps the search below small.
-      if link.length > 3 * around { continue }
-      excess = max(excess, link.length - around)
+    if is_within_route(network, scheme, destination, home, radius, link) {
+      direct[link.to] = link.length
     }
-
-    direct[link.to] = link.length
   }
 
-  // From d away, a route is at most d + 2 * radius + excess. So only nearby sources can be over 3d.
-  spec offered = direct
-  if excess > 0 {
-    limit = radius + excess.ceil_div(2)
-    sources = shortest.distances_below(network, destination, limit)
-    area = Area { destination: proof_only(destination), home, radius, sources }
-    proof area_is_right(network, scheme, area, limit)
-    leave_out_overlong(network, scheme, area, edit direct)
-  }
-
-  proof links_are_right(network, scheme.landmarks, landmark, destination, offered, direct, excess)
   direct
+}
+
+// Whether the destination's link is no longer than the route from its far end.
+fn is_within_route(
+  network: Network,
+  scheme: Scheme,
+  destination: Router,
+  home: Home,
+  radius: Int,
+  link: Link,
+) -> Bool {
+  proved require scheme.is_for(network) and scheme.is_plain() and destination < network.size()
+  proved require scheme.labels[destination].home == home
+    and 0 <= home.landmark < scheme.landmarks.size
+  spec landmark = scheme.landmarks[home.landmark]
+  proved require network.rows()[destination].has(link)
+  proved require radius == distance(network, landmark, destination)
+    and radius <= distance(network, link.to, destination)
+  claim result == (link.length <= route_length(network, landmark, link.to, destination))
+
+  proof {
+    paths.link_joins_its_ends(network, destination, link)
+    paths.same_both_ways(network, landmark, destination)
+    paths.triangle(network, link.to, destination, landmark)
+    guarantee.route_is_between(network, landmark, link.to, destination)
+  }
+
+  // The route is at least the radius, and at most the way through the landmark. Those settle most
+  // links, and cost less to find than following a packet does.
+  if link.length <= radius { return true }
+  if link.length > distance_to_home(network, scheme, home, link.to) + radius { return false }
+  link.length <= route.follow(network, scheme, link.to, destination).length
 }
 
 fn distance_to_home(network: Network, scheme: Scheme, home: Home, from: Router) -> Int {
@@ -138,98 +144,4 @@ fn link_toward(network: Network, scheme: Scheme, home: Home, at: Router) -> Link
   proof unfold definitions.knows_landmarks(network, scheme.landmarks, at, table.contents)
   port = try table.landmark_port(home.landmark)
   network.links(at)[port]
-}
-
-// A destination's landmark and its distance from it, and the distance to it from each router
-// nearby.
-data Area { destination: ProofOnly<Router>, home: Home, radius: Int, sources: Map<Router, Int> }
-
-// Leaving out a link sends its packets on toward the landmark, where they may make another link
-// overlong. It never relieves one, so what's left doesn't depend on the order.
-fn leave_out_overlong(
-  network: Network,
-  scheme: Scheme,
-  area: Area,
-  edit direct: Map<Router, Length>,
-) {
-  proved require scheme.is_for(network) and area.is_for(network, scheme)
-  spec landmark = scheme.landmarks[area.home.landmark]
-  spec destination = area.destination
-  claim is_thinned(network, landmark, destination, old direct, direct)
-  claim every source: Router {
-    if area.sources.has(source) { is_safe_from(network, landmark, direct, destination, source) }
-  }
-
-  loop {
-    invariant is_thinned(network, landmark, destination, old direct, direct)
-
-    count = direct.size
-    spec first = direct
-    for source, _ in area.sources {
-      invariant direct.size < count or identical(direct, first)
-      invariant every done: Router {
-        if direct.size == count and area.sources.has(done) and not _rest.has(done) {
-          is_safe_from(network, landmark, direct, destination, done)
-        }
-      }
-
-      neighbor = overlong_link(network, scheme, area, direct, source) else continue
-      spec was = direct
-      direct.swap_remove(neighbor)
-      proof link_is_left_out(
-        network,
-        landmark,
-        destination,
-        old direct,
-        was,
-        direct,
-        neighbor,
-        source,
-      )
-    }
-
-    if direct.size == count { return }
-  }
-}
-
-// Returns the neighbor whose direct link the packet from `source` takes, if that's overlong for it.
-fn overlong_link(
-  network: Network,
-  scheme: Scheme,
-  area: Area,
-  direct: Map<Router, Length>,
-  source: Router,
-) -> Router? {
-  proved require scheme.is_for(network) and area.is_for(network, scheme)
-  proved require area.sources.has(source)
-  spec landmark = scheme.landmarks[area.home.landmark]
-  spec destination = area.destination
-  claim match result {
-    some(to) => direct.get(to) is some(length)
-      and is_overlong_for(network, landmark, direct, destination, Link { to, length }, source)
-    none => is_safe_from(network, landmark, direct, destination, source)
-  }
-
-  var at = source, length = 0
-  loop {
-    invariant length >= 0
-      and length + distance(network, at, landmark) == distance(network, source, landmark)
-    invariant every via: Router {
-      if direct.has(via) {
-        passes(network, landmark, direct, destination, source, via)
-          == passes(network, landmark, direct, destination, at, via)
-      }
-    }
-
-    proof passing_takes_a_step(network, landmark, direct, destination, at)
-    if direct.get(at) is some(last) {
-      return if length + last > 3 * area.sources[source] { at } else { none }
-    }
-
-    // This says whether the destination is in the cluster, much faster than the table does.
-    if area.sources.get(at) is some(least) and least < area.radius { return none }
-    link = try link_toward(network, scheme, area.home, at)
-    length += link.length
-    at = link.to
-  }
 }

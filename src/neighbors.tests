@@ -39,14 +39,6 @@ fn check_against_plain(network: Network, landmarks: [Router]) {
     listed = table.cluster().map(entry => entry.destination) + landmarks
     expect Set.of(listed).size == listed.size
   }
-
-  // Each link that was left out would break the promise, if it alone were put back.
-  for to, direct in introduced {
-    for stranger in atlas.strangers(network, landmarks, Router(to)) {
-      if direct.has(stranger) { continue }
-      expect atlas.culprit(network, landmarks, direct + [stranger], Router(to)) == stranger
-    }
-  }
 }
 
 test "small networks' tables match the plain version" (wires: List<Wire>, landmarks: List<End>) {
@@ -58,7 +50,8 @@ test "larger networks' tables match the plain version" (seed: u32) {
   check_against_plain(network, landmarks)
 }
 
-// A tree of short links with longer ones across it has many links that are near the bound.
+// A tree of short links with longer ones across it has many links that are about as long as a
+// route.
 test "networks with links that are nearly too long match the plain version" (seed: u32) {
   var rng = random.new(seed), cables = List<Cable>()
   size = 5 + rng.below(12)
@@ -117,30 +110,50 @@ fn visits(links: Str, from: Str, to: Str) -> Text {
   taken.hops.map(hop => network.names[hop.link.to]).join(" ")
 }
 
-test "a link is taken up to three times the shortest path, and no further" {
-  expect visits("a b {each(2, 3, 6)}, a top, top b", "a", "b") == "b"
-  expect visits("a b {each(7, 4_294_967_295)}, a top, top b", "a", "b") == "top b"
+test "a link is taken if it's no longer than the route that it replaces" {
+  expect visits("a b {each(1, 2)}, a top, top b", "a", "b") == "b"
+  expect visits("a b {each(3, 6, 7, 4_294_967_295)}, a top, top b", "a", "b") == "top b"
 }
 
 test "a neighbor that's in the cluster keeps its shortest path" {
   expect visits("a b 3, a c, c b, b top 9", "a", "b") == "c b"
 }
 
-test "a landmark takes its link in place of the label's port" {
-  expect visits("top b 6, top c, c b, a top", "a", "b") == "top b"
-  expect visits("top b 7, top c, c b, a top", "a", "b") == "top c b"
+test "a landmark takes its link in place of the label's port, if it's as short" {
+  expect visits("top c, top b 2, c b, a top", "a", "b") == "top b"
+  expect visits("top c, top b {each(3, 6, 7)}, c b, a top", "a", "b") == "top c b"
 }
 
-// From mid the shortest path is 4, and from s it's 3. The way to top from s goes through mid.
-test "a link is left out for the sake of a packet that's passing through" {
+// From mid the route is 6, by way of top, though a shortest path is 4.
+test "a link is judged against the route, and not against the shortest path" {
+  rest = "s mid, mid top 3, top b 3, mid c 3, c b"
+  expect visits("mid b {each(5, 6)}, {rest}", "s", "b") == "mid b"
+  expect visits("mid b 7, {rest}", "s", "b") == "mid top b"
+}
+
+// From a the route is 4, since it turns off at fork. By way of top it would be 8.
+test "a route that turns off before the landmark is judged by its own length" {
+  rest = "a fork 3, fork top 2, fork b"
+  expect visits("a b 4, {rest}", "a", "b") == "b"
+  expect visits("a b {each(5, 8)}, {rest}", "a", "b") == "fork b"
+}
+
+// From a to b the route is 7, by way of top. From b to a it's 4, since a is in b's cluster.
+test "each direction of a link is judged by itself" {
+  links = "a b 5, a c 3, c b, a top 5, top b 2"
+  expect visits(links, "a", "b") == "b" and visits(links, "b", "a") == "c a"
+}
+
+// From mid the route is 4. The way to top from s goes through mid, and s's route is 5.
+test "a packet that's passing through takes a link just when the router's own packets do" {
   rest = "s mid, mid top 2, top b 2, s c 2, c b"
-  expect visits("mid b 8, {rest}", "s", "b") == "mid b"
-  expect visits("mid b 9, {rest}", "s", "b") == "mid top b"
-  expect visits("mid b 9, {rest}", "mid", "b") == "top b"
+  expect visits("mid b 4, {rest}", "s", "b") == "mid b"
+  expect visits("mid b {each(5, 8, 9)}, {rest}", "s", "b") == "mid top b"
 }
 
-test "a packet that turns off earlier doesn't count against a link, unless it's sent on" {
-  rest = "mid b 9, s mid, mid top 2, top b 2, s c 2, c b"
-  expect visits("s b 9, {rest}", "mid", "b") == "b"
-  expect visits("s b 10, {rest}", "mid", "b") == "top b"
+// Without the option the route from s is 7, though mid's new entry would make it 5.
+test "a link is judged against the route without any of the new entries" {
+  rest = "s mid, mid top 3, top b 3, mid b 4"
+  expect visits("s b {each(6, 7)}, {rest}", "s", "b") == "b"
+  expect visits("s b 8, {rest}", "s", "b") == "mid b"
 }

@@ -56,7 +56,7 @@ pub fn Atlas.cluster(self, network: Network, landmarks: [Router], router: Router
 }
 
 // The routers that --neighbors would add an entry for the destination to, if no link were too long.
-pub fn Atlas.strangers(
+fn Atlas.strangers(
   self,
   network: Network,
   landmarks: [Router],
@@ -74,42 +74,24 @@ fn Atlas.knows(self, landmarks: [Router], router: Router, destination: Router) -
   not landmarks.any(landmark => @distance(landmark, destination) is some(d) and d <= distance)
 }
 
-// The last router that a packet leaves, and its route's length, if those in `direct` send it
-// straight over their links. It's none if the packet meets none of them.
-pub fn Atlas.direct_route(
+// The length of a packet's route without --neighbors.
+fn Atlas.route_length(
   self,
   network: Network,
   landmarks: [Router],
-  direct: [Router],
   source: Router,
   destination: Router,
-) -> (Router, Int)? {
-  home = landmarks[(try @home(network, landmarks, destination)).landmark]
+) -> Int? {
   var at = source, length = 0
-  while not direct.has(at) {
-    if @knows(landmarks, at, destination) { return none }
+  while not @knows(landmarks, at, destination) {
+    home = landmarks[(try @home(network, landmarks, destination)).landmark]
+    if at == home { break }
     link = network.links(at)[try @port(network, at, home)]
     length += link.length
     at = link.to
   }
 
-  (at, length + (try network.links(at).first_where(link => link.to == destination)).length)
-}
-
-// A router in `direct` whose link takes some packet over three times its shortest path.
-pub fn Atlas.culprit(
-  self,
-  network: Network,
-  landmarks: [Router],
-  direct: [Router],
-  destination: Router,
-) -> Router? {
-  for source in routers(network) {
-    (last, length) = @direct_route(network, landmarks, direct, source, destination) else continue
-    if @distance(source, destination) is some(shortest) and length > 3 * shortest { return last }
-  }
-
-  none
+  length + try @distance(at, destination)
 }
 
 // The routers that --neighbors does add an entry for the destination to.
@@ -119,12 +101,10 @@ pub fn Atlas.introduced(
   landmarks: [Router],
   destination: Router,
 ) -> List<Router> {
-  var direct = @strangers(network, landmarks, destination)
-  while @culprit(network, landmarks, direct, destination) is some(culprit) {
-    direct.retain(router => router != culprit)
-  }
-
-  direct
+  @strangers(network, landmarks, destination).filter(router => {
+    route = @route_length(network, landmarks, router, destination) else panic("they're linked")
+    network.links(router).any(link => link.to == destination and link.length <= route)
+  })
 }
 
 pub fn bits_to_number(choices: Int) -> Int {

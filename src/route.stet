@@ -52,6 +52,10 @@ pub fn follow(network: Network, scheme: Scheme, source: Router, destination: Rou
   claim result.length == result.hops.sum(hop => hop.link.length)
   claim result.has_arrived == (position(source, result.hops, result.hops.size) == destination)
   claim if shortest <= longest_path { result.has_arrived and result.length <= 3 * shortest }
+  claim if shortest <= longest_path {
+    result.length <= route_length(network, nearest, source, destination)
+  }
+
   claim if shortest <= longest_path and scheme.is_plain() {
     result.length == route_length(network, nearest, source, destination)
   }
@@ -71,7 +75,8 @@ pub fn follow(network: Network, scheme: Scheme, source: Router, destination: Rou
 
     // The budget falls by at least each hop's length, so the route is short and has no loop.
     invariant if shortest <= longest_path {
-      length + budget(network, scheme, destination, at) <= 3 * shortest
+      length + budget(network, scheme, destination, at)
+          <= budget(network, scheme, destination, source)
         and hops.size + routers_left(network, scheme, destination, at) <= network.size()
     }
 

@@ -1,7 +1,5 @@
 part of neighbors
 
-// What the plain tables say
-
 proof fn strangers_are_known(network: Network, scheme: Scheme, destination: Router) {
   require scheme.is_for(network), scheme.is_plain(), destination < network.size()
 
@@ -71,245 +69,5 @@ proof fn entry_is_no_landmark(network: Network, scheme: Scheme, router: Router, 
   paths.same_both_ways(network, router, to)
   if to < network.size() {
     unfold are_allowed(network, scheme.landmarks, scheme.home_of(to), scheme.directs[to], to)
-  }
-}
-
-// Offering the links
-
-// Whether each is a real link from a stranger, and no more than `excess` longer than the way
-// around.
-spec fn are_within(
-  network: Network,
-  landmarks: [Router],
-  landmark: Router,
-  direct: Map<Router, Length>,
-  destination: Router,
-  excess: Int,
-) -> Bool {
-  every from: Router {
-    if direct.get(from) is some(length) {
-      network.rows().get(destination) is some(links)
-        and links.has(Link { to: from, length })
-        and is_stranger(network, landmarks, from, destination)
-        and length
-          <= distance(network, from, landmark) + distance(network, landmark, destination) + excess
-    }
-  }
-}
-
-// Whether the link is offered, or isn't needed, or is overlong for its own far end.
-spec fn is_settled(
-  network: Network,
-  landmarks: [Router],
-  direct: Map<Router, Length>,
-  destination: Router,
-  link: Link,
-) -> Bool {
-  direct.has(link.to)
-    or not is_stranger(network, landmarks, link.to, destination)
-    or link.length > 3 * distance(network, link.to, destination)
-}
-
-// Leaving links out
-
-spec fn Area.is_for(self, network: Network, scheme: Scheme) -> Bool {
-  destination: Router = @destination
-  scheme.landmarks.get(@home.landmark) is some(landmark)
-    and @radius == distance(network, landmark, destination)
-    and every router: Router {
-      match @sources.get(router) {
-        some(least) => least == distance(network, router, destination)
-          and distance(network, router, landmark) < unreachable
-        none => distance(network, router, destination) >= @radius
-      }
-    }
-}
-
-proof fn area_is_right(network: Network, scheme: Scheme, area: Area, limit: Int) {
-  require 0 <= area.home.landmark < scheme.landmarks.size
-
-  landmark = scheme.landmarks[area.home.landmark]
-  destination = area.destination
-
-  require area.radius == distance(network, landmark, destination), area.radius <= limit <= 1 << 33
-  require shortest.are_distances_below(network, destination, limit, area.sources)
-
-  claim area.is_for(network, scheme)
-
-  paths.same_both_ways(network, landmark, destination)
-  prove every router: Router {
-    distance(network, router, landmark) <= distance(network, router, destination) + area.radius
-  } by {
-    paths.triangle(network, router, destination, landmark)
-  }
-}
-
-spec fn is_safe_from(
-  network: Network,
-  landmark: Router,
-  direct: Map<Router, Length>,
-  destination: Router,
-  source: Router,
-) -> Bool {
-  every to: Router {
-    if direct.get(to) is some(length) {
-      not is_overlong_for(network, landmark, direct, destination, Link { to, length }, source)
-    }
-  }
-}
-
-// Whether `kept` is `offered` without some links that are overlong.
-spec fn is_thinned(
-  network: Network,
-  landmark: Router,
-  destination: Router,
-  offered: Map<Router, Length>,
-  kept: Map<Router, Length>,
-) -> Bool {
-  opaque
-  every to: Router {
-    kept.get(to) == offered.get(to)
-      or (not kept.has(to)
-        and offered.get(to) is some(length)
-        and is_overlong(network, landmark, kept, destination, Link { to, length }))
-  }
-}
-
-proof fn passing_takes_a_step(
-  network: Network,
-  landmark: Router,
-  direct: Map<Router, Length>,
-  destination: Router,
-  at: Router,
-) {
-  require distance(network, at, landmark) < unreachable
-
-  goes_on = at != landmark
-    and not direct.has(at)
-    and distance(network, at, destination) >= distance(network, landmark, destination)
-
-  claim every via: Router {
-    passes(network, landmark, direct, destination, at, via)
-      == (at == via
-        or (goes_on
-          and passes(
-            network,
-            landmark,
-            direct,
-            destination,
-            paths.lowest_link(network, at, landmark).to,
-            via,
-          )))
-  }
-}
-
-proof fn fewer_links_stop_fewer_packets(
-  network: Network,
-  landmark: Router,
-  destination: Router,
-  more: Map<Router, Length>,
-  fewer: Map<Router, Length>,
-  at: Router,
-  via: Router,
-) {
-  require every router: Router { more.has(router) or not fewer.has(router) }
-  require passes(network, landmark, more, destination, at, via)
-  claim passes(network, landmark, fewer, destination, at, via)
-  decreases distance(network, at, landmark)
-
-  if at != via {
-    next = paths.lowest_link(network, at, landmark).to
-    fewer_links_stop_fewer_packets(network, landmark, destination, more, fewer, next, via)
-  }
-}
-
-proof fn link_is_left_out(
-  network: Network,
-  landmark: Router,
-  destination: Router,
-  offered: Map<Router, Length>,
-  was: Map<Router, Length>,
-  kept: Map<Router, Length>,
-  to: Router,
-  source: Router,
-) {
-  require is_thinned(network, landmark, destination, offered, was), was.has(to), not kept.has(to)
-  require is_overlong_for(network, landmark, was, destination, Link { to, length: was[to] }, source)
-  require every other: Router { other == to or kept.get(other) == was.get(other) }
-  claim is_thinned(network, landmark, destination, offered, kept)
-
-  prove every at: Router, via: Router {
-    if passes(network, landmark, was, destination, at, via) {
-      passes(network, landmark, kept, destination, at, via)
-    }
-  } by {
-    fewer_links_stop_fewer_packets(network, landmark, destination, was, kept, at, via)
-  }
-}
-
-// Why only nearby sources have to be tried.
-proof fn far_source_is_safe(
-  network: Network,
-  landmark: Router,
-  direct: Map<Router, Length>,
-  destination: Router,
-  link: Link,
-  source: Router,
-  excess: Int,
-) {
-  radius = distance(network, landmark, destination)
-  least = distance(network, source, destination)
-
-  require link.length <= distance(network, link.to, landmark) + radius + excess
-  require 2 * least >= 2 * radius + excess or (excess == 0 and source != link.to)
-
-  claim not is_overlong_for(network, landmark, direct, destination, link, source)
-
-  paths.same_both_ways(network, landmark, destination)
-  paths.triangle(network, source, destination, landmark)
-}
-
-proof fn links_are_right(
-  network: Network,
-  landmarks: [Router],
-  landmark: Router,
-  destination: Router,
-  offered: Map<Router, Length>,
-  kept: Map<Router, Length>,
-  excess: Int,
-) {
-  require destination < network.size(), excess >= 0
-  require every other in landmarks {
-    distance(network, landmark, destination) <= distance(network, other, destination)
-  }
-
-  require are_within(network, landmarks, landmark, offered, destination, excess)
-  require every link in network.rows()[destination] {
-    is_settled(network, landmarks, offered, destination, link)
-  }
-
-  require is_thinned(network, landmark, destination, offered, kept)
-  require every source: Router {
-    if excess > 0
-        and 2 * distance(network, source, destination)
-          < 2 * distance(network, landmark, destination) + excess {
-      is_safe_from(network, landmark, kept, destination, source)
-    }
-  }
-
-  claim are_allowed(network, landmarks, landmark, kept, destination)
-  claim are_all_allowed(network, landmarks, landmark, kept, destination)
-
-  prove every to: Router, source: Router {
-    if kept.get(to) is some(length) {
-      not is_overlong_for(network, landmark, kept, destination, Link { to, length }, source)
-    }
-  } by {
-    link = Link { to, length: kept[to] }
-    if 2 * distance(network, source, destination)
-          >= 2 * distance(network, landmark, destination) + excess
-        or (excess == 0 and source != to) {
-      far_source_is_safe(network, landmark, kept, destination, link, source, excess)
-    }
   }
 }
