@@ -114,51 +114,3 @@ pub fn Distances.path_from(self, network: Network, source: Router) -> List<Route
 
   path
 }
-
-pub spec fn are_distances_below(
-  network: Network,
-  target: Router,
-  limit: Int,
-  found: Map<Router, Int>,
-) -> Bool {
-  every router: Router {
-    least = distance(network, router, target)
-    if least < limit { found.get(router) == least } else { not found.has(router) }
-  }
-}
-
-// Returns the distance to the target from each router that's closer than `limit`. Its time depends
-// only on those routers' links, and not on the size of the network.
-pub fn distances_below(network: Network, target: Router, limit: Int) -> Map<Router, Int> {
-  require limit > 0 and target < network.size()
-  claim are_distances_below(network, target, limit, result)
-
-  var found = Map<Router, Int>(), frontier = Frontier(network.has_equal_lengths)
-  found[target] = 0
-  frontier.add(Visit { distance: 0, router: target })
-  loop {
-    invariant is_nearing(network, target, limit, found, frontier, none)
-
-    spec before = frontier
-    visit = frontier.take_nearest() else {
-      proof nearing_ends(network, target, limit, found, before)
-      return found
-    }
-
-    if visit.distance > found[visit.router] { continue }
-    for done, link in network.links(visit.router) {
-      invariant is_nearing(network, target, limit, found, frontier, visit)
-      invariant every i in 0..done {
-        is_tried(limit, found, visit.distance, network.rows()[visit.router][i])
-      }
-
-      next = Visit { distance: visit.distance + link.length, router: link.to }
-      spec (was, waited) = (found, frontier)
-      if next.distance < limit and next.distance < (found.get(link.to) else limit) {
-        found[link.to] = next.distance
-        frontier.add(next)
-        proof path_is_noted(network, target, limit, was, found, waited, frontier, visit, link)
-      }
-    }
-  }
-}

@@ -24,21 +24,3 @@ test "distances and ports match the plain version" (wires: List<Wire>, same_leng
     }
   }
 }
-
-test "a search with a limit finds just the routers that are closer than that" (
-  wires: List<Wire>,
-  same_length: Bool,
-) {
-  network = wired(wires.map(wire => if same_length { Wire { ..wire, span: :two } } else { wire }))
-  atlas = Atlas(network)
-  for target in routers(network) {
-    for limit in [1, 2, 3, 4, 5, 11, 1 << 40] {
-      near = routers(network).filter_map(router => {
-        distance = try atlas.distance(router, target)
-        if distance < limit { (router, distance) } else { none }
-      })
-
-      expect distances_below(network, target, limit) == Map.of_pairs(near)
-    }
-  }
-}

@@ -125,106 +125,3 @@ proof fn search_ends(
     }
   }
 }
-
-// A search with a limit
-
-spec fn is_tried(limit: Int, found: Map<Router, Int>, from: Int, link: Link) -> Bool {
-  from + link.length >= limit or (found.get(link.to) is some(known) and known <= from + link.length)
-}
-
-// What `is_searching` says, for the routers that are closer than the limit.
-spec fn is_nearing(
-  network: Network,
-  target: Router,
-  limit: Int,
-  found: Map<Router, Int>,
-  frontier: Frontier,
-  current: Visit?,
-) -> Bool {
-  opaque
-  found.get(target) == 0
-    and (every visit: Visit {
-      if frontier.has(visit) or current == visit {
-        found.get(visit.router) is some(known) and known <= visit.distance
-      }
-    })
-    and every router: Router {
-      if found.get(router) is some(known) {
-        visit = Visit { distance: known, router }
-        router < network.size()
-          and distance(network, router, target) <= known < limit
-          and (current == visit
-            or frontier.has(visit)
-            or every link in network.rows()[router] { is_tried(limit, found, known, link) })
-      }
-    }
-}
-
-proof fn path_is_noted(
-  network: Network,
-  target: Router,
-  limit: Int,
-  was: Map<Router, Int>,
-  found: Map<Router, Int>,
-  before: Frontier,
-  after: Frontier,
-  current: Visit,
-  link: Link,
-) {
-  require is_nearing(network, target, limit, was, before, current)
-  require current.router < network.size(), network.rows()[current.router].has(link)
-
-  length = current.distance + link.length
-
-  require not is_tried(limit, was, current.distance, link), found.get(link.to) == length
-  require every other: Router { other == link.to or found.get(other) == was.get(other) }
-  require every visit: Visit {
-    after.has(visit)
-      == (before.has(visit) or (visit.router == link.to and visit.distance == length))
-  }
-
-  claim is_nearing(network, target, limit, found, after, current)
-
-  paths.link_joins_its_ends(network, current.router, link)
-  paths.triangle(network, link.to, current.router, target)
-}
-
-proof fn near_router_is_found(
-  network: Network,
-  target: Router,
-  limit: Int,
-  found: Map<Router, Int>,
-  frontier: Frontier,
-  router: Router,
-) {
-  require is_nearing(network, target, limit, found, frontier, none), frontier.is_empty()
-  require distance(network, router, target) < limit <= unreachable
-  claim found.get(router) == distance(network, router, target)
-  decreases distance(network, router, target)
-
-  if router != target {
-    link = paths.first_link(network, router, target)
-    near_router_is_found(network, target, limit, found, frontier, link.to)
-    network.link_is_mirrored(router, link)
-  }
-}
-
-proof fn nearing_ends(
-  network: Network,
-  target: Router,
-  limit: Int,
-  found: Map<Router, Int>,
-  frontier: Frontier,
-) {
-  require is_nearing(network, target, limit, found, frontier, none), frontier.is_empty()
-  require limit <= unreachable
-  claim are_distances_below(network, target, limit, found)
-
-  prove every router: Router {
-    if distance(network, router, target) < limit {
-      found.get(router) == distance(network, router, target)
-    }
-  } by {
-    near_router_is_found(network, target, limit, found, frontier, router)
-  }
-}
