@@ -496,6 +496,21 @@ test "a file with no names adds no landmarks" with scenarios {
   })
 }
 
+test "a list that was lost doesn't pass for no landmarks" with scenarios {
+  links = "a b\nb c\nb d\n"
+  with_tool(() => {
+    write_file("mine.txt", "")
+    write_file("net.txt", links)
+    expect run_command("landmarks - --at-file mine.txt --add c", input: links)
+      == refused("mine.txt: the list of landmarks is empty")
+    expect run_command("summary net.txt --at-file -", input: "")
+      == refused("-: the list of landmarks is empty")
+
+    write_file("blank.txt", "\n")
+    expect run_command("landmarks - --at-file blank.txt", input: links) == printed("# no landmarks")
+  })
+}
+
 test "a fault in a landmark file is refused, with the file's name and the line" with scenarios {
   with_tool(() => {
     write_file("set.txt", "a\n\nnowhere\n")
