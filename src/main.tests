@@ -511,6 +511,38 @@ test "a list that was lost doesn't pass for no landmarks" with scenarios {
   })
 }
 
+// Every command that takes a list, with each of the things that can stand beside one.
+const list_readers: List<Text> = [
+  "summary campus",
+  "summary campus --at gym",
+  "summary campus --at gym --drop gym",
+  "trace campus chem math --neighbors",
+  "table campus gym --add gym",
+  "landmarks campus",
+  "landmarks campus --at gym --add law",
+  "change campus --add gym",
+  "compare campus",
+  "compare campus -k 2",
+  "compare campus --at-file three.txt",
+]
+
+test "a list is refused as empty just when it has no bytes" with scenarios {
+  command = each(list_readers)
+  with_tool(() => {
+    for name in ["./list", "-"] {
+      write_file("list", "")
+      expect run_command("{command} --at-file {name}", input: "")
+        == refused("{name}: the list of landmarks is empty")
+
+      for list in ["\n", "\r\n", " ", "#", "\u{feff}", "\n# a\n\n", "core"] {
+        write_file("list", list)
+        outcome = run_command("{command} --at-file {name}", input: list)
+        expect outcome.exit_code == 0 and outcome.stderr == ""
+      }
+    }
+  })
+}
+
 test "a fault in a landmark file is refused, with the file's name and the line" with scenarios {
   with_tool(() => {
     write_file("set.txt", "a\n\nnowhere\n")

@@ -42,6 +42,9 @@ pub fn summary(network: Network, scheme: Scheme, memory: Memory, detours: Detour
 
 // Lists the landmarks as landmark_list reads them.
 pub fn landmark_file(network: Network, landmarks: [Router]) -> Text {
+  // An empty list is taken for one that was lost.
+  claim not result.is_empty()
+
   var counts = List.filled(landmarks.size, 0)
   for label in Regions(network, landmarks).labels {
     if label.home is some(home) { counts[home.landmark] += 1 }

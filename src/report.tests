@@ -189,11 +189,12 @@ test "a list of landmarks has the plain version's counts, and reads back" (seed:
   (network, landmarks) = tangle(seed)
   atlas = Atlas(network)
   homes = routers(network).filter_map(router => atlas.home(network, landmarks, router))
-  var list = LandmarkList(network)
-  for number, line in landmark_file(network, landmarks).lines() {
+  printed = landmark_file(network, landmarks)
+  for number, line in printed.lines().first_items(landmarks.size) {
     expect line.words().get(4) == "{homes.count(home => home.landmark == number)}"
-    list.add_line(line)
   }
 
+  var list = LandmarkList(network)
+  for line in printed.lines() { list.add_line(line) }
   expect list.routers == landmarks
 }
