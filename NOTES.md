@@ -16,12 +16,14 @@ None.
 8. However many packets I ask for, each is really sent and counted, and they don't fill my memory.
 9. `change` counts every route whose length changes, and no other, with the lengths that `trace` gives
    before and after.
-10. A list from `landmarks`, read back on the same network, gives me the same tables and routes.
+10. A list from `landmarks`, read back on the same network, gives me the same landmarks, tables and
+    routes, even when there are no landmarks.
 11. Whatever I add or drop, every packet with a path arrives within three times the shortest.
 12. With `--neighbors`, no table has two entries for one router.
 13. `--neighbors` doesn't change the landmarks, the labels, the packets or the full table's figures, and
     a run without it doesn't pay for it.
 14. No route is longer with `--neighbors` than without it.
+15. A landmark list of no bytes is refused, so a lost list never passes for no landmarks.
 
 ## Other rules that a user would notice
 - A network in several parts is accepted. The promises hold within each part, and a packet for another
@@ -47,8 +49,8 @@ None.
   count and seed. Where there's no tie to break, the seed doesn't change the hubs.
 - A landmark file's comments, blank lines, line ends and names are as in a network. A fault in one is
   given with the file's name as typed, even `-`, and the line's number.
-- A router that's named twice, by `--at`, a file, `--add` or `--drop`, counts once. A file with no names
-  adds none, so alone it means no landmarks, and that's the file that `landmarks` prints for none.
+- A router that's named twice, by `--at`, a file, `--add` or `--drop`, counts once.
+- A landmark file that holds only a space or a byte order mark isn't empty, so it names no landmarks.
 - A second `--at-file` is refused, except by `compare`. So is a second input from `-`.
 - `--add` and `--drop` are both judged against the starting set, so their order doesn't matter, and
   giving one router to both is refused.

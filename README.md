@@ -144,6 +144,11 @@ Then keep the new set, and compare the two. Random packets barely notice the dif
     more.txt          142        142     2,542.9       6,102   93.6%     25   305.78    1.041    1.968
     full table                          39,993.0      39,998             15   296.36    1.000    1.000
 
+Always save a changed list under another name. With `> usual.txt`, the shell would empty that file before
+`detours` read it, and nothing can bring the list back. So that you notice, every command refuses a list
+of no bytes at all, even beside `--at`, `--add` or another list. A list of only comments or blank lines
+names no landmarks, and when there are none, `landmarks` prints the one line `# no landmarks`.
+
 ## Options and costs
 | Option | Meaning |
 |-|-|
@@ -218,6 +223,7 @@ of 5,000 routers, `summary` sends one for every pair, 25 million in all, in abou
 - A changed set has just the starting landmarks that weren't dropped and those that were added, each
   once and in order. It's refused just when an added router is in the starting set, or a dropped one
   isn't (src/landmarks.stet).
+- `landmarks` never prints an empty list (src/report.stet).
 - `change` counts every route that gets shorter or longer, and no other, with the lengths of the routes
   that `trace` follows without `--neighbors`. It adds up their differences exactly, and names the routes
   that shrank and grew the most. A tie goes to the lowest destination, and then the lowest source
@@ -250,8 +256,8 @@ lists a landmark is proved, so no table has two entries for one router.
   table has an entry twice without `--neighbors`, or one for another part of the network. Tables and
   labels are compared with a slow version written from the definitions (src/plain.tests), on generated
   networks, with and without `--neighbors`.
-- Reading landmark files, the counts that `landmarks` prints, and that its list reads back as the same
-  tables and routes.
+- Reading landmark files and refusing an empty one, the counts that `landmarks` prints, and that its
+  list reads back as the same landmarks, tables and routes.
 - That `change` holds one set of tables at a time. Its figures are also compared with sending a packet
   between every two routers, before and after, on generated networks.
 - That a packet with no path is dropped where it starts, and the shortest path that `trace` names.

@@ -147,8 +147,17 @@ fn read_network(file: cli.FileOrDash) -> Network fails Refusal {
 
 fn read_landmarks(network: Network, file: cli.FileOrDash) -> List<Router> fails Refusal {
   var list = LandmarkList(network)
-  io.reader_or_stdin(file.path()).each_line(line => list.add_line(line)) catch e {
+  {
+    // No bytes at all is what's left of a file that the shell has emptied, or of a pipe's failure.
+    var input = io.reader_or_stdin(file.path())
+    if input.fill(1) == 0 {
+      fail Refusal { message: "{file.text()}: the list of landmarks is empty" }
+    }
+
+    input.each_line(line => list.add_line(line))
+  } catch e {
     message = match e {
+      Refusal(refusal) => refusal.message
       BadLandmark(bad) => "{file.text()}: line {bad.line_number}: {bad.message}"
       io.Error(reason) => "{reason}"
     }

@@ -586,12 +586,21 @@ test "landmarks" with scenarios {
       == CommandResult { stdout: three }
     expect run_command("landmarks split --at b --at a")
       == printed("a # nearest to 1 router\nb # nearest to 2 routers")
-    expect run_command("landmarks campus -k 0") == CommandResult {}
+    expect run_command("landmarks campus {each("-k 0", "--at gym --drop gym")}")
+      == printed("# no landmarks")
   })
 }
 
 test "a list of landmarks, read back, gives the same tables and routes" with scenarios {
-  choice = each("", "-k 0", "-k 9", "-k 9 --pick random", "-k 9 --pick hubs", "--at a3")
+  choice = each(
+    "",
+    "-k 0",
+    "-k 9",
+    "-k 9 --pick random",
+    "-k 9 --pick hubs",
+    "--at a3",
+    "--at a3 --drop a3",
+  )
   with_tool(() => {
     write_file("net", hub_and_spokes())
     list = run_command("landmarks net --seed 3 {choice}").stdout

@@ -45,6 +45,8 @@ pub fn landmark_file(network: Network, landmarks: [Router]) -> Text {
   // An empty list is taken for one that was lost.
   claim not result.is_empty()
 
+  if landmarks.is_empty() { return "# no landmarks\n" }
+
   var counts = List.filled(landmarks.size, 0)
   for label in Regions(network, landmarks).labels {
     if label.home is some(home) { counts[home.landmark] += 1 }

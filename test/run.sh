@@ -37,6 +37,15 @@ printf 'x y\n' >> line
 expect_exit 1 "$PROGRAM" trace line a y
 expect_text out 'Dropped at a'
 
+# The shell empties the list before it's read, and a refusal leaves the pipe empty.
+"$PROGRAM" landmarks line > mine
+expect_exit 2 sh -c '"$0" landmarks line --at-file mine --add y > mine' "$PROGRAM"
+expect_text err 'mine: the list of landmarks is empty'
+expect_exit 2 sh -c '"$0" landmarks line -k 9 | "$0" summary line --at-file -' "$PROGRAM"
+expect_text err '-: the list of landmarks is empty'
+expect_exit 0 sh -c '"$0" landmarks line -k 0 | "$0" summary line --at-file -' "$PROGRAM"
+expect_text out 'Landmarks: 0'
+
 if [ -w /dev/full ]; then
   expect_exit 3 sh -c '"$0" summary line > /dev/full' "$PROGRAM"
   expect_text err 'the output is incomplete'
