@@ -66,6 +66,10 @@ expect_text err 'with 400 landmarks, the tables may need about'
 first_message summary city --pick hubs -k 2
 expect_text err 'with 2 landmarks, the tables may need about'
 
+# The warning for a changed set has to wait for the picking.
+first_message summary city -k 4 --add r5
+expect_text err 'with 5 landmarks, the tables may need about'
+
 first_message table city r0 --at r0 --at r1
 expect_text err 'with 2 landmarks, the tables may need about'
 

@@ -36,3 +36,13 @@ for shape in internet grid mesh complete; do
     check_neighbors "$shape with $lengths"
   done
 done
+
+# With four landmarks or fewer there's nothing to balance, so they're the random ones, and as quick.
+check_balancing() {
+  set_pace landmarks "$@" --pick random
+  in_time landmarks "$@"
+  diff quick out
+}
+
+"$PROGRAM" generate grid 200000 --longest 10 > city
+check_balancing city -k 4
