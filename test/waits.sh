@@ -37,7 +37,8 @@ for shape in internet grid mesh complete; do
   done
 done
 
-# With four landmarks or fewer there's nothing to balance, so they're the random ones, and as quick.
+# Where no cluster could have over 4/N of the routers, balanced landmarks are the random ones, and
+# have to be as quick.
 check_balancing() {
   set_pace landmarks "$@" --pick random
   in_time landmarks "$@"
@@ -46,3 +47,12 @@ check_balancing() {
 
 "$PROGRAM" generate grid 200000 --longest 10 > city
 check_balancing city -k 4
+
+# A cluster stays in its own part, so with P equal parts that's so for any N up to 4P.
+for shape in grid internet; do
+  for parts in 1 2 5; do
+    "$PROGRAM" generate $shape $((200000 / parts)) --longest 10 > part
+    for copy in $(seq $parts); do sed "s/r/$copy./g" part; done > "$parts of $shape"
+    for count in 1 3 $((4 * parts)); do check_balancing "$parts of $shape" -k $count; done
+  done
+done
