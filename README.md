@@ -172,6 +172,11 @@ takes 1 to 11 seconds for a generated network of 200,000 routers. For a million 
 that stand close together. Two shapes are much slower than their size suggests: a very long line, and
 two hubs that each link to all routers.
 
+Balancing a few landmarks is slow, even for `landmarks`, since it has to count each router's large
+cluster. On a grid of 200,000, `-k 10` takes about a minute and `-k 5` about two, and with `--add` or
+`--drop` any warning about memory comes only after that. `--pick random` is quick. So is a `-k` of 4 or
+less, where no cluster can be too large.
+
 `change` builds one set of tables at a time, so it needs about as much memory as `summary` does for
 the costlier set. Adding or dropping one of the default landmarks takes under a second on the grid of
 20,000, and up to about 10 seconds on one of 200,000. Larger changes take longer, since each router
@@ -271,4 +276,5 @@ lists a landmark is proved, so no table has two entries for one router.
 - A packet is sent between every two routers of generated networks, and of every one with four
   routers and lengths 1 or 2. test/large.sh runs each command on 90,000 routers, and slow/million.sh
   on a million. test/packets.sh sends 25 million packets.
-- How long `--neighbors` takes, which test/waits.sh tries on many shapes and kinds of length.
+- How long `--neighbors` takes, and picking four landmarks or fewer. test/waits.sh times both, on
+  networks of many kinds.

@@ -76,6 +76,8 @@ pub fn Regions.crowded(self, network: Network, suspects: [Router], limit: Size) 
     var search = @new_search(network), crowded = List<Router>()
     proof radii_are_bounds(network, @landmarks, @radii)
     for suspect in run {
+      // A cluster is at most the rest of its router's part, so only a larger part needs a search.
+      if network.part_of(suspect).size() - 1 <= limit { continue }
       if not search.run(network, [suspect], limit) { crowded.push(suspect) }
       search.forget(suspect, @radii)
     }
