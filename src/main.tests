@@ -280,6 +280,32 @@ test "the figures for every pair, and for random packets" with scenarios {
   })
 }
 
+test "the average length is exact with the longest links" with scenarios {
+  line = List.filled_by(199, i => "{i} {i + 1} 4294967295").join("\n")
+  with_tool(() => {
+    expect run_command("summary - --at 0 --packets 100000", input: line) == printed("""
+      Network: 200 routers and 199 links
+      Landmarks: 1 (0)
+      Clusters: 147.5 routers on average, and 198 at most
+      Labels: 8 bits
+
+      Bits in a table     average  largest  all routers
+      Thorup-Zwick        1,382.1    1,837      276,417
+        header               54.0                10,800
+        landmark entries      1.0                   198
+        cluster entries   1,327.1               265,419
+      Full table            197.0      199       39,402
+      That saves nothing. It takes a larger network, or other landmarks, to come out ahead.
+
+      Packets: 39,800, one each way for every joined pair of routers. All arrived.
+      On a shortest path: 100.0%
+      Average length: 287,762,808,765.00, against 287,762,808,765.00 for shortest paths
+      Average stretch: 1.000
+      Worst stretch seen: 1.000, from 1 to 0 (4,294,967,295 against 4,294,967,295)
+      """)
+  })
+}
+
 test "a packet for every pair doesn't fill memory" {
   set_time_limit(120s)
   network = star(1500)
