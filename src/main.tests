@@ -1,7 +1,10 @@
 // These tests run the real main on a simulated machine.
+import random
 import tasks
 import server/scenarios { CommandResult, run_command, start_command, write_file }
-import ./samples { network_of, star }
+import ./network { Cable }
+import ./route
+import ./samples { network_of, routers, star }
 
 const campus: [u8] = embed "../networks/campus.txt"
 
@@ -304,6 +307,71 @@ test "the average length is exact with the longest links" with scenarios {
       Worst stretch seen: 1.000, from 1 to 0 (4,294,967,295 against 4,294,967,295)
       """)
   })
+}
+
+// Checks a word of the line that starts with `start`. It has to be within half a hundredth of the
+// lengths' average, and not a whole half below it.
+fn check_average(printed: Str, start: Str, place: Int, lengths: [Int]) {
+  line = printed.lines().first_where(line => line.starts_with(start)) else panic("no such line")
+  word = line.words().list()[place].replace(",", "")
+  expect word.cut('.').1?.size == 2
+
+  hundredths = i128(word.replace(".", "").to_int() else panic("it's a number"))
+  total = lengths.sum(length => i128(length))
+  expect (2 * hundredths - 1) * lengths.size <= 200 * total < (2 * hundredths + 1) * lengths.size
+}
+
+fn route_lengths(network: Network, chosen: [Router]) -> List<Int> {
+  scheme = Scheme(network, chosen)
+  routers(network).flat_map(from => {
+    others = routers(network).filter(to => to != from)
+    others.map(to => route.follow(network, scheme, from, to).length)
+  })
+}
+
+// A ring has long routes, and many detours. With no landmarks, each route is a shortest path.
+fn check_averages_on_a_ring(size: Size, longest: Length, seed: u32) {
+  var rng = random.new(seed)
+  network = Network(
+    List.filled_by(size, i => "r{i}"),
+    List.filled_by(size, i => Cable {
+      a: Router(i),
+      b: Router((i + 1) % size),
+      length: Length(longest - rng.below(min(longest, 1000))),
+    }),
+  )
+
+  [first, second] = rng.sample(routers(network), 2) else panic("there are two routers")
+  (shortest, before) = (route_lengths(network, []), route_lengths(network, [first]))
+  traffic = Traffic { packets: size * size }
+  choice = Choice { landmarks: none, pick: none, at: [network.names[first]] }
+  summed_up = summary(network, choice, traffic, Extras {})
+  check_average(summed_up, "Average length:", 2, before)
+  check_average(summed_up, "Average length:", 4, shortest)
+
+  sweep = Sweep { landmarks: [1], pick: [:random], seed }
+  compared = comparison(network, sweep, traffic, Extras {})
+  picked = landmarks.pick(network, :random, 1, seed)
+  check_average(compared, "random", 7, route_lengths(network, picked))
+  check_average(compared, "full table", 5, shortest)
+
+  changed =
+    change_report(network, Choice { ..choice, add: [network.names[second]], drop: choice.at })
+  after = route_lengths(network, [second])
+  for (start, sign) in [("Shorter:", -1), ("Longer:", 1)] {
+    gains = List.filled_by(after.size, i => sign * (after[i] - before[i])).filter(gain => gain > 0)
+    if not gains.is_empty() { check_average(changed, start, 3, gains) }
+  }
+}
+
+// The 600 routes of 25 routers often average an exact half, such as 1.005, that no float holds.
+test "every average of lengths is the true one, rounded half up" (extra: u8, seed: u32) {
+  check_averages_on_a_ring(each(2 + Int(extra) % 24, 25), each(9, 4_294_967_295), seed)
+}
+
+test "averages are true where the lengths add up to more than a float holds exactly" {
+  set_time_limit(120s)
+  check_averages_on_a_ring(256, 4_294_967_295, 2)
 }
 
 test "a packet for every pair doesn't fill memory" {
