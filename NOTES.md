@@ -24,6 +24,7 @@ None.
     a run without it doesn't pay for it.
 14. No route is longer with `--neighbors` than without it.
 15. A landmark list of no bytes is refused, so a lost list never passes for no landmarks.
+16. Every average of lengths is the true one, rounded to the nearest hundredth. An exact half rounds up.
 
 ## Other rules that a user would notice
 - A network in several parts is accepted. The promises hold within each part, and a packet for another

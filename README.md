@@ -228,12 +228,13 @@ of 5,000 routers, `summary` sends one for every pair, 25 million in all, in abou
 - A changed set has just the starting landmarks that weren't dropped and those that were added, each
   once and in order. It's refused just when an added router is in the starting set, or a dropped one
   isn't (src/landmarks.stet).
+- An average of lengths is their total over their number, to the nearest hundredth, and an exact half
+  rounds up (src/report.stet). Adding up the packets' lengths, and printing the digits, are only tested.
 - `landmarks` never prints an empty list (src/report.stet).
 - `change` counts every route that gets shorter or longer, and no other, with the lengths of the routes
   that `trace` follows without `--neighbors`. It adds up their differences exactly, and names the routes
   that shrank and grew the most. A tie goes to the lowest destination, and then the lowest source
-  (src/change.stet, src/lengths.stet). Dividing for the average, and subtracting for "Same length", are
-  only tested.
+  (src/change.stet, src/lengths.stet). Subtracting for "Same length" is only tested.
 
 **Where the proofs stop**
 - Forwarding a packet is proved to finish without a crash. For the other jobs, such as building the
@@ -267,8 +268,8 @@ lists a landmark is proved, so no table has two entries for one router.
   between every two routers, before and after, on generated networks.
 - That a packet with no path is dropped where it starts, and the shortest path that `trace` names.
 - The sizes of clusters, labels and full tables, the saving, the memory warning and the wording.
-- The averages, the share of packets on a shortest path, and which stretch is the worst, and that
-  sending packets in batches changes none of them.
+- The packets' total lengths, the other averages, the share of packets on a shortest path, and which
+  stretch is the worst, and that sending packets in batches changes none of them.
 - That memory doesn't grow with the number of packets.
 - Reading networks, the options, picking landmarks and packets, and that a seed repeats a run.
 - The limit on a balanced cluster. It doesn't count the entries that `--neighbors` adds, so those can

@@ -259,8 +259,8 @@ pub fn Trip.stretch(self) -> F64 { F64(@length) / F64(@packet.shortest) }
 pub data Detours {
   packet_count: Int,
   on_shortest_path: Int,
-  mean_length: F64,
-  mean_shortest: F64,
+  total_length: i128,
+  total_shortest: i128,
   mean_stretch: F64,
   worst: Trip,
 }
@@ -293,8 +293,8 @@ pub fn detours(network: Network, scheme: Scheme, packets: Packets) -> Detours {
   Detours {
     packet_count: tally.count,
     on_shortest_path: tally.on_shortest_path,
-    mean_length: tally.lengths / F64(tally.count),
-    mean_shortest: tally.shortest_lengths / F64(tally.count),
+    total_length: tally.lengths,
+    total_shortest: tally.shortest_lengths,
     mean_stretch: tally.stretches / F64(tally.count),
     worst: tally.worst else panic("there's at least one packet"),
   }
@@ -304,8 +304,8 @@ pub fn detours(network: Network, scheme: Scheme, packets: Packets) -> Detours {
 data Tally {
   count: Int = 0,
   on_shortest_path: Int = 0,
-  lengths: F64 = 0.0,
-  shortest_lengths: F64 = 0.0,
+  lengths: i128 = 0,
+  shortest_lengths: i128 = 0,
   stretches: F64 = 0.0,
   worst: Trip? = none,
 }
@@ -332,8 +332,8 @@ fn Tally.send(edit self, network: Network, scheme: Scheme, batch: [Packet]) {
 fn Tally.add(edit self, trip: Trip) {
   @count += 1
   if trip.length == trip.packet.shortest { @on_shortest_path += 1 }
-  @lengths += F64(trip.length)
-  @shortest_lengths += F64(trip.packet.shortest)
+  @lengths += trip.length
+  @shortest_lengths += trip.packet.shortest
   @stretches += trip.stretch()
   if @worst is some(worst) and worst.stretch() >= trip.stretch() { return }
   @worst = trip

@@ -26,8 +26,8 @@ test "a triangle, worked by hand" {
   expect detours(network, scheme, packets(network, 6, 1)) == Detours {
     packet_count: 6,
     on_shortest_path: 5,
-    mean_length: 10.0 / 6.0,
-    mean_shortest: 8.0 / 6.0,
+    total_length: 10,
+    total_shortest: 8,
     mean_stretch: 8.0 / 6.0,
     worst: Trip { packet: Packet { source: 0, destination: 2, shortest: 1 }, length: 3 },
   }
@@ -172,8 +172,7 @@ test "the figures for detours are those of every packet's route, in batches of a
   found = detours(network, scheme, packets(network, count, seed, batch_size))
   expect found.packet_count == sent.size and found.on_shortest_path == direct
   expect found.worst == trips.max_by(trip => F64(trip.length) / F64(trip.packet.shortest))
-  expect found.mean_length == F64(lengths) / F64(sent.size)
-  expect found.mean_shortest == F64(shortest) / F64(sent.size)
+  expect found.total_length == lengths and found.total_shortest == shortest
   expect found.mean_stretch == stretches / F64(sent.size)
 }
 

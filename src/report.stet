@@ -93,7 +93,7 @@ pub fn comparison(network: Network, trials: [Trial]) -> Text {
       memory.largest_table.with_commas(),
       saving(memory) else "none",
       "{memory.label_bits}",
-      decimal(detours.mean_length, 2),
+      average_length(detours.total_length, detours.packet_count),
       decimal(detours.mean_stretch, 3),
       decimal(detours.worst.stretch(), 3),
     ])
@@ -108,7 +108,7 @@ pub fn comparison(network: Network, trials: [Trial]) -> Text {
     memory.largest_full_table.with_commas(),
     "",
     "{bits.width_for(network.size())}",
-    decimal(detours.mean_shortest, 2),
+    average_length(detours.total_shortest, detours.packet_count),
     "1.000",
     "1.000",
   ])
@@ -146,7 +146,7 @@ pub fn before_and_after(
 fn shift_figures(network: Network, shifts: Shifts) -> Text {
   count = shifts.count.with_commas()
   most = shifts.greatest else return count
-  average = decimal(F64(shifts.total_difference) / F64(shifts.count), 2)
+  average = average_length(shifts.total_difference, shifts.count)
   "{count}, by {average} on average, and most from {network.names[most.source]} to {network.names[most.destination]} ({most.before.with_commas()} before, {most.after.with_commas()} after)"
 }
 
@@ -291,9 +291,11 @@ fn memory_section(network: Network, memory: Memory) -> Text {
 
 fn detour_section(network: Network, detours: Detours) -> Text {
   worst = detours.worst
+  length = average_length(detours.total_length, detours.packet_count)
+  shortest = average_length(detours.total_shortest, detours.packet_count)
   "{packets_sent(network, detours.packet_count)}\n"
     + "On a shortest path: {percent(detours.on_shortest_path, detours.packet_count)}\n"
-    + "Average length: {decimal(detours.mean_length, 2)}, against {decimal(detours.mean_shortest, 2)} for shortest paths\n"
+    + "Average length: {length}, against {shortest} for shortest paths\n"
     + "Average stretch: {decimal(detours.mean_stretch, 3)}\n"
     + "Worst stretch seen: {decimal(worst.stretch(), 3)}, from {network.names[worst.packet.source]} to {network.names[worst.packet.destination]} ({worst.length.with_commas()} against {worst.packet.shortest.with_commas()})\n"
 }
@@ -317,6 +319,21 @@ fn saving(memory: Memory) -> Text? {
 fn percent(share: Int, whole: Int) -> Text {
   tenths = i128(share) * 1000 / whole
   "{tenths / 10}.{tenths % 10}%"
+}
+
+// Lengths can add up to more digits than a float holds, so this keeps to whole numbers.
+fn average_length(total: i128, count: Int) -> Text {
+  hundredths = average_in_hundredths(total, count)
+  "{Int(hundredths / 100).with_commas()}.{Int(hundredths % 100).zero_pad(2)}"
+}
+
+fn average_in_hundredths(total: i128, count: Int) -> i128 {
+  require total >= 0 and count >= 1
+
+  // It's the nearest to the true average, and an exact half rounds up.
+  claim (2 * result - 1) * count <= 200 * total < (2 * result + 1) * count
+
+  total.mul_div(100, count, :half_up) else panic("an average is no longer than the longest route")
 }
 
 fn per_router(network: Network, total: Int) -> Text { decimal(F64(total) / F64(network.size()), 1) }

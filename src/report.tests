@@ -89,6 +89,13 @@ test "a saving counts the header and both kinds of entry" {
 expect [percent(0, 3), percent(2, 3), percent(9999, 10_000), percent(3, 3)]
   == ["0.0%", "66.6%", "99.9%", "100.0%"]
 
+test "an average length rounds a half up, and may be of more than an Int holds" {
+  expect [200, 201, 209, 1999, 199_999].map(total => average_length(total, 200))
+    == ["1.00", "1.01", "1.05", "10.00", "1,000.00"]
+  expect average_length(1_004_999, 1_000_000) == "1.00"
+  expect average_length(i128(Int.max_value()) * 3 - 1, 3) == "9,223,372,036,854,775,806.67"
+}
+
 // The tables are for a network whose routers have the same numbers, but other links.
 test "a trace stops at a route that's too long, or a packet that's dropped though it has a path" {
   network = network_of("a b 9, b c, a c")
