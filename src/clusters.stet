@@ -72,12 +72,12 @@ pub fn Regions.cluster(self, network: Network, router: Router, edit search: Sear
 pub fn Regions.crowded(self, network: Network, suspects: [Router], limit: Size) -> List<Router> {
   proved require @are_for(network)
 
-  runs = parallel.map(suspects.chunks(run_size(suspects.size)).list(), run => {
+  // A cluster is at most the rest of its router's part, so only a larger part needs searching.
+  in_doubt = suspects.filter(suspect => network.part_of(suspect).size() - 1 > limit)
+  runs = parallel.map(in_doubt.chunks(run_size(in_doubt.size)).list(), run => {
     var search = @new_search(network), crowded = List<Router>()
     proof radii_are_bounds(network, @landmarks, @radii)
     for suspect in run {
-      // A cluster is at most the rest of its router's part, so only a larger part needs a search.
-      if network.part_of(suspect).size() - 1 <= limit { continue }
       if not search.run(network, [suspect], limit) { crowded.push(suspect) }
       search.forget(suspect, @radii)
     }
