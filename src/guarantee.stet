@@ -72,7 +72,6 @@ pub proof fn budget_starts_within_three(
   claim budget(network, scheme, destination, source)
     <= route_length(network, scheme.home_of(destination), source, destination)
 
-  unfold is_label(network, scheme.landmarks, destination, scheme.labels[destination])
   if source == destination or is_in_cluster(network, scheme.landmarks, source, destination) {
     return
   }
@@ -93,7 +92,6 @@ pub proof fn route_is_between(network: Network, landmark: Router, at: Router, de
 
   decreases distance(network, at, landmark)
 
-  unfold route_length(network, landmark, at, destination)
   if at == landmark { return }
   link = paths.lowest_link(network, at, landmark)
   paths.link_is_no_shortcut(network, at, link, destination)
@@ -118,9 +116,6 @@ proof fn budget_is_within_route(
   unfold is_label(network, scheme.landmarks, destination, scheme.labels[destination])
   unfold are_allowed(network, scheme.landmarks, landmark, scheme.directs[destination], destination)
   unfold budget(network, scheme, destination, at)
-  unfold route_length(network, landmark, at, destination)
-  paths.only_itself_is_at_zero(network, at, destination)
-  paths.only_itself_is_at_zero(network, landmark, destination)
   if at == landmark { return }
   link = paths.lowest_link(network, at, landmark)
   budget_is_within_route(network, scheme, destination, landmark, link.to)

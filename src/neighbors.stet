@@ -63,7 +63,6 @@ fn direct_links(network: Network, scheme: Scheme, destination: Router) -> Map<Ro
 
   radius = distance_to_home(network, scheme, home, destination)
   for done, link in network.links(destination) {
-    invariant are_allowed(network, scheme.landmarks, landmark, direct, destination)
     invariant every i in 0..done {
       seen = network.rows()[destination][i]
       direct.has(seen.to)
