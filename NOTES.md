@@ -8,7 +8,7 @@ None.
 2. No route is more than three times as long as the shortest one.
 3. Each hop is decided from only the current router's table and the destination's label.
 4. A router has entries for only the landmarks and its own cluster, which with `--neighbors` takes in
-   routers that it's linked to.
+   each router that it's linked to, unless the link is longer than its route there without the option.
 5. The table bits that I'm shown are the bits that the routers really use, with nothing left out.
 6. The same network, options and seed always give me the same output.
 7. With `--pick hubs`, no router that's left out has more links than one that's picked, and among
@@ -51,7 +51,7 @@ None.
 - A landmark file's comments, blank lines, line ends and names are as in a network. A fault in one is
   given with the file's name as typed, even `-`, and the line's number.
 - A router that's named twice, by `--at`, a file, `--add` or `--drop`, counts once.
-- A landmark file that holds only a space or a byte order mark isn't empty, so it names no landmarks.
+- A landmark file that holds only a space or a byte order mark isn't refused as empty. It names none.
 - A second `--at-file` is refused, except by `compare`. So is a second input from `-`.
 - `--add` and `--drop` are both judged against the starting set, so their order doesn't matter, and
   giving one router to both is refused.

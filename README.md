@@ -89,7 +89,7 @@ Here's what that costs, in the bits of the average table, the largest and all of
     That saves 92.5% of the memory.
 
 On the city's grid, most neighbors are in the cluster already, and the average only goes from 2,543.7
-bits to 2,545.8.
+bits to 2,545.7.
 
 Where lengths differ, a link can be longer than the route that a packet takes already. So a router gets
 a new entry for a neighbor just when their link is no longer than that router's route to that neighbor
@@ -144,10 +144,10 @@ Then keep the new set, and compare the two. Random packets barely notice the dif
     more.txt          142        142     2,542.9       6,102   93.6%     25   305.78    1.041    1.968
     full table                          39,993.0      39,998             15   296.36    1.000    1.000
 
-Always save a changed list under another name. With `> usual.txt`, the shell would empty that file before
-`detours` read it, and nothing can bring the list back. So that you notice, every command refuses a list
-of no bytes at all, even beside `--at`, `--add` or another list. A list of only comments or blank lines
-names no landmarks, and when there are none, `landmarks` prints the one line `# no landmarks`.
+Always save a changed list under another name. With `> usual.txt`, the shell would empty that file
+before `detours` read it, and nothing can bring the list back. So that you notice, every command refuses
+a list of no bytes at all, even beside `--at`, `--add` or another list. A list of only comments or blank
+lines names no landmarks, and when there are none, `landmarks` prints the one line `# no landmarks`.
 
 ## Options and costs
 | Option | Meaning |
@@ -183,10 +183,10 @@ the costlier set. Adding or dropping one of the default landmarks takes under a 
 with another nearest landmark costs a search of the network. Dropping the busiest hub of an internet
 of 200,000 takes about a minute.
 
-`--neighbors` adds a second or less to a grid or an internet of 200,000 routers, whatever its lengths,
-and hardly any memory. Judging a link costs about as much as sending a packet between its ends, so it
-takes longer if many links join routers that are hundreds of hops apart. On a grid of 200,000 with as
-many long backup links between random routers, it adds 10 to 20 seconds.
+`--neighbors` adds a second or less to a grid or an internet of 200,000 routers, even with lengths of 1,
+10 and 100, and hardly any memory. Judging a link costs about as much as sending a packet between its
+ends, so it takes longer if many links join routers that are hundreds of hops apart. On a grid of 200,000
+with as many long backup links between random routers, it adds 10 to 20 seconds.
 
 More packets cost time, and hardly any memory, since they're sent about 250,000 at a time. On a grid
 of 5,000 routers, `summary` sends one for every pair, 25 million in all, in about 20 seconds and 31 MB.
