@@ -78,6 +78,9 @@ pub fn Regions.crowded(self, network: Network, suspects: [Router], limit: Size) 
     var search = @new_search(network), crowded = List<Router>()
     proof radii_are_bounds(network, @landmarks, @radii)
     for suspect in run {
+      // Each search leaves the scratch space as it found it.
+      invariant @is_ready(search)
+
       if not search.run(network, [suspect], limit) { crowded.push(suspect) }
       search.forget(suspect, @radii)
     }
