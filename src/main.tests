@@ -2,81 +2,10 @@
 import random
 import tasks
 import server/scenarios { CommandResult, run_command, start_command, write_file }
+import ./end_to_end/tool { hub_and_spokes, printed, refused, three, with_tool }
 import ./network { Cable }
 import ./route
 import ./samples { network_of, routers, star }
-
-const campus: [u8] = embed "../networks/campus.txt"
-
-const three =
-  "north # nearest to 7 routers\neast # nearest to 5 routers\nsouth # nearest to 6 routers\n"
-
-const files: [(Str, [u8])] = [
-  ("split", "a b\nb c\nx y\n"),
-  ("campus", campus),
-  ("three.txt", three),
-  ("one.txt", "core\n"),
-  ("none.txt", "# no landmarks\n"),
-]
-
-fn with_tool(scene: fn()) { scenarios.run(main, autostart: false, files: files, scene) }
-
-fn printed(lines: Str) -> CommandResult { CommandResult { stdout: "{lines}\n" } }
-
-fn refused(message: Str) -> CommandResult {
-  CommandResult { exit_code: 2, stderr: "detours: {message}\n" }
-}
-
-test "a network comes from a file or from standard input" with scenarios {
-  with_tool(() => {
-    expect run_command("summary split").stdout
-      .starts_with("Network: 5 routers and 3 links, in 2 separate parts\n")
-    expect run_command("summary -", input: "a b\r\nb a").stdout
-      .starts_with("Network: 2 routers and 1 link\n")
-  })
-}
-
-test "a network that can't be read is refused" with scenarios {
-  with_tool(() => {
-    expect run_command("summary x") == refused("\"x\": no such file or folder")
-    expect run_command("summary -", input: "# nothing\n") == refused("the network has no links")
-    expect run_command("summary -", input: "a b\nc\n")
-      == refused("line 2: expected two routers, and perhaps a length")
-  })
-}
-
-test "lines that end in a bare CR aren't taken for one line" with scenarios {
-  with_tool(() => {
-    expect run_command("summary -", input: each("a b # first\rb c\rc d\r", "1 2\r3\r"))
-      == refused("line 1: it has a line break that isn't LF or CR LF")
-  })
-}
-
-test "two Unicode spellings of a name are two routers" with scenarios {
-  with_tool(() => {
-    expect run_command("summary - --at hall", input: "caf\u{e9} hall\nhall cafe\u{301}\n")
-      == printed("""
-        Network: 3 routers and 2 links
-        Landmarks: 1 (hall)
-        Clusters: 0.0 routers on average, and 0 at most
-        Labels: 3 bits
-
-        Bits in a table     average  largest  all routers
-        Thorup-Zwick           24.3       25           73
-          header               24.0                    72
-          landmark entries      0.3                     1
-          cluster entries       0.0                     0
-        Full table              0.7        2            2
-        That saves nothing. It takes a larger network, or other landmarks, to come out ahead.
-
-        Packets: 6, one each way for every joined pair of routers. All arrived.
-        On a shortest path: 100.0%
-        Average length: 1.33, against 1.33 for shortest paths
-        Average stretch: 1.000
-        Worst stretch seen: 1.000, from hall to café (1 against 1)
-        """)
-  })
-}
 
 test "generate" with scenarios {
   with_tool(() => {
@@ -123,108 +52,6 @@ test "a larger network saves memory, and the same seed repeats a run" with scena
     expect run_command("summary - --packets 50 -k 30 --pick balanced --seed 1", input: grid)
       == first
     expect run_command("summary - --packets 50 --seed 2", input: grid) != first
-  })
-}
-
-// In this network the methods all pick differently, and the balanced one adds landmarks.
-fn hub_and_spokes() -> Text {
-  List.filled_by(60, i => "hub a{i}\na{i} b{i} {1 + i % 3}").join("\n")
-}
-
-test "each command passes each option on to the landmarks and to the packets" with scenarios {
-  method = each(Method.all)
-  seed = each(2, 3)
-  network = network_of(hub_and_spokes().replace("\n", ","))
-  picked = landmarks.pick(network, method, 9, seed)
-  expect (picked.size > 9) == (method is :balanced)
-
-  scheme = Scheme(network, picked)
-  memory = measure.memory(network, scheme)
-  detours = measure.detours(network, scheme, measure.packets(network, 40, seed))
-  trial = Trial { name: method.name, asked_for: 9, landmark_count: picked.size, memory, detours }
-  choice = "-k 9 --pick {method.name} --seed {seed}"
-  options = "{choice} --packets 40"
-  with_tool(() => {
-    expect run_command("summary - {options}", input: hub_and_spokes())
-      == CommandResult { stdout: report.summary(network, scheme, memory, detours) }
-    expect run_command("compare - {options}", input: hub_and_spokes())
-      == CommandResult { stdout: report.comparison(network, [trial]) }
-    expect run_command("trace - hub a1 {choice}", input: hub_and_spokes())
-      == CommandResult { stdout: report.trace(network, scheme, 0, 2) }
-    expect run_command("table - a1 {choice}", input: hub_and_spokes())
-      == CommandResult { stdout: report.router_table(network, scheme, 2) }
-  })
-}
-
-test "where all routers tie as hubs, the seed draws among them" with scenarios {
-  ring = List.filled_by(12, i => "r{i} r{(i + 1) % 12} {1 + i % 3}").join("\n")
-  with_tool(() => {
-    expect run_command("summary - --pick hubs -k 3 --seed 2", input: ring) == printed("""
-      Network: 12 routers and 12 links
-      Landmarks: 3 (r1, r2, r8)
-      Clusters: 1.3 routers on average, and 2 at most
-      Labels: 7 bits
-
-      Bits in a table     average  largest  all routers
-      Thorup-Zwick           43.3       47          519
-        header               34.0                   408
-        landmark entries      3.0                    36
-        cluster entries       6.3                    75
-      Full table             11.0       11          132
-      That saves nothing. It takes a larger network, or other landmarks, to come out ahead.
-
-      Packets: 132, one each way for every joined pair of routers. All arrived.
-      On a shortest path: 91.6%
-      Average length: 6.98, against 6.55 for shortest paths
-      Average stretch: 1.053
-      Worst stretch seen: 3.000, from r8 to r5 (18 against 6)
-      """)
-
-    expect run_command("table - r6 --pick hubs -k 3 --seed 5", input: ring) == printed("""
-      Label of r6: router 11, landmark 2 (r8), down port 1
-
-      Entry       Name  Port  Next  Bits
-      landmark 0  r2       0  r5    0
-      landmark 1  r4       0  r5    0
-      landmark 2  r8       1  r7    1
-      router 10   r7       1  r7    1010 1
-
-      Header: 34 bits
-      Landmarks: 3 x 1 = 3 bits
-      Cluster: 1 x (4 + 1) = 5 bits
-      In all: 42 bits, against 11 for a full table
-      """)
-  })
-}
-
-test "a tie that changes nothing, or no tie, leaves the seed no say" with scenarios {
-  tree = "a b\nb c 2\nb d\nd e 3\ne f\ne g\ne h 2\na h 4\n"
-  star = List.filled_by(7, i => "tip{i} middle").join("\n")
-  with_tool(() => {
-    expect run_command("trace - a h --pick hubs -k 2 --seed 77", input: tree) == printed("""
-      Landmarks: 2 (b, e)
-      Label of h: router 2, landmark 1 (e), down port 0
-
-      Hop  At  Port  To  So far  Why
-        1  a      0  b        1  not in its cluster, so head for the label's landmark
-        2  b      2  d        2  not in its cluster, so head for the label's landmark
-        3  d      1  e        5  not in its cluster, so head for the label's landmark
-        4  e      0  h        7  it's the label's landmark, so take the label's port
-
-      Arrived after 4 hops, with length 7.
-      A shortest path has length 4: a h
-      Stretch: 1.750
-      """)
-
-    expect run_command("compare - --pick hubs -k 2 --seed 9", input: star) == printed("""
-      Network: 8 routers and 7 links
-      Packets: 56, one each way for every joined pair of routers. All arrived.
-
-                  Landmarks  Landmarks     Average     Largest  Memory  Label  Average  Average    Worst
-      Pick        asked for     picked  table bits  table bits   saved   bits   length  stretch  stretch
-      hubs                2          2        29.8          35    none      7     1.75    1.000    1.000
-      full table                               2.6          21              3     1.75    1.000    1.000
-      """)
   })
 }
 
@@ -421,18 +248,6 @@ test "no command's memory grows with its packets" {
   expect text.contains("Packets: {packets.with_commas()}, ")
 }
 
-test "landmarks that can't be had are refused" with scenarios {
-  with_tool(() => {
-    expect run_command("summary campus -k 19")
-      == refused("--landmarks can't be more than the 18 routers")
-    expect run_command("summary campus --at moon")
-      == refused("the network has no router named moon")
-    expect run_command("summary campus --at core {each("-k 2", "--pick hubs")}")
-      == refused("--at can't go with --landmarks or --pick (see --help)")
-    expect run_command("summary campus --packets 0").exit_code == 2
-  })
-}
-
 test "trace" with scenarios {
   with_tool(() => {
     expect run_command("trace campus chem math --at north --at south --at east") == printed("""
@@ -570,110 +385,6 @@ test "a reader that goes away ends the tool with 141" with scenarios {
   })
 }
 
-test "a file names landmarks as --at does, and combines with it" with scenarios {
-  command = each("summary campus", "trace campus chem math", "table campus library")
-  with_tool(() => {
-    named = run_command("{command} --at north --at south --at east")
-    expect named.exit_code == 0 and run_command("{command} --at-file three.txt") == named
-    expect run_command(
-      "{command} --at-file - --at east --at south",
-      input: "\u{feff}south\r\nnorth\nsouth",
-    ) == named
-  })
-}
-
-test "a file with no names adds no landmarks" with scenarios {
-  with_tool(() => {
-    expect run_command("summary campus --at-file none.txt") == run_command("summary campus -k 0")
-    expect run_command("summary campus --at-file none.txt --at gym")
-      == run_command("summary campus --at gym")
-  })
-}
-
-test "a list that was lost doesn't pass for no landmarks" with scenarios {
-  links = "a b\nb c\nb d\n"
-  with_tool(() => {
-    write_file("mine.txt", "")
-    write_file("net.txt", links)
-    expect run_command("landmarks - --at-file mine.txt --add c", input: links)
-      == refused("mine.txt: the list of landmarks is empty")
-    expect run_command("summary net.txt --at-file -", input: "")
-      == refused("-: the list of landmarks is empty")
-
-    write_file("blank.txt", "\n")
-    expect run_command("landmarks - --at-file blank.txt", input: links) == printed("# no landmarks")
-  })
-}
-
-// Every command that takes a list, with each of the things that can stand beside one.
-const list_readers: List<Text> = [
-  "summary campus",
-  "summary campus --at gym",
-  "summary campus --at gym --drop gym",
-  "trace campus chem math --neighbors",
-  "table campus gym --add gym",
-  "landmarks campus",
-  "landmarks campus --at gym --add law",
-  "change campus --add gym",
-  "compare campus",
-  "compare campus -k 2",
-  "compare campus --at-file three.txt",
-]
-
-test "a list is refused as empty just when it has no bytes" with scenarios {
-  command = each(list_readers)
-  with_tool(() => {
-    for name in ["./list", "-"] {
-      write_file("list", "")
-      expect run_command("{command} --at-file {name}", input: "")
-        == refused("{name}: the list of landmarks is empty")
-
-      for list in ["\n", "\r\n", " ", "#", "\u{feff}", "\n# a\n\n", "core"] {
-        write_file("list", list)
-        outcome = run_command("{command} --at-file {name}", input: list)
-        expect outcome.exit_code == 0 and outcome.stderr == ""
-      }
-    }
-  })
-}
-
-test "a fault in a landmark file is refused, with the file's name and the line" with scenarios {
-  with_tool(() => {
-    write_file("set.txt", "a\n\nnowhere\n")
-    expect run_command("summary - --at-file set.txt", input: "a b\nb c\nb d\n")
-      == refused("set.txt: line 3: the network has no router named nowhere")
-    expect run_command("summary split --at-file -", input: "a\nb c\n")
-      == refused("-: line 2: expected one router's name")
-    expect run_command("summary split --at-file x") == refused("\"x\": no such file or folder")
-  })
-}
-
-test "a landmark file is given once, and not with a way of picking" with scenarios {
-  command = each("summary campus", "trace campus chem math", "table campus gym", "landmarks campus")
-  with_tool(() => {
-    expect run_command("{command} --at-file none.txt {each("-k 2", "--pick hubs")}")
-      == refused("--at-file can't go with --landmarks or --pick (see --help)")
-    expect run_command("{command} --at-file three.txt --at-file{each(" ", "=")}none.txt")
-      == refused("--at-file can only be given once, except to compare")
-  })
-}
-
-test "only one input can be standard input" with scenarios {
-  with_tool(() => {
-    command = each("summary -", "trace - a b", "table - a", "landmarks -")
-    expect run_command("{command} --at-file -", input: "a b")
-      == refused("only one input can be -, for standard input")
-  })
-}
-
-test "a router may be named like the option" with scenarios {
-  with_tool(() => {
-    write_file("odd", "--at-file b\n")
-    expect run_command("table odd --at-file none.txt --at=--at-file -- --at-file").stdout
-      .starts_with("Label of --at-file: router 0, landmark 0 (itself)")
-  })
-}
-
 test "landmarks" with scenarios {
   with_tool(() => {
     expect run_command("landmarks campus --at south --at north --at east")
@@ -763,67 +474,6 @@ test "compare refuses a fault in any file, and a second standard input" with sce
       == refused("three.txt: line 1: the network has no router named north")
     expect run_command("compare {each("-", "split --at-file -")} --at-file -", input: "a b")
       == refused("only one input can be -, for standard input")
-  })
-}
-
-test "landmarks are added to and dropped from a file's and the named ones" with scenarios {
-  with_tool(() => {
-    write_file("set.txt", "# my set\r\nsouth # nearest to 7 routers\r\n\r\n  north\r\nsouth\r\n")
-    expect run_command("landmarks campus --at-file set.txt --at east --add math --drop south")
-      == printed("""
-        north # nearest to 7 routers
-        east # nearest to 5 routers
-        math # nearest to 6 routers
-        """)
-
-    expect run_command("trace campus chem math --at-file three.txt --drop south --add physics")
-      == printed("""
-        Landmarks: 3 (north, east, physics)
-        Label of math: router 15, landmark 2 (physics), down port 1
-
-        Hop  At    Port  To    So far  Why
-          1  chem     2  math       2  not in its cluster, so head for the label's landmark
-
-        Arrived after 1 hop, with length 2.
-        A shortest path has length 2: chem math
-        Stretch: 1.000
-        """)
-  })
-}
-
-// Dropping the hub leaves its cluster too large, so balancing again would put it back.
-test "a set is changed once it's fully picked, and isn't balanced again" with scenarios {
-  with_tool(() => {
-    write_file("net", hub_and_spokes())
-    picked =
-      run_command("landmarks net -k 9 --seed 2").stdout.lines().map(line => "{line.cut(' ').0}")
-    expect picked.size > 9 and picked.has("hub") and not picked.has("b0")
-
-    list = (picked.filter(name => name != "hub") + ["b0"]).join("\n")
-    for command in ["summary net", "trace net b1 b7", "table net a2", "landmarks net"] {
-      changed = run_command("{command} -k 9 --seed 2 --drop hub --add b0 --add b0 --drop hub")
-      expect changed.exit_code == 0
-      expect changed == run_command("{command} --seed 2 --at-file -", input: list)
-    }
-  })
-}
-
-test "every landmark may be dropped" with scenarios {
-  with_tool(() => {
-    expect run_command("summary campus --at gym --at law --drop law --drop gym")
-      == run_command("summary campus -k 0")
-  })
-}
-
-test "a change that doesn't fit the starting set is refused, by name" with scenarios {
-  command = each("summary campus", "trace campus chem math", "table campus gym", "landmarks campus")
-  with_tool(() => {
-    expect run_command("{command} --at law --add law{each("", " --drop law")}")
-      == refused("can't add law, which is already a landmark")
-    expect run_command("{command} --at law --drop gym{each("", " --add gym")}")
-      == refused("can't drop gym, which isn't a landmark")
-    expect run_command("{command} {each("--add", "--drop")} moon")
-      == refused("the network has no router named moon")
   })
 }
 
