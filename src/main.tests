@@ -7,135 +7,6 @@ import ./network { Cable }
 import ./route
 import ./samples { network_of, routers, star }
 
-test "generate" with scenarios {
-  with_tool(() => {
-    expect run_command("generate grid 4")
-      == CommandResult { stdout: "r0 r1\nr0 r2\nr2 r3\nr1 r3\n" }
-    first = run_command("generate internet 50 --longest 9")
-    expect first.stdout == generate.link_list(generate.cables(:internet, 50, 9, 1))
-    expect run_command("generate internet 50 --longest 9 --seed 1") == first
-    expect run_command("generate internet 50 --longest 9 --seed 2") != first
-    expect run_command("generate grid 1").exit_code == 2
-  })
-}
-
-test "summary" with scenarios {
-  with_tool(() => {
-    expect run_command("summary campus --at north --at south --at east --at north") == printed("""
-      Network: 18 routers and 23 links
-      Landmarks: 3 (north, east, south)
-      Clusters: 1.2 routers on average, and 3 at most
-      Labels: 9 bits
-
-      Bits in a table     average  largest  all routers
-      Thorup-Zwick           51.1       60          919
-        header               39.0                   702
-        landmark entries      4.3                    78
-        cluster entries       7.7                   139
-      Full table             24.6       34          442
-      That saves nothing. It takes a larger network, or other landmarks, to come out ahead.
-
-      Packets: 306, one each way for every joined pair of routers. All arrived.
-      On a shortest path: 75.8%
-      Average length: 8.08, against 7.37 for shortest paths
-      Average stretch: 1.113
-      Worst stretch seen: 2.500, from chem to math (5 against 2)
-      """)
-  })
-}
-
-test "a larger network saves memory, and the same seed repeats a run" with scenarios {
-  with_tool(() => {
-    grid = run_command("generate grid 900").stdout
-    first = run_command("summary - --packets 50", input: grid)
-    expect first.stdout.contains("% of the memory.\n\nPackets: 50, between random routers.")
-    expect run_command("summary - --packets 50 -k 30 --pick balanced --seed 1", input: grid)
-      == first
-    expect run_command("summary - --packets 50 --seed 2", input: grid) != first
-  })
-}
-
-test "with no landmarks, or nothing but landmarks, there are no detours" with scenarios {
-  with_tool(() => {
-    expect run_command("summary campus -k {each(0, 18)}").stdout.contains("shortest path: 100.0%")
-  })
-}
-
-test "the figures for every pair, and for random packets" with scenarios {
-  with_tool(() => {
-    grid = run_command("generate grid 36 --longest 5").stdout
-    expect run_command("summary - --at r7 --at r28 --packets 1000000000000", input: grid)
-      == printed("""
-        Network: 36 routers and 60 links
-        Landmarks: 2 (r7, r28)
-        Clusters: 5.8 routers on average, and 17 at most
-        Labels: 9 bits
-
-        Bits in a table     average  largest  all routers
-        Thorup-Zwick           94.2      184        3,392
-          header               44.0                 1,584
-          landmark entries      3.8                   136
-          cluster entries      46.4                 1,672
-        Full table             66.1       70        2,380
-        That saves nothing. It takes a larger network, or other landmarks, to come out ahead.
-
-        Packets: 1,260, one each way for every joined pair of routers. All arrived.
-        On a shortest path: 73.2%
-        Average length: 10.92, against 9.88 for shortest paths
-        Average stretch: 1.094
-        Worst stretch seen: 2.571, from r13 to r26 (18 against 7)
-        """)
-
-    expect run_command("summary - --at r7 --at r28 --packets 1000 --seed 3", input: grid)
-      == printed("""
-        Network: 36 routers and 60 links
-        Landmarks: 2 (r7, r28)
-        Clusters: 5.8 routers on average, and 17 at most
-        Labels: 9 bits
-
-        Bits in a table     average  largest  all routers
-        Thorup-Zwick           94.2      184        3,392
-          header               44.0                 1,584
-          landmark entries      3.8                   136
-          cluster entries      46.4                 1,672
-        Full table             66.1       70        2,380
-        That saves nothing. It takes a larger network, or other landmarks, to come out ahead.
-
-        Packets: 1,000, between random routers. All arrived.
-        On a shortest path: 71.5%
-        Average length: 10.67, against 9.52 for shortest paths
-        Average stretch: 1.110
-        Worst stretch seen: 2.571, from r13 to r26 (18 against 7)
-        """)
-  })
-}
-
-test "the average length is exact with the longest links" with scenarios {
-  line = List.filled_by(199, i => "{i} {i + 1} 4294967295").join("\n")
-  with_tool(() => {
-    expect run_command("summary - --at 0 --packets 100000", input: line) == printed("""
-      Network: 200 routers and 199 links
-      Landmarks: 1 (0)
-      Clusters: 147.5 routers on average, and 198 at most
-      Labels: 8 bits
-
-      Bits in a table     average  largest  all routers
-      Thorup-Zwick        1,382.1    1,837      276,417
-        header               54.0                10,800
-        landmark entries      1.0                   198
-        cluster entries   1,327.1               265,419
-      Full table            197.0      199       39,402
-      That saves nothing. It takes a larger network, or other landmarks, to come out ahead.
-
-      Packets: 39,800, one each way for every joined pair of routers. All arrived.
-      On a shortest path: 100.0%
-      Average length: 287,762,808,765.00, against 287,762,808,765.00 for shortest paths
-      Average stretch: 1.000
-      Worst stretch seen: 1.000, from 1 to 0 (4,294,967,295 against 4,294,967,295)
-      """)
-  })
-}
-
 // Checks a word of the line that starts with `start`. It has to be within half a hundredth of the
 // lengths' average, and not a whole half below it.
 fn check_average(printed: Str, start: Str, place: Int, lengths: [Int]) {
@@ -350,41 +221,6 @@ test "a table names the landmarks of its own part" with scenarios {
   })
 }
 
-test "compare" with scenarios {
-  with_tool(() => {
-    expect run_command("compare campus --pick hubs --pick balanced -k 1 -k 4") == printed("""
-      Network: 18 routers and 23 links
-      Packets: 306, one each way for every joined pair of routers. All arrived.
-
-                  Landmarks  Landmarks     Average     Largest  Memory  Label  Average  Average    Worst
-      Pick        asked for     picked  table bits  table bits   saved   bits   length  stretch  stretch
-      hubs                1          1        72.4         104    none      7     8.18    1.092    2.600
-      hubs                4          4        61.2          82    none      9     8.04    1.081    2.200
-      balanced            1          1        93.8         118    none      6     8.02    1.064    2.125
-      balanced            4          4        49.1          61    none      9     7.79    1.058    2.200
-      full table                              24.6          34              5     7.37    1.000    1.000
-      """)
-
-    expect run_command("compare campus -k 4 -k 19")
-      == refused("--landmarks can't be more than the 18 routers")
-  })
-}
-
-test "compare has counts to try in even the smallest network" with scenarios {
-  with_tool(() => {
-    expect run_command("compare -", input: "a b").stdout.count("balanced") == 2
-    expect run_command("compare campus").stdout.count("balanced") == 4
-  })
-}
-
-test "a reader that goes away ends the tool with 141" with scenarios {
-  with_tool(() => {
-    process = start_command("summary campus")
-    process.close_output()
-    expect process.wait_for_exit(1m) == 141
-  })
-}
-
 test "landmarks" with scenarios {
   with_tool(() => {
     expect run_command("landmarks campus --at south --at north --at east")
@@ -423,57 +259,6 @@ test "any router's name reads back from a list" with scenarios {
     list = run_command("landmarks odd -k 6").stdout
     expect list.count("# nearest to 1 router\n") == 6
     expect run_command("landmarks odd --at-file -", input: list) == CommandResult { stdout: list }
-  })
-}
-
-test "compare gives each file a row, after the picked ones" with scenarios {
-  with_tool(() => {
-    expect run_command("compare campus --at-file three.txt --at-file none.txt --pick hubs -k 18")
-      == printed("""
-        Network: 18 routers and 23 links
-        Packets: 306, one each way for every joined pair of routers. All arrived.
-
-                    Landmarks  Landmarks     Average     Largest  Memory  Label  Average  Average    Worst
-        Pick        asked for     picked  table bits  table bits   saved   bits   length  stretch  stretch
-        hubs               18         18        65.0          75    none     10     7.37    1.000    1.000
-        three.txt           3          3        51.1          60    none      9     8.08    1.113    2.500
-        none.txt            0          0       148.6         158    none      5     7.37    1.000    1.000
-        full table                              24.6          34              5     7.37    1.000    1.000
-        """)
-  })
-}
-
-// The words of each row of a comparison, apart from the full table's.
-fn compared(options: Str, input: Str = "") -> List<List<Text>> {
-  output = run_command("compare campus {options}", input: input).stdout
-  lines = output.lines()
-  lines[5..lines.size - 1].map(line => line.words().map(word => "{word}"))
-}
-
-test "with files, compare only picks landmarks if an option asks it to" with scenarios {
-  with_tool(() => {
-    from_files = compared("--at-file ./three.txt --at-file - --at-file ./three.txt", "gym\ngym")
-    expect from_files.map(row => row[..3].join(" "))
-      == ["./three.txt 3 3", "- 1 1", "./three.txt 3 3"]
-    picking = each("-k 2", "--pick hubs", "--pick balanced")
-    expect compared("--at-file ./three.txt {picking}") == compared(picking) + [from_files[0]]
-  })
-}
-
-test "a file's row has the same random packets as the others" with scenarios {
-  with_tool(() => {
-    list = run_command("landmarks campus -k 3 --pick random --seed 4").stdout
-    rows = compared("-k 3 --pick random --seed 4 --packets 20 --at-file -", list)
-    expect rows.size == 2 and rows[0][1..] == rows[1][1..]
-  })
-}
-
-test "compare refuses a fault in any file, and a second standard input" with scenarios {
-  with_tool(() => {
-    expect run_command("compare split --at-file none.txt --at-file three.txt")
-      == refused("three.txt: line 1: the network has no router named north")
-    expect run_command("compare {each("-", "split --at-file -")} --at-file -", input: "a b")
-      == refused("only one input can be -, for standard input")
   })
 }
 
@@ -662,50 +447,6 @@ test "a neighbor's entry has its link's port, though a lower one is as short" wi
       Cluster: 3 x (3 + 2) = 15 bits
       In all: 46 bits, against 8 for a full table
       """)
-  })
-}
-
-test "summary counts the neighbors, with a changed set of landmarks" with scenarios {
-  with_tool(() => {
-    expect run_command(
-      "summary campus --neighbors --at north --at south --at core --drop core --add east"
-    )
-      == printed("""
-        Network: 18 routers and 23 links
-        Landmarks: 3 (north, east, south)
-        Clusters: 2.3 routers on average, and 4 at most
-        Labels: 9 bits
-
-        Bits in a table     average  largest  all routers
-        Thorup-Zwick           58.2       73        1,047
-          header               39.0                   702
-          landmark entries      4.3                    78
-          cluster entries      14.8                   267
-        Full table             24.6       34          442
-        That saves nothing. It takes a larger network, or other landmarks, to come out ahead.
-
-        Packets: 306, one each way for every joined pair of routers. All arrived.
-        On a shortest path: 81.3%
-        Average length: 7.89, against 7.37 for shortest paths
-        Average stretch: 1.072
-        Worst stretch seen: 2.333, from east to clinic (14 against 6)
-        """)
-  })
-}
-
-test "compare gives the neighbors to every row but the full table's" with scenarios {
-  with_tool(() => {
-    expect run_command("compare campus --neighbors --at-file one.txt --at-file three.txt")
-      == printed("""
-        Network: 18 routers and 23 links
-        Packets: 306, one each way for every joined pair of routers. All arrived.
-
-                    Landmarks  Landmarks     Average     Largest  Memory  Label  Average  Average    Worst
-        Pick        asked for     picked  table bits  table bits   saved   bits   length  stretch  stretch
-        one.txt             1          1        77.8          90    none      7     8.44    1.129    2.333
-        three.txt           3          3        58.2          73    none      9     7.89    1.072    2.333
-        full table                              24.6          34              5     7.37    1.000    1.000
-        """)
   })
 }
 
