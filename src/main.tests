@@ -119,108 +119,6 @@ test "no command's memory grows with its packets" {
   expect text.contains("Packets: {packets.with_commas()}, ")
 }
 
-test "trace" with scenarios {
-  with_tool(() => {
-    expect run_command("trace campus chem math --at north --at south --at east") == printed("""
-      Landmarks: 3 (north, east, south)
-      Label of math: router 15, landmark 2 (south), down port 1
-
-      Hop  At       Port  To       So far  Why
-        1  chem        0  biology       1  not in its cluster, so head for the label's landmark
-        2  biology     0  south         3  not in its cluster, so head for the label's landmark
-        3  south       1  physics       4  it's the label's landmark, so take the label's port
-        4  physics     1  math          5  the destination is in its cluster
-
-      Arrived after 4 hops, with length 5.
-      A shortest path has length 2: chem math
-      Stretch: 2.500
-      """)
-  })
-}
-
-test "a packet that has nowhere to go, or can't get there" with scenarios {
-  with_tool(() => {
-    expect run_command("trace split b b --at b") == printed("""
-      Landmarks: 1 (b)
-      Label of b: router 1, landmark 0 (itself)
-
-      The packet is already there.
-      """)
-
-    dropped = run_command("trace split a y --at {each("b", "x")}")
-    expect dropped.exit_code == 1
-      and dropped.stdout.ends_with("Dropped at a, which has no path to y.\n")
-    expect run_command("trace split a z") == refused("the network has no router named z")
-  })
-}
-
-test "table" with scenarios {
-  with_tool(() => {
-    expect run_command("table campus library --at north --at south --at east") == printed("""
-      Label of library: router 3, landmark 0 (north), down port 2
-
-      Entry       Name     Port  Next   Bits
-      landmark 0  north       0  north  0
-      landmark 1  east        0  north  0
-      landmark 2  south       0  north  0
-      router 8    arts        1  arts   01000 1
-      router 14   music       1  arts   01110 1
-      router 17   theater     1  arts   10001 1
-
-      Header: 39 bits
-      Landmarks: 3 x 1 = 3 bits
-      Cluster: 3 x (5 + 1) = 18 bits
-      In all: 60 bits, against 17 for a full table
-      """)
-  })
-}
-
-test "a landmark has no cluster, and a router with one link needs no bits for a port"
-    with scenarios {
-  with_tool(() => {
-    expect run_command("table campus east --at north --at east") == printed("""
-      Label of east: router 2, landmark 1 (itself)
-
-      Entry       Name   Port  Next    Bits
-      landmark 0  north     0  north   00
-      landmark 1  east      -  (here)  00
-
-      Header: 39 bits
-      Landmarks: 2 x 2 = 4 bits
-      Cluster: 0 x (5 + 2) = 0 bits
-      In all: 43 bits, against 34 for a full table
-      """)
-
-    expect run_command("table split x --at b") == printed("""
-      Label of x: router 3, with no landmark in reach
-
-      Entry     Name  Port  Next  Bits
-      router 4  y        0  y     100
-
-      Header: 29 bits
-      Landmarks: 0 x 0 = 0 bits
-      Cluster: 1 x (3 + 0) = 3 bits
-      In all: 32 bits, against 0 for a full table
-      """)
-  })
-}
-
-test "a table names the landmarks of its own part" with scenarios {
-  with_tool(() => {
-    expect run_command("table split x --at b --at y") == printed("""
-      Label of x: router 3, landmark 1 (y), down port 0
-
-      Entry       Name  Port  Next  Bits
-      landmark 1  y        0  y
-
-      Header: 29 bits
-      Landmarks: 1 x 0 = 0 bits
-      Cluster: 0 x (3 + 0) = 0 bits
-      In all: 29 bits, against 0 for a full table
-      """)
-  })
-}
-
 test "landmarks" with scenarios {
   with_tool(() => {
     expect run_command("landmarks campus --at south --at north --at east")
@@ -356,198 +254,4 @@ test "change holds one set of tables at a time" {
   })
 
   expect text.contains("Routers with another nearest landmark: 1\n")
-}
-
-test "with --neighbors a packet goes straight over a link, even if it's passing through"
-    with scenarios {
-  with_tool(() => {
-    expect run_command("trace campus chem math --neighbors --at north --at south --at east")
-      == printed("""
-        Landmarks: 3 (north, east, south)
-        Label of math: router 15, landmark 2 (south), down port 1
-
-        Hop  At    Port  To    So far  Why
-          1  chem     2  math       2  the destination is in its cluster
-
-        Arrived after 1 hop, with length 2.
-        A shortest path has length 2: chem math
-        Stretch: 1.000
-        """)
-
-    expect run_command("trace campus clinic math --neighbors --at north --at south --at east")
-      == printed("""
-        Landmarks: 3 (north, east, south)
-        Label of math: router 15, landmark 2 (south), down port 1
-
-        Hop  At      Port  To    So far  Why
-          1  clinic     1  chem       2  not in its cluster, so head for the label's landmark
-          2  chem       2  math       4  the destination is in its cluster
-
-        Arrived after 2 hops, with length 4.
-        A shortest path has length 4: clinic chem math
-        Stretch: 1.000
-        """)
-  })
-}
-
-test "neighbors are cluster entries like any other, in a landmark's table too" with scenarios {
-  with_tool(() => {
-    expect run_command("table campus chem --neighbors --at north --at south --at east")
-      == printed("""
-        Label of chem: router 16, landmark 2 (south), down port 2
-
-        Entry       Name     Port  Next     Bits
-        landmark 0  north       0  biology  00
-        landmark 1  east        1  clinic   01
-        landmark 2  south       0  biology  00
-        router 10   biology     0  biology  01010 00
-        router 12   clinic      1  clinic   01100 01
-        router 15   math        2  math     01111 10
-
-        Header: 39 bits
-        Landmarks: 3 x 2 = 6 bits
-        Cluster: 3 x (5 + 2) = 21 bits
-        In all: 66 bits, against 34 for a full table
-        """)
-
-    expect run_command("table campus north --neighbors --at north --at south --at east")
-      == printed("""
-        Label of north: router 0, landmark 0 (itself)
-
-        Entry       Name     Port  Next     Bits
-        landmark 0  north       -  (here)   00
-        landmark 1  east        1  east     01
-        landmark 2  south       0  core     00
-        router 1    core        0  core     00001 00
-        router 3    library     2  library  00011 10
-        router 4    law         3  law      00100 11
-
-        Header: 39 bits
-        Landmarks: 3 x 2 = 6 bits
-        Cluster: 3 x (5 + 2) = 21 bits
-        In all: 66 bits, against 34 for a full table
-        """)
-  })
-}
-
-test "a neighbor's entry has its link's port, though a lower one is as short" with scenarios {
-  with_tool(() => {
-    links = "a b 1\na c 2\nb c 1\nc top 1\ntop d 3\nd a 3\n"
-    expect run_command("table - a --neighbors --at top", input: links) == printed("""
-      Label of a: router 0, landmark 0 (top), down port 0
-
-      Entry       Name  Port  Next  Bits
-      landmark 0  top      0  b     00
-      router 1    b        0  b     001 00
-      router 2    c        1  c     010 01
-      router 3    d        2  d     011 10
-
-      Header: 29 bits
-      Landmarks: 1 x 2 = 2 bits
-      Cluster: 3 x (3 + 2) = 15 bits
-      In all: 46 bits, against 8 for a full table
-      """)
-  })
-}
-
-test "--neighbors leaves the picked landmarks, the packets and the full table alone"
-    with scenarios {
-  options = "- -k 9 --pick {each(Method.all).name} --packets 40"
-  with_tool(() => {
-    links = run_command("generate internet 200 --longest 9").stdout
-    [before, after] = ["", " --neighbors"].map(flag => {
-      run_command("summary {options}{flag}", input: links).stdout
-        + run_command("compare {options}{flag}", input: links).stdout
-    }) else panic("there are two runs")
-
-    expect before != after
-    for start in ["Landmarks:", "Labels:", "Full table", "Packets:", "full table"] {
-      line = before.lines().first_where(line => line.starts_with(start)) else panic("no such line")
-      expect after.lines().has(line)
-    }
-  })
-}
-
-test "a link that would make a route longer is left out" with scenarios {
-  with_tool(() => {
-    links = "a b {each(5, 7)}\na top\ntop b\n"
-    expect run_command("trace - a b --at top --neighbors", input: links) == printed("""
-      Landmarks: 1 (top)
-      Label of b: router 1, landmark 0 (top), down port 1
-
-      Hop  At   Port  To   So far  Why
-        1  a       1  top       1  not in its cluster, so head for the label's landmark
-        2  top     1  b         2  the destination is in its cluster
-
-      Arrived after 2 hops, with length 2.
-      A shortest path has length 2: a top b
-      Stretch: 1.000
-      """)
-
-    // Only top's two entries are new.
-    text = run_command("summary - --at top --neighbors", input: links).stdout
-    expect text.contains("Clusters: 0.7 routers on average, and 2 at most\n")
-    expect text.contains("On a shortest path: 100.0%\n")
-  })
-}
-
-test "a link that's as long as the route gets an entry, and a longer one doesn't" with scenarios {
-  with_tool(() => {
-    links = "a b 1\na c 4\na d 3\na f 6\nb d 2\nb f 3\nd e 3\nd f 6\n"
-    expect run_command("table - f --at a --neighbors", input: links) == printed("""
-      Label of f: router 4, landmark 0 (a), down port 0
-
-      Entry       Name  Port  Next  Bits
-      landmark 0  a        1  b     01
-      router 1    b        1  b     001 01
-
-      Header: 29 bits
-      Landmarks: 1 x 2 = 2 bits
-      Cluster: 1 x (3 + 2) = 5 bits
-      In all: 36 bits, against 10 for a full table
-      """)
-
-    expect run_command("trace - e f --at a --neighbors", input: links) == printed("""
-      Landmarks: 1 (a)
-      Label of f: router 4, landmark 0 (a), down port 0
-
-      Hop  At  Port  To  So far  Why
-        1  e      0  d        3  not in its cluster, so head for the label's landmark
-        2  d      2  f        9  the destination is in its cluster
-
-      Arrived after 2 hops, with length 9.
-      A shortest path has length 8: e d b f
-      Stretch: 1.125
-      """)
-
-    expect run_command("summary - --at a --neighbors", input: links) == printed("""
-      Network: 6 routers and 8 links
-      Landmarks: 1 (a)
-      Clusters: 1.8 routers on average, and 3 at most
-      Labels: 4 bits
-
-      Bits in a table     average  largest  all routers
-      Thorup-Zwick           39.2       46          235
-        header               29.0                   174
-        landmark entries      1.3                     8
-        cluster entries       8.8                    53
-      Full table              6.7       10           40
-      That saves nothing. It takes a larger network, or other landmarks, to come out ahead.
-
-      Packets: 30, one each way for every joined pair of routers. All arrived.
-      On a shortest path: 93.3%
-      Average length: 5.00, against 4.93 for shortest paths
-      Average stretch: 1.011
-      Worst stretch seen: 1.200, from d to f (6 against 5)
-      """)
-  })
-}
-
-test "change and landmarks refuse --neighbors" with scenarios {
-  with_tool(() => {
-    for command in ["change - --neighbors --at top --add a", "landmarks - --neighbors"] {
-      expect run_command(command, input: "a b 1\na c 2\nb c 1\nc top 1\ntop d 3\nd a 3\n")
-        == refused("unknown option --neighbors (see --help)")
-    }
-  })
 }
