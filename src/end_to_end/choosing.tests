@@ -32,6 +32,41 @@ test "each command passes each option on to the landmarks and to the packets" wi
   })
 }
 
+test "balancing adds the middle of a star, and it can then be dropped" with scenarios {
+  star = List.filled_by(30, i => "middle tip{i}\n").join("")
+  with_tool(() => {
+    expect run_command("summary - -k 6 --seed 2", input: star) == printed("""
+      Network: 31 routers and 30 links
+      Landmarks: 7 (middle, tip0, tip2, tip6, tip10, tip21, tip22)
+      Clusters: 0.0 routers on average, and 0 at most
+      Labels: 13 bits
+
+      Bits in a table     average  largest  all routers
+      Thorup-Zwick           40.1       74        1,244
+        header               39.0                 1,209
+        landmark entries      1.1                    35
+        cluster entries       0.0                     0
+      Full table              4.8      150          150
+      That saves nothing. It takes a larger network, or other landmarks, to come out ahead.
+
+      Packets: 930, one each way for every joined pair of routers. All arrived.
+      On a shortest path: 100.0%
+      Average length: 1.94, against 1.94 for shortest paths
+      Average stretch: 1.000
+      Worst stretch seen: 1.000, from tip0 to middle (1 against 1)
+      """)
+
+    expect run_command("landmarks - -k 6 --seed 2 --drop middle", input: star) == printed("""
+      tip0 # nearest to 26 routers
+      tip2 # nearest to 1 router
+      tip6 # nearest to 1 router
+      tip10 # nearest to 1 router
+      tip21 # nearest to 1 router
+      tip22 # nearest to 1 router
+      """)
+  })
+}
+
 test "where all routers tie as hubs, the seed draws among them" with scenarios {
   ring = List.filled_by(12, i => "r{i} r{(i + 1) % 12} {1 + i % 3}").join("\n")
   with_tool(() => {
@@ -173,6 +208,13 @@ test "a change that doesn't fit the starting set is refused, by name" with scena
     expect run_command("{command} --at law --drop gym{each("", " --add gym")}")
       == refused("can't drop gym, which isn't a landmark")
     expect run_command("{command} {each("--add", "--drop")} moon")
+      == refused("the network has no router named moon")
+  })
+}
+
+test "an unknown name is refused before a count that's too large" with scenarios {
+  with_tool(() => {
+    expect run_command("summary - -k 99 --add moon", input: "a b\nb c\n")
       == refused("the network has no router named moon")
   })
 }

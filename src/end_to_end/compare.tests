@@ -1,5 +1,5 @@
 // `detours compare`.
-import server/scenarios { run_command }
+import server/scenarios { run_command, write_file }
 import ./tool { printed, refused, with_tool }
 
 test "compare" with scenarios {
@@ -43,6 +43,23 @@ test "compare gives each file a row, after the picked ones" with scenarios {
         none.txt            0          0       148.6         158    none      5     7.37    1.000    1.000
         full table                              24.6          34              5     7.37    1.000    1.000
         """)
+  })
+}
+
+test "compare takes the network from standard input, beside a file" with scenarios {
+  lengths = [5, 1, 3, 1, 3, 1, 2, 5, 1, 4, 2, 4, 4, 4, 2, 3]
+  ring = List.filled_by(16, i => "r{i} r{(i + 1) % 16} {lengths[i]}\n").join("")
+  with_tool(() => {
+    write_file("one.txt", "r0\n")
+    expect run_command("compare - --at-file one.txt", input: ring) == printed("""
+      Network: 16 routers and 16 links
+      Packets: 240, one each way for every joined pair of routers. All arrived.
+
+                  Landmarks  Landmarks     Average     Largest  Memory  Label  Average  Average    Worst
+      Pick        asked for     picked  table bits  table bits   saved   bits   length  stretch  stretch
+      one.txt             1          1        68.4          80    none      5    12.83    1.064    2.462
+      full table                              15.0          15              4    11.76    1.000    1.000
+      """)
   })
 }
 

@@ -53,6 +53,32 @@ test "two Unicode spellings of a name are two routers" with scenarios {
   })
 }
 
+test "a heading is read as a link, and a # inside a word is part of a name" with scenarios {
+  links = "source target\r\na b#slow 3\r\nb c 7 #slow\r\nc b 2\r\nc d\r\nd b 4\r\ne e\r\n"
+  with_tool(() => {
+    expect run_command("summary - --at d", input: links) == printed("""
+      Network: 8 routers and 5 links, in 4 separate parts
+      Landmarks: 1 (d)
+      Clusters: 0.6 routers on average, and 1 at most
+      Labels: 5 bits
+
+      Bits in a table     average  largest  all routers
+      Thorup-Zwick           31.4       34          251
+        header               29.0                   232
+        landmark entries      0.4                     3
+        cluster entries       2.0                    16
+      Full table              0.8        2            6
+      That saves nothing. It takes a larger network, or other landmarks, to come out ahead.
+
+      Packets: 10, one each way for every joined pair of routers. All arrived.
+      On a shortest path: 100.0%
+      Average length: 2.00, against 2.00 for shortest paths
+      Average stretch: 1.000
+      Worst stretch seen: 1.000, from target to source (1 against 1)
+      """)
+  })
+}
+
 test "a file names landmarks as --at does, and combines with it" with scenarios {
   command = each("summary campus", "trace campus chem math", "table campus library")
   with_tool(() => {
@@ -127,6 +153,9 @@ test "a fault in a landmark file is refused, with the file's name and the line" 
       == refused("set.txt: line 3: the network has no router named nowhere")
     expect run_command("summary split --at-file -", input: "a\nb c\n")
       == refused("-: line 2: expected one router's name")
+    write_file("set.txt", "# mine\na\nb c\n")
+    expect run_command("landmarks - --at-file set.txt", input: "a b\nb c\n")
+      == refused("set.txt: line 3: expected one router's name")
     expect run_command("summary split --at-file x") == refused("\"x\": no such file or folder")
   })
 }
@@ -137,6 +166,15 @@ test "a landmark file is given once, and not with a way of picking" with scenari
     expect run_command("{command} --at-file none.txt {each("-k 2", "--pick hubs")}")
       == refused("--at-file can't go with --landmarks or --pick (see --help)")
     expect run_command("{command} --at-file three.txt --at-file{each(" ", "=")}none.txt")
+      == refused("--at-file can only be given once, except to compare")
+  })
+}
+
+test "a second landmark file is refused, though both are sound" with scenarios {
+  with_tool(() => {
+    write_file("one.txt", "a\n")
+    write_file("two.txt", "b\n")
+    expect run_command("table - a --at-file one.txt --at-file two.txt", input: "a b\nb c\n")
       == refused("--at-file can only be given once, except to compare")
   })
 }

@@ -1,5 +1,5 @@
 // `detours trace`.
-import server/scenarios { run_command }
+import server/scenarios { CommandResult, run_command }
 import ./tool { printed, refused, with_tool }
 
 test "trace" with scenarios {
@@ -66,5 +66,20 @@ test "with --neighbors a packet goes straight over a link, even if it's passing 
         A shortest path has length 4: clinic chem math
         Stretch: 1.000
         """)
+  })
+}
+
+test "with --neighbors a packet for another part is still dropped" with scenarios {
+  with_tool(() => {
+    expect run_command("trace - a y --at b --neighbors", input: "a b\nb c\nx y 4\n")
+      == CommandResult {
+        ..printed("""
+          Landmarks: 1 (b)
+          Label of y: router 4, with no landmark in reach
+
+          Dropped at a, which has no path to y.
+          """),
+        exit_code: 1,
+      }
   })
 }
