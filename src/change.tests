@@ -1,8 +1,7 @@
 import random
-import ./generate
 import ./plain { Atlas }
 import ./route
-import ./samples { End, Wire, network_of, rising, routers, tangle, wired }
+import ./samples { End, Wire, made_up, network_of, rising, routers, tangle, wired }
 
 // Sends a packet between every two routers, with each set's tables. They're in the order of their
 // destinations, and then of their sources.
@@ -61,8 +60,7 @@ test "in larger networks the effect is that on real packets" (seed: u32, flips: 
 
 // Nearly every router has two shortest ways to a landmark, and each core gets several destinations.
 test "on a grid that's full of ties the effect is that on real packets" {
-  cables = generate.cables(:grid, 144, each(1, 2), 1)
-  network = Network(List.filled_by(144, position => "r{position}"), cables)
+  network = made_up(:grid, 144, each(1, 2))
   check_against_packets(network, [0, 50, 143], each<List<Router>>([], [50, 143], [20, 90, 100]))
 }
 

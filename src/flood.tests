@@ -1,9 +1,5 @@
-import ./generate { RouterCount, Shape }
-import ./samples { routers }
-
-fn made_up(shape: Shape, size: RouterCount, longest: u8) -> Network {
-  Network(List.filled_by(size, position => "r{position}"), generate.cables(shape, size, longest, 1))
-}
+import ./generate { Shape }
+import ./samples { made_up, routers }
 
 test "a flood finds the same ports as a search for each landmark" {
   network = made_up(each(Shape.all), 2 * rows_per_chunk + 5, 1)

@@ -1,5 +1,4 @@
-import ./network { Network }
-import ./samples { named_links, network_of }
+import ./samples { named_links, network_of, numbered }
 
 expect link_list(cables(:grid, 5, 1, 1)) == "r0 r1\nr0 r2\nr2 r3\nr1 r3\nr2 r4\n"
 
@@ -11,10 +10,10 @@ test "what's written reads back as a connected network" (
 ) {
   size = RouterCount(Int(extra) + 2)
   made = cables(shape, size, longest, seed)
-  network = network_of(link_list(made).replace("\n", ","))
+  network = network_of(link_list(made), "\n")
   expect network.size() == size and network.link_count() == made.size and network.parts.size == 1
   expect made.all(cable => cable.length <= longest)
-  expect named_links(network) == named_links(Network(List.filled_by(size, i => "r{i}"), made))
+  expect named_links(network) == named_links(numbered(size, made))
 }
 
 test "every length up to the longest is used" {

@@ -4,7 +4,7 @@ import random
 import tasks
 import ./network { Cable }
 import ./route
-import ./samples { network_of, routers, star }
+import ./samples { network_of, numbered, routers, star }
 
 // Checks a word of the line that starts with `start`. It has to be within half a hundredth of the
 // lengths' average, and not a whole half below it.
@@ -29,14 +29,11 @@ fn route_lengths(network: Network, chosen: [Router]) -> List<Int> {
 // A ring has long routes, and many detours. With no landmarks, each route is a shortest path.
 fn check_averages_on_a_ring(size: Size, longest: Length, seed: u32) {
   var rng = random.new(seed)
-  network = Network(
-    List.filled_by(size, i => "r{i}"),
-    List.filled_by(size, i => Cable {
-      a: Router(i),
-      b: Router((i + 1) % size),
-      length: Length(longest - rng.below(min(longest, 1000))),
-    }),
-  )
+  network = numbered(size, List.filled_by(size, i => Cable {
+    a: Router(i),
+    b: Router((i + 1) % size),
+    length: Length(longest - rng.below(min(longest, 1000))),
+  }))
 
   [first, second] = rng.sample(routers(network), 2) else panic("there are two routers")
   (shortest, before) = (route_lengths(network, []), route_lengths(network, [first]))
@@ -121,10 +118,10 @@ test "no command's memory grows with its packets" {
 // The warning relies on this. The grid has no landmark, so each set of tables takes 22 MB.
 test "change holds one set of tables at a time" {
   set_time_limit(120s)
-  grid = generate.link_list(generate.cables(:grid, 3600, 1, 1))
-  network = network_of(grid.replace("\n", ",") + "x y")
+  island = Cable { a: 3600, b: 3601, length: 1 }
+  network = numbered(3602, generate.cables(:grid, 3600, 1, 1) + [island])
   text = tasks.isolated(limits: tasks.Limits { memory: 36 << 20 }, () => {
-    change_report(network, Choice { landmarks: none, pick: none, at: ["x"], add: ["y"] })
+    change_report(network, Choice { landmarks: none, pick: none, at: ["r3600"], add: ["r3601"] })
   })
 
   expect text.contains("Routers with another nearest landmark: 1\n")

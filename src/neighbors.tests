@@ -1,10 +1,9 @@
 import random
-import ./generate
 import ./landmarks
 import ./network { Cable, Port }
 import ./plain { Atlas }
 import ./routing_table { Entry }
-import ./samples { End, Wire, network_of, rising, routers, tangle, wired }
+import ./samples { End, Wire, made_up, network_of, numbered, rising, routers, tangle, wired }
 
 fn with_neighbors(network: Network, landmarks: [Router]) -> Scheme {
   var scheme = Scheme(network, landmarks)
@@ -60,13 +59,12 @@ test "networks with links that are nearly too long match the plain version" (see
     cables.push(Cable { a: Router(rng.below(b)), b: Router(b), length: Length(1 + rng.below(14)) })
   }
 
-  network = Network(List.filled_by(size, position => "r{position}"), cables)
+  network = numbered(size, cables)
   check_against_plain(network, rng.sample(routers(network), 1 + rng.below(3)).sorted())
 }
 
 test "on a generated internet, every route between linked routers takes one hop" {
-  network =
-    network_of(generate.link_list(generate.cables(:internet, 2000, 1, 1)).replace("\n", ","))
+  network = made_up(:internet, 2000)
   picked = landmarks.pick(network, :balanced, landmarks.usual_count(network), 1)
   expect count_by_hops(network, Scheme(network, picked)) == [0, 7708, 63, 199]
   expect count_by_hops(network, with_neighbors(network, picked)) == [0, 7970, 0, 0]
@@ -85,8 +83,7 @@ fn count_by_hops(network: Network, scheme: Scheme) -> List<Int> {
 }
 
 test "on a generated internet with lengths, thousands of routes get shorter and none longer" {
-  network =
-    network_of(generate.link_list(generate.cables(:internet, 600, 100, 1)).replace("\n", ","))
+  network = made_up(:internet, 600, 100)
   picked = landmarks.pick(network, :balanced, landmarks.usual_count(network), 1)
   growths = route_growths(network, picked)
   expect (growths.count(growth => growth < 0), growths.count(growth => growth > 0)) == (6342, 0)

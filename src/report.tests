@@ -4,14 +4,10 @@ import ./landmarks { Method }
 import ./panics { panic_message }
 import ./plain { Atlas, bits_to_number }
 import ./routing_table { Footprint }
-import ./samples { network_of, routers, tangle }
-
-fn grid(size: u32) -> Network {
-  Network(List.filled_by(size, position => "r{position}"), generate.cables(:grid, size, 1, 1))
-}
+import ./samples { made_up, network_of, routers, tangle }
 
 test "there's a warning when too few or too many landmarks would fill memory" {
-  network = grid(160_000)
+  network = made_up(:grid, 160_000)
   expect memory_warning(network, landmarks.pick(network, :random, 1, 1))
     == "with 1 landmark, the tables may need about 32 GB of memory"
   expect memory_warning(network, landmarks.pick(network, :random, 400, 1)) is none
@@ -19,7 +15,7 @@ test "there's a warning when too few or too many landmarks would fill memory" {
 }
 
 test "the forecast behind that warning is near the truth" {
-  network = grid(2500)
+  network = made_up(:grid, 2500)
   count = each(5, 50, 500)
   scheme = Scheme(network, landmarks.pick(network, :random, count, 1))
   bytes = F64(measure.memory(network, scheme).all_tables.total()) / 8.0
@@ -45,8 +41,7 @@ test "the forecast is near the truth wherever the landmarks stand" (
   wanted: u8,
   seed: u32,
 ) {
-  cables = generate.cables(shape, 400, if is_weighted { 9 } else { 1 }, seed)
-  network = Network(List.filled_by(400, position => "r{position}"), cables)
+  network = made_up(shape, 400, if is_weighted { 9 } else { 1 }, seed)
   count = Int(wanted) % 41
 
   // With no method, they're all at the network's far edge, as someone might name them.
@@ -65,7 +60,7 @@ test "the forecast gives each part its own landmarks" {
 // With every router a landmark, a grid's tables take two bits for each pair of routers.
 test "the warning starts at 4 GB" {
   (size, is_costly) = each((125_000, false), (128_000, true))
-  network = grid(u32(size))
+  network = made_up(:grid, u32(size))
   expect (memory_warning(network, routers(network)) is not none) == is_costly
 }
 
@@ -164,7 +159,7 @@ test "the shortest path that a trace names is one" (seed: u32, from: u8, to: u8)
 }
 
 test "each row of a comparison has its own trial's figures" {
-  network = grid(900)
+  network = made_up(:grid, 900)
   packets = measure.packets(network, 50, 1)
   trials = [Size(20), 60].map(count => {
     scheme = Scheme(network, landmarks.pick(network, :random, count, 1))

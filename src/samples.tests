@@ -1,13 +1,24 @@
 // Networks for the other tests.
 import random
+import ./generate { RouterCount, Shape }
 import ./link_list { LinkList }
 import ./network { Cable, Length, Network, Router }
 
-// Reads links that are separated by commas, as in "a b, b c 5".
-pub fn network_of(links: Str) -> Network {
+// Reads links that are separated by commas, as in "a b, b c 5", or by another character.
+pub fn network_of(links: Str, separator: Str = ",") -> Network {
   var list = LinkList()
-  for line in links.split(',') { list.add_line(line) }
+  for line in links.split_text(separator) { list.add_line(line) }
   list.network()
+}
+
+// Its routers are named r0, r1 and so on, by the positions that the cables give.
+pub fn numbered(size: Size, cables: [Cable]) -> Network {
+  Network(List.filled_by(size, position => "r{position}"), cables)
+}
+
+// The network that `detours generate` prints.
+pub fn made_up(shape: Shape, size: RouterCount, longest: Length = 1, seed: Int = 1) -> Network {
+  numbered(size, generate.cables(shape, size, longest, seed))
 }
 
 // With so few routers and lengths, generated networks are full of ties, repeated links and parts.
@@ -26,23 +37,21 @@ pub table Span | length: Length {
 pub data Wire { a: End, b: End, span: Span }
 
 pub fn wired(wires: [Wire]) -> Network {
-  Network(
-    List.filled_by(router_count, position => "r{position}"),
-    wires.map(wire => Cable { a: wire.a, b: wire.b, length: wire.span.length }),
-  )
+  numbered(router_count, wires.map(wire => Cable {
+    a: wire.a,
+    b: wire.b,
+    length: wire.span.length,
+  }))
 }
 
 // Router 0 is the middle, and its port p leads to router p + 1. Only its first link's length
 // varies.
 pub fn star(size: Size, first_length: Length = 1) -> Network {
-  Network(
-    List.filled_by(size, position => "r{position}"),
-    List.filled_by(size - 1, i => Cable {
-      a: 0,
-      b: Router(i + 1),
-      length: if i == 0 { first_length } else { 1 },
-    }),
-  )
+  numbered(size, List.filled_by(size - 1, i => Cable {
+    a: 0,
+    b: Router(i + 1),
+    length: if i == 0 { first_length } else { 1 },
+  }))
 }
 
 pub fn routers(network: Network) -> List<Router> {
@@ -75,7 +84,7 @@ pub fn tangle(seed: u32) -> (Network, List<Router>) {
     cables.push(Cable { a: Router(a), b: Router(b), length: Length(1 + rng.below(longest)) })
   }
 
-  network = Network(List.filled_by(size, position => "r{position}"), cables)
+  network = numbered(size, cables)
   (network, rng.sample(routers(network), rng.below(size / 4 + 2)).sorted())
 }
 

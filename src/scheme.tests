@@ -1,6 +1,6 @@
 import ./network { Cable }
 import ./plain { Atlas, bits_to_number }
-import ./samples { End, Wire, rising, routers, tangle, wired }
+import ./samples { End, Wire, numbered, rising, routers, tangle, wired }
 
 fn check_against_plain(network: Network, landmarks: [Router]) {
   atlas = Atlas(network)
@@ -35,10 +35,11 @@ test "larger networks' tables match the plain version" (seed: u32, all_are_landm
 
 test "a line of routers that takes several batches and several chunks" {
   size = 2 * tables_per_chunk + 5
-  network = Network(
-    List.filled_by(size, position => "r{position}"),
-    List.filled_by(size - 1, i => Cable { a: Router(i), b: Router(i + 1), length: 1 }),
-  )
+  network = numbered(size, List.filled_by(size - 1, i => Cable {
+    a: Router(i),
+    b: Router(i + 1),
+    length: 1,
+  }))
 
   landmarks = routers(network).filter(router => router % 15 == 7)
   expect landmarks.size > 2 * landmarks_per_batch

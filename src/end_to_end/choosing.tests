@@ -10,7 +10,7 @@ import ./tool { hub_and_spokes, printed, refused, with_tool }
 test "each command passes each option on to the landmarks and to the packets" with scenarios {
   method = each(Method.all)
   seed = each(2, 3)
-  network = network_of(hub_and_spokes().replace("\n", ","))
+  network = network_of(hub_and_spokes(), "\n")
   picked = landmarks.pick(network, method, 9, seed)
   expect (picked.size > 9) == (method is :balanced)
 
