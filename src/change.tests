@@ -1,21 +1,7 @@
 import random
 import ./plain { Atlas }
-import ./route
+import ./route { Sent, every_route }
 import ./samples { End, Wire, made_up, network_of, rising, routers, tangle, wired }
-
-// Sends a packet between every two routers, with each set's tables. They're in the order of their
-// destinations, and then of their sources.
-fn every_route(network: Network, start: [Router], changed: [Router]) -> List<Shift> {
-  (before, after) = (Scheme(network, start), Scheme(network, changed))
-  routers(network).flat_map(destination => {
-    routers(network).map(source => Shift {
-      source,
-      destination,
-      before: route.follow(network, before, source, destination).length,
-      after: route.follow(network, after, source, destination).length,
-    })
-  })
-}
 
 fn plain_shifts(routes: [Shift], gain: fn(Shift) -> Int) -> Shifts {
   counted = routes.filter(shift => gain(shift) > 0)
@@ -29,7 +15,13 @@ fn plain_shifts(routes: [Shift], gain: fn(Shift) -> Int) -> Shifts {
 
 fn check_against_packets(network: Network, start: [Router], changed: [Router]) {
   (before, after) = (Snapshot(network, start), Snapshot(network, changed))
-  routes = every_route(network, start, changed)
+  old_routes = every_route(network, Scheme(network, start))
+  new_routes = every_route(network, Scheme(network, changed))
+  routes = List.filled_by(old_routes.size, i => {
+    Sent { source, destination, length } = old_routes[i]
+    Shift { source, destination, before: length, after: new_routes[i].length }
+  })
+
   expect effect(network, before, after) == Effect {
     shorter: plain_shifts(routes, shift => shift.before - shift.after),
     longer: plain_shifts(routes, shift => shift.after - shift.before),

@@ -3,7 +3,7 @@
 import random
 import tasks
 import ./network { Cable }
-import ./route
+import ./route { every_route }
 import ./samples { network_of, numbered, routers, star }
 
 // Checks a word of the line that starts with `start`. It has to be within half a hundredth of the
@@ -19,11 +19,9 @@ fn check_average(printed: Str, start: Str, place: Int, lengths: [Int]) {
 }
 
 fn route_lengths(network: Network, chosen: [Router]) -> List<Int> {
-  scheme = Scheme(network, chosen)
-  routers(network).flat_map(from => {
-    others = routers(network).filter(to => to != from)
-    others.map(to => route.follow(network, scheme, from, to).length)
-  })
+  every_route(network, Scheme(network, chosen))
+    .filter(sent => sent.source != sent.destination)
+    .map(sent => sent.length)
 }
 
 // A ring has long routes, and many detours. With no landmarks, each route is a shortest path.

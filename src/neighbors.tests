@@ -2,6 +2,7 @@ import random
 import ./landmarks
 import ./network { Cable, Port }
 import ./plain { Atlas }
+import ./route { every_route }
 import ./routing_table { Entry }
 import ./samples { End, Wire, made_up, network_of, numbered, rising, routers, tangle, wired }
 
@@ -9,6 +10,13 @@ fn with_neighbors(network: Network, landmarks: [Router]) -> Scheme {
   var scheme = Scheme(network, landmarks)
   introduce(network, edit scheme)
   scheme
+}
+
+// By how much the option lengthens the route between each two routers.
+fn route_growths(network: Network, landmarks: [Router]) -> List<Int> {
+  before = every_route(network, Scheme(network, landmarks))
+  after = every_route(network, with_neighbors(network, landmarks))
+  List.filled_by(before.size, i => after[i].length - before[i].length)
 }
 
 fn check_against_plain(network: Network, landmarks: [Router]) {
@@ -87,15 +95,6 @@ test "on a generated internet with lengths, thousands of routes get shorter and 
   picked = landmarks.pick(network, :balanced, landmarks.usual_count(network), 1)
   growths = route_growths(network, picked)
   expect (growths.count(growth => growth < 0), growths.count(growth => growth > 0)) == (6342, 0)
-}
-
-// By how much the option lengthens the route between each two routers.
-fn route_growths(network: Network, landmarks: [Router]) -> List<Int> {
-  before = Scheme(network, landmarks)
-  after = with_neighbors(network, landmarks)
-  routers(network).flat_map(from => routers(network).map(to => {
-    route.follow(network, after, from, to).length - route.follow(network, before, from, to).length
-  }))
 }
 
 // The routers that a packet visits, when the only landmark is top.

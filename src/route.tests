@@ -4,6 +4,20 @@ import ./panics { panic_message }
 import ./plain { Atlas }
 import ./samples { End, Wire, network_of, rising, routers, star, tangle, wired }
 
+pub data Sent { source: Router, destination: Router, length: Int }
+
+// Sends a packet from each router to each router, itself included. They're in the order of their
+// destinations, and then of their sources. Other modules' tests use this too.
+pub fn every_route(network: Network, scheme: Scheme) -> List<Sent> {
+  routers(network).flat_map(destination => {
+    routers(network).map(source => Sent {
+      source,
+      destination,
+      length: follow(network, scheme, source, destination).length,
+    })
+  })
+}
+
 fn check_every_packet(network: Network, landmarks: [Router]) {
   atlas = Atlas(network)
   var scheme = Scheme(network, landmarks)
