@@ -3,6 +3,7 @@ import cli
 import io
 import system
 import ./change { Snapshot }
+import ./forecast
 import ./generate { RouterCount, Shape }
 import ./landmark_list { BadLandmark, LandmarkList }
 import ./landmarks { Method }
@@ -179,9 +180,8 @@ fn check_landmark_count(network: Network, count: Size) fails Refusal {
 }
 
 fn warn_if_costly(network: Network, picked: [Router]) {
-  if report.memory_warning(network, picked) is some(warning) {
-    Log.line("detours: {system.unquoted_line(warning)}")
-  }
+  bytes = forecast.alarming_bytes(network, picked) else return
+  Log.line("detours: {system.unquoted_line(report.memory_warning(picked.size, bytes))}")
 }
 
 // Balancing can take as long as building the tables, so the random landmarks that it starts from

@@ -20,14 +20,8 @@ pub fn overview(network: Network) -> Text {
   text + "\n"
 }
 
-const bytes_worth_a_warning = 4e9
-
-// Too few landmarks, too many or badly placed ones can fill a student's machine before anything is
-// printed.
-pub fn memory_warning(network: Network, landmarks: [Router]) -> Text? {
-  bytes = measure.expected_bytes(network, landmarks)
-  if bytes < bytes_worth_a_warning { return none }
-  "with {counted(landmarks.size, "landmark")}, the tables may need about {decimal(bytes / 1e9, 0)} GB of memory"
+pub fn memory_warning(landmark_count: Size, bytes: F64) -> Text {
+  "with {counted(landmark_count, "landmark")}, the tables may need about {decimal(bytes / 1e9, 0)} GB of memory"
 }
 
 pub fn summary(network: Network, scheme: Scheme, memory: Memory, detours: Detours) -> Text {
