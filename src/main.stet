@@ -8,9 +8,10 @@ import ./generate { RouterCount, Shape }
 import ./landmark_list { BadLandmark, LandmarkList }
 import ./landmarks { Method }
 import ./link_list { BadLine, LinkList }
-import ./measure { PacketCount }
+import ./measure
 import ./neighbors
 import ./network { Length, Network, Router }
+import ./packets { PacketCount, Packets }
 import ./report { Trial }
 import ./scheme { Scheme }
 
@@ -259,7 +260,7 @@ fn build_scheme(network: Network, choice: Choice, extras: Extras) -> Scheme fail
 
 fn summary(network: Network, choice: Choice, traffic: Traffic, extras: Extras) -> Text {
   scheme = build_scheme(network, choice, extras)
-  packets = measure.packets(network, traffic.packets, choice.seed)
+  packets = Packets(network, traffic.packets, choice.seed)
   report.summary(
     network,
     scheme,
@@ -301,7 +302,7 @@ fn candidates(network: Network, sweep: Sweep) -> List<Candidate> fails Refusal {
 fn comparison(network: Network, sweep: Sweep, traffic: Traffic, extras: Extras) -> Text {
   // All the warnings come before any tables are built.
   choices = candidates(network, sweep)
-  packets = measure.packets(network, traffic.packets, sweep.seed)
+  packets = Packets(network, traffic.packets, sweep.seed)
   var trials = List<Trial>()
   for choice in choices {
     scheme = build_tables(network, choice.landmarks, extras)

@@ -1,12 +1,7 @@
+import ./packets { packets_per_batch, plant }
 import ./panics { panic_message }
-import ./plain { Atlas, bits_to_number }
-import ./samples { End, Wire, network_of, rising, routers, star, tangle, wired }
-
-// Every packet, in the order that they're sent.
-fn listed(network: Network, count: PacketCount, seed: Int) -> List<Packet> {
-  all = packets(network, count, seed)
-  all.first_batch + measure_batch(network, all.later)
-}
+import ./plain { Atlas, bits_to_number, plain_packets }
+import ./samples { End, Wire, network_of, rising, routers, tangle, wired }
 
 test "a triangle, worked by hand" {
   network = network_of("from mark 2, from to 1, to mark 1")
@@ -23,7 +18,7 @@ test "a triangle, worked by hand" {
     largest_full_table: 2,
   }
 
-  expect detours(network, scheme, packets(network, 6, 1)) == Detours {
+  expect detours(network, scheme, Packets(network, 6, 1)) == Detours {
     packet_count: 6,
     on_shortest_path: 5,
     total_length: 10,
@@ -91,62 +86,6 @@ test "a full table has a port for each other router of its own part, and no more
     == [3 * 2, 0, 0, 0, 0, 2, 0]
 }
 
-test "packets join two routers of one part, and know their distance" (seed: u32, wanted: u16) {
-  (network, _) = tangle(seed)
-  atlas = Atlas(network)
-  var pairs = Set<Packet>()
-  for source in routers(network) {
-    for destination in routers(network) {
-      shortest = atlas.distance(source, destination) else continue
-      if source != destination { pairs.add(Packet { source, destination, shortest }) }
-    }
-  }
-
-  count = 1 + Int(wanted) % 8000
-  sent = listed(network, count, seed)
-  expect sent.size == min(count, pairs.size) and sent.all(packet => pairs.has(packet))
-  expect count < pairs.size or Set.of(sent) == pairs
-}
-
-// The packets that a seed stands for, in the order that they're sent. A student's figures would
-// change with either.
-fn plain_packets(network: Network, count: Int, seed: Int) -> List<Packet> {
-  atlas = Atlas(network)
-  packets_to = routers(network).map(destination => {
-    routers(network).filter(source => source != destination).filter_map(source => {
-      Packet { source, destination, shortest: try atlas.distance(source, destination) }
-    })
-  })
-
-  pairs = packets_to.flat_map(group => group)
-  if pairs.size <= count { return pairs }
-
-  var rng = random.stream(seed, 1), sent = List<Packet>()
-  while sent.size < count {
-    part = network.part_of(pairs[rng.below(pairs.size)].destination)
-    choices = packets_to[part.first + rng.below(part.size())]
-    for _ in 0..min(count.isqrt(), count - sent.size) {
-      sent.push(choices[rng.below(choices.size)])
-    }
-  }
-
-  sent
-}
-
-test "the packets are the plain version's, in its order" (seed: u32, wanted: u16) {
-  (network, _) = tangle(seed)
-  count = 1 + Int(wanted) % 8000
-  expect listed(network, count, seed) == plain_packets(network, count, seed)
-}
-
-test "random packets reach each part in proportion to its pairs" {
-  small = List.filled_by(299, i => "a{i} a{i + 1}")
-  large = List.filled_by(599, i => "b{i} b{i + 1}")
-  network = network_of((small + ["alone alone"] + large).join(","))
-  in_small = listed(network, 250_000, 1).count(packet => packet.destination < 300)
-  expect 40_000 < in_small < 60_000
-}
-
 test "the figures for detours are those of every packet's route, in batches of any size" (
   seed: u32,
   wanted: u16,
@@ -169,7 +108,7 @@ test "the figures for detours are those of every packet's route, in batches of a
   }
 
   batch_size = each(1 + Int(size), packets_per_batch)
-  found = detours(network, scheme, packets(network, count, seed, batch_size))
+  found = detours(network, scheme, Packets(network, count, seed, batch_size))
   expect found.packet_count == sent.size and found.on_shortest_path == direct
   expect found.worst == trips.max_by(trip => F64(trip.length) / F64(trip.packet.shortest))
   expect found.total_length == lengths and found.total_shortest == shortest
@@ -187,9 +126,9 @@ test "one lost packet or long detour, anywhere among the packets, stops the meas
     ),
   )
 
-  var sent = packets(network, 4, 1)
+  var sent = Packets(network, 4, 1)
   expect panic_message(() => { _ = detours(network, scheme, sent) }) is none
-  sent.first_batch.insert(each(0..=4), bad)
+  plant(edit sent, each(0..=4), bad)
   expect panic_message(() => { _ = detours(network, scheme, sent) }) == message
 }
 
@@ -198,21 +137,6 @@ test "one lost packet or long detour, anywhere among the packets, stops the meas
 test "a lost packet stops the measurement, whichever batch it's in" {
   network = network_of("a b, x y, y z")
   scheme = Scheme(network_of("a b, x y, z z"), [])
-  sent = packets(network, 8, 1, each(1..=8))
+  sent = Packets(network, 8, 1, each(1..=8))
   expect panic_message(() => { _ = detours(network, scheme, sent) }) == "a packet was lost"
-}
-
-test "the default number of packets needs no search but those for the first batch" {
-  expect packets(star(500), 10_000, 1).later.is_empty()
-}
-
-test "random packets start and end at every router about equally often" {
-  network = network_of("a b, b c, x y, y z, z w")
-  sent = List.filled_by(2000, seed => listed(network, 1, seed)[0])
-  for router in routers(network) {
-    // Of the 18 pairs, a router is at each end of one for every other router in its part.
-    fair_share = 2000 * (network.part_of(router).size() - 1) / 18
-    expect (sent.count(packet => packet.source == router) - fair_share).abs() < fair_share / 5
-    expect (sent.count(packet => packet.destination == router) - fair_share).abs() < fair_share / 5
-  }
 }

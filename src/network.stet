@@ -158,6 +158,9 @@ pub fn Network.size(self) -> Size { @names.size }
 
 pub fn Network.link_count(self) -> Int { @adjacency.links.size / 2 }
 
+// The ordered pairs of different routers that a path joins.
+pub fn Network.pair_count(self) -> Int { @parts.sum(part => part.size() * (part.size() - 1)) }
+
 // The router's links, by port.
 pub fn Network.links(self, router: Router) -> [Link] {
   claim router < @size() and result == @rows()[router]

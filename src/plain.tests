@@ -1,6 +1,8 @@
 // Thorup and Zwick's scheme, written slowly from its definitions, to test the real code against.
+import random
 import ./label { Home }
 import ./network { Network, Port, Router }
+import ./packets { Packet }
 import ./routing_table { Entry }
 import ./samples { routers }
 
@@ -105,6 +107,31 @@ pub fn Atlas.introduced(
     route = @route_length(network, landmarks, router, destination) else panic("they're linked")
     network.links(router).any(link => link.to == destination and link.length <= route)
   })
+}
+
+// The packets that a seed stands for, in the order that they're sent. A student's figures would
+// change with either.
+pub fn plain_packets(network: Network, count: Int, seed: Int) -> List<Packet> {
+  atlas = Atlas(network)
+  packets_to = routers(network).map(destination => {
+    routers(network).filter(source => source != destination).filter_map(source => {
+      Packet { source, destination, shortest: try atlas.distance(source, destination) }
+    })
+  })
+
+  pairs = packets_to.flat_map(group => group)
+  if pairs.size <= count { return pairs }
+
+  var rng = random.stream(seed, 1), sent = List<Packet>()
+  while sent.size < count {
+    part = network.part_of(pairs[rng.below(pairs.size)].destination)
+    choices = packets_to[part.first + rng.below(part.size())]
+    for _ in 0..min(count.isqrt(), count - sent.size) {
+      sent.push(choices[rng.below(choices.size)])
+    }
+  }
+
+  sent
 }
 
 pub fn bits_to_number(choices: Int) -> Int {

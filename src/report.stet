@@ -127,7 +127,7 @@ pub fn before_and_after(
     ["Label bits"] + both.map(set => "{set.memory.label_bits}"),
   ]
 
-  route_count = measure.pair_count(network)
+  route_count = network.pair_count()
   overview(network)
     + "Routers with another nearest landmark: {change.moved(before, after).size.with_commas()}\n\n"
     + unicode.format_table(rows, [:left, :right, :right])
@@ -295,7 +295,7 @@ fn detour_section(network: Network, detours: Detours) -> Text {
 }
 
 fn packets_sent(network: Network, count: Int) -> Text {
-  which = if count == measure.pair_count(network) {
+  which = if count == network.pair_count() {
     "one each way for every joined pair of routers"
   } else {
     "between random routers"

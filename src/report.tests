@@ -1,5 +1,6 @@
 import ./landmark_list { LandmarkList }
 import ./landmarks
+import ./packets { Packets }
 import ./panics { panic_message }
 import ./plain { Atlas, bits_to_number }
 import ./routing_table { Footprint }
@@ -101,7 +102,7 @@ test "the shortest path that a trace names is one" (seed: u32, from: u8, to: u8)
 
 test "each row of a comparison has its own trial's figures" {
   network = made_up(:grid, 900)
-  packets = measure.packets(network, 50, 1)
+  packets = Packets(network, 50, 1)
   trials = [Size(20), 60].map(count => {
     scheme = Scheme(network, landmarks.pick(network, :random, count, 1))
     Trial {

@@ -2,6 +2,7 @@
 import server/scenarios { CommandResult, run_command, write_file }
 import ../landmarks { Method }
 import ../measure
+import ../packets { Packets }
 import ../report { Trial }
 import ../samples { network_of }
 import ../scheme { Scheme }
@@ -16,7 +17,7 @@ test "each command passes each option on to the landmarks and to the packets" wi
 
   scheme = Scheme(network, picked)
   memory = measure.memory(network, scheme)
-  detours = measure.detours(network, scheme, measure.packets(network, 40, seed))
+  detours = measure.detours(network, scheme, Packets(network, 40, seed))
   trial = Trial { name: method.name, asked_for: 9, landmark_count: picked.size, memory, detours }
   choice = "-k 9 --pick {method.name} --seed {seed}"
   options = "{choice} --packets 40"
