@@ -9,7 +9,7 @@ import ./clusters
 import ./definitions { route_length }
 import ./guarantee { longest_path }
 import ./lengths { Climb }
-import ./measure { Memory }
+import ./memory { Memory }
 import ./network { Network, Part, Router }
 import ./paths { distance, unreachable }
 import ./route
@@ -39,7 +39,7 @@ pub fn Snapshot.new(network: Network, landmarks: [Router]) -> Snapshot {
   scheme = Scheme(network, landmarks)
   Snapshot {
     landmark_count: landmarks.size,
-    memory: measure.memory(network, scheme),
+    memory: Memory(network, scheme),
     nearest: List.filled_by(network.size(), number => scheme.nearest_landmark(Router(number))),
   }
 }

@@ -1,6 +1,6 @@
 import ./generate { Shape }
 import ./landmarks { Method }
-import ./measure
+import ./memory { Memory }
 import ./report
 import ./samples { made_up, network_of, routers, tangle }
 import ./scheme { Scheme }
@@ -18,12 +18,12 @@ test "the forecast behind that warning is near the truth" {
   network = made_up(:grid, 2500)
   count = each(5, 50, 500)
   scheme = Scheme(network, landmarks.pick(network, :random, count, 1))
-  bytes = F64(measure.memory(network, scheme).all_tables.total()) / 8.0
+  bytes = F64(Memory(network, scheme).all_tables.total()) / 8.0
   expect bytes / 1.5 < expected_bytes(network, scheme.landmarks) < bytes * 1.5
 }
 
 fn check_forecast(network: Network, landmarks: [Router]) {
-  stored = measure.memory(network, Scheme(network, landmarks)).all_tables
+  stored = Memory(network, Scheme(network, landmarks)).all_tables
   bytes = F64(stored.cluster + stored.landmarks) / 8.0
   expect bytes / 2.0 <= expected_bytes(network, landmarks) <= bytes * 2.0
   expect network.size() > 64 or expected_bytes(network, landmarks) == bytes

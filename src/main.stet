@@ -3,12 +3,13 @@ import cli
 import io
 import system
 import ./change { Snapshot }
+import ./detours { Detours }
 import ./forecast
 import ./generate { RouterCount, Shape }
 import ./landmark_list { BadLandmark, LandmarkList }
 import ./landmarks { Method }
 import ./link_list { BadLine, LinkList }
-import ./measure
+import ./memory { Memory }
 import ./neighbors
 import ./network { Length, Network, Router }
 import ./packets { PacketCount, Packets }
@@ -261,12 +262,7 @@ fn build_scheme(network: Network, choice: Choice, extras: Extras) -> Scheme fail
 fn summary(network: Network, choice: Choice, traffic: Traffic, extras: Extras) -> Text {
   scheme = build_scheme(network, choice, extras)
   packets = Packets(network, traffic.packets, choice.seed)
-  report.summary(
-    network,
-    scheme,
-    measure.memory(network, scheme),
-    measure.detours(network, scheme, packets),
-  )
+  report.summary(network, scheme, Memory(network, scheme), Detours(network, scheme, packets))
 }
 
 // A set of landmarks, and what its row of a comparison says about where it came from.
@@ -310,8 +306,8 @@ fn comparison(network: Network, sweep: Sweep, traffic: Traffic, extras: Extras) 
       name: choice.name,
       asked_for: choice.asked_for,
       landmark_count: choice.landmarks.size,
-      memory: measure.memory(network, scheme),
-      detours: measure.detours(network, scheme, packets),
+      memory: Memory(network, scheme),
+      detours: Detours(network, scheme, packets),
     })
   }
 

@@ -3,8 +3,9 @@ import unicode { Align }
 import ./bits { Width }
 import ./change { Effect, Shifts, Snapshot }
 import ./clusters { Regions }
+import ./detours { Detours }
 import ./forwarding { Reason }
-import ./measure { Detours, Memory }
+import ./memory { Memory, full_table_bits }
 import ./network { Network, Port, Router }
 import ./route { Hop }
 import ./scheme { Scheme }
@@ -234,7 +235,7 @@ pub fn router_table(network: Network, scheme: Scheme, router: Router) -> Text {
     + "\nHeader: {counted(footprint.header, "bit")}\n"
     + "Landmarks: {header.landmarks.count.with_commas()} x {header.port_width} = {counted(footprint.landmarks, "bit")}\n"
     + "Cluster: {header.cluster_size.with_commas()} x ({header.number_width} + {header.port_width}) = {counted(footprint.cluster, "bit")}\n"
-    + "In all: {counted(table.bit_count(), "bit")}, against {measure.full_table_bits(network, router).with_commas()} for a full table\n"
+    + "In all: {counted(table.bit_count(), "bit")}, against {full_table_bits(network, router).with_commas()} for a full table\n"
 }
 
 fn way_out(network: Network, router: Router, port: Port) -> List<Text> {

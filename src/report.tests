@@ -109,8 +109,8 @@ test "each row of a comparison has its own trial's figures" {
       name: "random",
       asked_for: count,
       landmark_count: count,
-      memory: measure.memory(network, scheme),
-      detours: measure.detours(network, scheme, packets),
+      memory: Memory(network, scheme),
+      detours: Detours(network, scheme, packets),
     }
   })
 

@@ -1,7 +1,8 @@
 // The options that choose landmarks, which several commands share.
 import server/scenarios { CommandResult, run_command, write_file }
+import ../detours { Detours }
 import ../landmarks { Method }
-import ../measure
+import ../memory { Memory }
 import ../packets { Packets }
 import ../report { Trial }
 import ../samples { network_of }
@@ -16,8 +17,8 @@ test "each command passes each option on to the landmarks and to the packets" wi
   expect (picked.size > 9) == (method is :balanced)
 
   scheme = Scheme(network, picked)
-  memory = measure.memory(network, scheme)
-  detours = measure.detours(network, scheme, Packets(network, 40, seed))
+  memory = Memory(network, scheme)
+  detours = Detours(network, scheme, Packets(network, 40, seed))
   trial = Trial { name: method.name, asked_for: 9, landmark_count: picked.size, memory, detours }
   choice = "-k 9 --pick {method.name} --seed {seed}"
   options = "{choice} --packets 40"

@@ -1,72 +1,9 @@
-// Measures what a scheme saves in memory, and what it costs in detours.
+// Sends packets through a scheme's tables, and tallies how far their routes are from the shortest.
 import parallel
-import ./bits { width_for }
-import ./label
-import ./network { Network, Router }
+import ./network { Network }
 import ./packets { Packet, Packets, are_measured, groups_in_batch, measure_batch, measure_group }
 import ./route
-import ./routing_table { Footprint }
 import ./scheme { Scheme }
-
-pub data Memory {
-  all_tables: Footprint,
-  largest_table: Int,
-  cluster_entries: Int,
-  largest_cluster: Int,
-  label_bits: Int,
-  all_full_tables: Int,
-  largest_full_table: Int,
-}
-
-// The rival is as small as a table with an entry for every destination can be: an array of packed
-// ports, with no header and no destinations' numbers.
-pub fn full_table_bits(network: Network, router: Router) -> Int {
-  (network.part_of(router).size() - 1) * width_for(network.links(router).size)
-}
-
-pub fn memory(network: Network, scheme: Scheme) -> Memory {
-  // The bits that are shown are the bits that are stored.
-  claim result.all_tables.total() == scheme.tables.sum(table => table.bit_count())
-  claim every table in scheme.tables { table.bit_count() <= result.largest_table }
-  claim scheme.tables.is_empty()
-    or any table in scheme.tables { table.bit_count() == result.largest_table }
-
-  var all_tables = Footprint {}, largest_table = 0, cluster_entries = 0, largest_cluster = 0
-  var all_full_tables = 0, largest_full_table = 0
-  for done, table in scheme.tables {
-    invariant all_tables.header + all_tables.cluster + all_tables.landmarks
-      == scheme.tables[..done].sum(each => each.bit_count())
-    invariant every i in 0..done { scheme.tables[i].bit_count() <= largest_table }
-    invariant if done == 0 {
-      largest_table == 0
-    } else {
-      any i in 0..done { scheme.tables[i].bit_count() == largest_table }
-    }
-
-    header = table.header()
-    footprint = header.footprint()
-    all_tables.header += footprint.header
-    all_tables.cluster += footprint.cluster
-    all_tables.landmarks += footprint.landmarks
-    largest_table = max(largest_table, table.bit_count())
-    cluster_entries += header.cluster_size
-    largest_cluster = max(largest_cluster, header.cluster_size)
-
-    full_table = full_table_bits(network, header.router)
-    all_full_tables += full_table
-    largest_full_table = max(largest_full_table, full_table)
-  }
-
-  Memory {
-    all_tables,
-    largest_table,
-    cluster_entries,
-    largest_cluster,
-    label_bits: label.bits_needed(scheme.labels),
-    all_full_tables,
-    largest_full_table,
-  }
-}
 
 pub data Trip { packet: Packet, length: Int }
 
@@ -82,7 +19,7 @@ pub data Detours {
   worst: Trip,
 }
 
-pub fn detours(network: Network, scheme: Scheme, packets: Packets) -> Detours {
+pub fn Detours.new(network: Network, scheme: Scheme, packets: Packets) -> Detours {
   proved require scheme.is_for(network) and packets.are_for(network)
 
   // These are why a report may say "All arrived."
