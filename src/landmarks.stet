@@ -25,6 +25,18 @@ pub fn in_order(routers: [Router]) -> List<Router> {
   Set.of(routers).keys().sorted()
 }
 
+// For each landmark, how many routers have it as their nearest.
+pub fn nearest_counts(network: Network, landmarks: [Router]) -> List<Int> {
+  if landmarks.is_empty() { return [] }
+
+  var counts = List.filled(landmarks.size, 0)
+  for label in Regions(network, landmarks).labels {
+    if label.home is some(home) { counts[home.landmark] += 1 }
+  }
+
+  counts
+}
+
 // A router that can't be added because it's in the starting set, or dropped because it isn't.
 pub type Misfit = cannot_add(Router) | cannot_drop(Router)
 

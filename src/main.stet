@@ -15,6 +15,7 @@ import ./network { Length, Network, Router }
 import ./packets { PacketCount, Packets }
 import ./report { Trial }
 import ./scheme { Scheme }
+import ./tracing { Trace }
 
 // A run has to repeat, so its only source of chance is the seed.
 claim never uses Random
@@ -334,8 +335,9 @@ fn print_trace(network: Network, from: Str, to: Str, choice: Choice, extras: Ext
   source = find_router(network, from)
   destination = find_router(network, to)
   scheme = build_scheme(network, choice, extras)
-  io.write_stdout(report.trace(network, scheme, source, destination))
-  if network.part_of(source) == network.part_of(destination) { 0 } else { 1 }
+  traced = Trace(network, scheme, source, destination)
+  io.write_stdout(report.trace(network, scheme, traced))
+  if traced.outcome is :no_path { 1 } else { 0 }
 }
 
 fn run(command: Command) -> u8 {
@@ -352,7 +354,10 @@ fn run(command: Command) -> u8 {
       io.write_stdout(router_table(read_network_for(choice, file), name, choice, extras))
     :landmarks(file, choice) => {
       network = read_network_for(choice, file)
-      io.write_stdout(report.landmark_file(network, landmark_sets(network, choice).changed))
+      chosen = landmark_sets(network, choice).changed
+      io.write_stdout(
+        report.landmark_file(network, chosen, landmarks.nearest_counts(network, chosen))
+      )
     }
     :change(file, choice) => {
       if not choice.has_changes() {

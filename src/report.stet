@@ -2,14 +2,13 @@
 import unicode { Align }
 import ./bits { Width }
 import ./change { Effect, Shifts, Snapshot }
-import ./clusters { Regions }
 import ./detours { Detours }
 import ./forwarding { Reason }
 import ./memory { Memory, full_table_bits }
 import ./network { Network, Port, Router }
 import ./route { Hop }
 import ./scheme { Scheme }
-import ./shortest
+import ./tracing { Trace }
 
 pub fn overview(network: Network) -> Text {
   var text =
@@ -35,17 +34,12 @@ pub fn summary(network: Network, scheme: Scheme, memory: Memory, detours: Detour
     + detour_section(network, detours)
 }
 
-// Lists the landmarks as landmark_list reads them.
-pub fn landmark_file(network: Network, landmarks: [Router]) -> Text {
+// Lists the landmarks as landmark_list reads them, each with how many routers it's nearest to.
+pub fn landmark_file(network: Network, landmarks: [Router], counts: [Int]) -> Text {
   // An empty list is taken for one that was lost.
   claim not result.is_empty()
 
   if landmarks.is_empty() { return "# no landmarks\n" }
-
-  var counts = List.filled(landmarks.size, 0)
-  for label in Regions(network, landmarks).labels {
-    if label.home is some(home) { counts[home.landmark] += 1 }
-  }
 
   var text = ""
   for number, landmark in landmarks {
@@ -145,28 +139,21 @@ fn shift_figures(network: Network, shifts: Shifts) -> Text {
   "{count}, by {average} on average, and most from {network.names[most.source]} to {network.names[most.destination]} ({most.before.with_commas()} before, {most.after.with_commas()} after)"
 }
 
-pub fn trace(network: Network, scheme: Scheme, source: Router, destination: Router) -> Text {
-  proved require scheme.is_for(network)
-
-  taken = route.follow(network, scheme, source, destination)
+pub fn trace(network: Network, scheme: Scheme, traced: Trace) -> Text {
   heading = "Landmarks: {landmark_list(network, scheme.landmarks)}\n"
-    + label_line(network, scheme, destination)
+    + label_line(network, scheme, traced.destination)
     + "\n"
-  if not taken.has_arrived and network.part_of(source) != network.part_of(destination) {
-    return heading
-      + "Dropped at {network.names[source]}, which has no path to {network.names[destination]}.\n"
-  }
+  :arrived(taken, best, best_path) = traced.outcome
+    else return heading
+      + "Dropped at {network.names[traced.source]}, which has no path to {network.names[traced.destination]}.\n"
 
-  distances = shortest.distances_to(network, destination)
-  best = distances.from(source)
-  taken.check_promise(best)
   if taken.hops.is_empty() { return heading + "The packet is already there.\n" }
 
-  best_path = distances.path_from(network, source).map(router => network.names[router])
+  names = best_path.map(router => network.names[router])
   heading
     + hop_table(network, taken.hops)
     + "\nArrived after {counted(taken.hops.size, "hop")}, with length {taken.length.with_commas()}.\n"
-    + "A shortest path has length {best.with_commas()}: {best_path.join(" ")}\n"
+    + "A shortest path has length {best.with_commas()}: {names.join(" ")}\n"
     + "Stretch: {decimal(F64(taken.length) / F64(best), 3)}\n"
 }
 

@@ -1,7 +1,6 @@
 import ./landmark_list { LandmarkList }
-import ./landmarks
+import ./landmarks { nearest_counts }
 import ./packets { Packets }
-import ./panics { panic_message }
 import ./plain { Atlas, bits_to_number }
 import ./routing_table { Footprint }
 import ./samples { made_up, network_of, routers, tangle }
@@ -31,16 +30,6 @@ test "an average length rounds a half up, and may be of more than an Int holds" 
     == ["1.00", "1.01", "1.05", "10.00", "1,000.00"]
   expect average_length(1_004_999, 1_000_000) == "1.00"
   expect average_length(i128(Int.max_value()) * 3 - 1, 3) == "9,223,372,036,854,775,806.67"
-}
-
-// The tables are for a network whose routers have the same numbers, but other links.
-test "a trace stops at a route that's too long, or a packet that's dropped though it has a path" {
-  network = network_of("a b 9, b c, a c")
-  detouring = Scheme(network_of("a b, b c, a c 9"), [])
-  expect panic_message(() => { _ = trace(network, detouring, 0, 2) })
-    == "a route is more than three times as long as the shortest"
-  dropping = Scheme(network_of("a b, c c"), [])
-  expect panic_message(() => { _ = trace(network, dropping, 0, 2) }) == "a packet was lost"
 }
 
 // The words of each line that starts with `start`.
@@ -88,7 +77,8 @@ test "the shortest path that a trace names is one" (seed: u32, from: u8, to: u8)
   best = Atlas(network).distance(source, destination) else return
   if source == destination { return }
 
-  printed = trace(network, Scheme(network, landmarks), source, destination)
+  scheme = Scheme(network, landmarks)
+  printed = trace(network, scheme, Trace(network, scheme, source, destination))
   words = rows_of(printed, "A shortest path has length {best.with_commas()}:")[0]
   path = words[6..].map(name => network.find(name) else panic("it names a router"))
   var length = 0
@@ -133,7 +123,7 @@ test "a list of landmarks has the plain version's counts, and reads back" (seed:
   (network, landmarks) = tangle(seed)
   atlas = Atlas(network)
   homes = routers(network).filter_map(router => atlas.home(network, landmarks, router))
-  printed = landmark_file(network, landmarks)
+  printed = landmark_file(network, landmarks, nearest_counts(network, landmarks))
   for number, line in printed.lines().first_items(landmarks.size) {
     expect line.words().get(4) == "{homes.count(home => home.landmark == number)}"
   }

@@ -7,6 +7,7 @@ import ../packets { Packets }
 import ../report { Trial }
 import ../samples { network_of }
 import ../scheme { Scheme }
+import ../tracing { Trace }
 import ./tool { hub_and_spokes, printed, refused, with_tool }
 
 test "each command passes each option on to the landmarks and to the packets" with scenarios {
@@ -28,7 +29,7 @@ test "each command passes each option on to the landmarks and to the packets" wi
     expect run_command("compare - {options}", input: hub_and_spokes())
       == CommandResult { stdout: report.comparison(network, [trial]) }
     expect run_command("trace - hub a1 {choice}", input: hub_and_spokes())
-      == CommandResult { stdout: report.trace(network, scheme, 0, 2) }
+      == CommandResult { stdout: report.trace(network, scheme, Trace(network, scheme, 0, 2)) }
     expect run_command("table - a1 {choice}", input: hub_and_spokes())
       == CommandResult { stdout: report.router_table(network, scheme, 2) }
   })
