@@ -1,9 +1,7 @@
 // Reads a set of landmarks from text. Each line has one router's name, and is otherwise written as
 // in a network.
-import ./link_list { Problem }
+import ./lines { BadLine, Problem, check_name, words_on }
 import ./network { Network, Router }
-
-pub data BadLandmark { line_number: Int, message: Text }
 
 pub type LandmarkList {
   numbers: Map<Text, Router>,  // A file may name every router, so `Network.find` is too slow.
@@ -17,25 +15,16 @@ pub fn LandmarkList.new(network: Network) -> LandmarkList {
   LandmarkList { numbers }
 }
 
-pub fn LandmarkList.add_line(edit self, line: [u8]) fails BadLandmark {
+pub fn LandmarkList.add_line(edit self, line: [u8]) fails BadLine {
   @line_count += 1
-  found = name_on(line) catch problem {
-    fail BadLandmark { line_number: @line_count, message: problem.message }
-  }
-
-  name = found else return
-  router = @numbers.get(name) else fail BadLandmark {
-    line_number: @line_count,
-    message: "the network has no router named {name}",
-  }
-
-  @routers.push(router)
+  @add_landmark(line) catch problem { fail BadLine { number: @line_count, problem } }
 }
 
-fn name_on(line: [u8]) -> Str? fails Problem {
-  words = link_list.words_on(line)
+fn LandmarkList.add_landmark(edit self, line: [u8]) fails Problem {
+  words = words_on(line)
   if words.size > 1 { fail Problem.not_one_name }
-  name = try words.first()
-  link_list.check_name(name)
-  name
+  name = words.first() else return
+  check_name(name)
+  router = @numbers.get(name) else fail Problem.no_such_router(name)
+  @routers.push(router)
 }

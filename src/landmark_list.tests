@@ -5,9 +5,9 @@ fn routers_in(lines: [u8]) -> List<Router> {
   list.routers
 }
 
-fn fault(message: Str) -> BadLandmark { BadLandmark { line_number: 3, message } }
+fn fault(problem: Problem) -> BadLine { BadLine { number: 3, problem } }
 
-fn fault_in(line: [u8]) -> BadLandmark? {
+fn fault_in(line: [u8]) -> BadLine? {
   _ = routers_in(concat(["a,# b,", line])) catch bad { return bad }
   none
 }
@@ -18,15 +18,15 @@ test "comments, blank lines, tabs and any printable names" {
 }
 
 test "a line that isn't one router's name is refused, by its number" {
-  expect fault_in(each("a b", "a a", "a b 1")) == fault("expected one router's name")
-  expect fault_in("A") == fault("the network has no router named A")
-  expect fault_in("a#b") == fault("the network has no router named a#b")
+  expect fault_in(each("a b", "a a", "a b 1")) == fault(:not_one_name)
+  expect fault_in("A") == fault(:no_such_router("A"))
+  expect fault_in("a#b") == fault(:no_such_router("a#b"))
 }
 
 test "what a network can't have on a line, a set can't either" {
-  expect fault_in(each("a\rb", "a # note\u{2028}b")) == fault(Problem.bad_line_break.message)
-  expect fault_in(each("a\u{200b}", "\u{1b}a")) == fault(Problem.bad_name.message)
-  expect fault_in(['a', 0xff]) == fault(Problem.not_utf8.message)
+  expect fault_in(each("a\rb", "a # note\u{2028}b")) == fault(:bad_line_break)
+  expect fault_in(each("a\u{200b}", "\u{1b}a")) == fault(:bad_name)
+  expect fault_in(['a', 0xff]) == fault(:not_utf8)
 }
 
 test "no bytes make the reader panic" (lines: List<u8>) {

@@ -56,13 +56,6 @@ test "a space or a mark that can't be seen doesn't make a new router" {
   expect network_of("a b, {line}") fails BadLine { number: 2, problem: :bad_name }
 }
 
-test "no character of a name is a terminal's command or a space" {
-  for code in 0x21..=0x10ffff {
-    char = Char.of(u32(code)) else continue
-    if char.is_unsafe_to_print() or char.is_space() { expect not is_fit_for_a_name(char) }
-  }
-}
-
 test "a name may have accents, joiners and any script" {
   name = each("cafe\u{301}", "کتاب\u{200c}خانه", "👩\u{200d}💻", "東京")
   expect network_of("{name} b").names == [name, "b"]

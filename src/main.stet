@@ -6,9 +6,10 @@ import ./change { Snapshot }
 import ./detours { Detours }
 import ./forecast
 import ./generate { RouterCount, Shape }
-import ./landmark_list { BadLandmark, LandmarkList }
+import ./landmark_list { LandmarkList }
 import ./landmarks { Method }
-import ./link_list { BadLine, LinkList }
+import ./lines { BadLine, Problem }
+import ./link_list { LinkList }
 import ./memory { Memory }
 import ./neighbors
 import ./network { Length, Network, Router }
@@ -137,7 +138,7 @@ fn read_network(file: cli.FileOrDash) -> Network fails Refusal {
   var list = LinkList()
   io.reader_or_stdin(file.path()).each_line(line => list.add_line(line)) catch e {
     message = match e {
-      BadLine(bad) => "line {bad.number}: {bad.problem.message}"
+      BadLine(bad) => bad.message()
       io.Error(reason) => "{reason}"
     }
 
@@ -150,30 +151,31 @@ fn read_network(file: cli.FileOrDash) -> Network fails Refusal {
 }
 
 fn read_landmarks(network: Network, file: cli.FileOrDash) -> List<Router> fails Refusal {
-  var list = LandmarkList(network)
-  {
-    // No bytes at all is what's left of a file that the shell has emptied, or of a pipe's failure.
-    var input = io.reader_or_stdin(file.path())
-    if input.fill(1) == 0 {
-      fail Refusal { message: "{file.text()}: the list of landmarks is empty" }
-    }
-
-    input.each_line(line => list.add_line(line))
-  } catch e {
+  listed = routers_listed_in(network, file) catch e {
     message = match e {
-      Refusal(refusal) => refusal.message
-      BadLandmark(bad) => "{file.text()}: line {bad.line_number}: {bad.message}"
+      BadLine(bad) => "{file.text()}: {bad.message()}"
       io.Error(reason) => "{reason}"
     }
 
     fail Refusal { message }
   }
 
+  // No bytes at all is what's left of a file that the shell has emptied, or of a pipe's failure.
+  listed else fail Refusal { message: "{file.text()}: the list of landmarks is empty" }
+}
+
+// Returns none if the file has no bytes.
+fn routers_listed_in(network: Network, file: cli.FileOrDash) -> List<Router>? {
+  var input = io.reader_or_stdin(file.path())
+  if input.fill(1) == 0 { return none }
+
+  var list = LandmarkList(network)
+  input.each_line(line => list.add_line(line))
   list.routers
 }
 
 fn find_router(network: Network, name: Str) -> Router fails Refusal {
-  network.find(name) else fail Refusal { message: "the network has no router named {name}" }
+  network.find(name) else fail Refusal { message: Problem.no_such_router(name).message() }
 }
 
 fn check_landmark_count(network: Network, count: Size) fails Refusal {
