@@ -1,19 +1,18 @@
-// The command line. Only this module reads or prints.
+// Runs the commands.
 import cli
 import io
 import system
 import ./change { Snapshot }
 import ./detours { Detours }
 import ./forecast
-import ./generate { RouterCount, Shape }
-import ./landmark_list { LandmarkList }
+import ./generate
+import ./inputs { Refusal, find_router, read_landmarks, read_network_for, read_network_to_compare }
 import ./landmarks { Method }
-import ./lines { BadLine, Problem }
-import ./link_list { LinkList }
 import ./memory { Memory }
 import ./neighbors
-import ./network { Length, Network, Router }
-import ./packets { PacketCount, Packets }
+import ./network { Network, Router }
+import ./options { Choice, Command, Extras, Sweep, Traffic }
+import ./packets { Packets }
 import ./report { Trial }
 import ./scheme { Scheme }
 import ./tracing { Trace }
@@ -21,162 +20,6 @@ import ./tracing { Trace }
 // A run has to repeat, so its only source of chance is the seed.
 claim never uses Random
 claim never uses Clock
-
-// Builds Thorup-Zwick routing tables, and shows how much memory a bounded detour saves.
-// A NETWORK is a file, or - for standard input, with a line for each link: ROUTER ROUTER [LENGTH].
-type Command =
-  // weigh the memory saved against the detours
-  | summary(network: cli.FileOrDash, Choice, Traffic, Extras)
-  // do that for several choices of landmarks
-  | compare(network: cli.FileOrDash, Sweep, Traffic, Extras)
-  // follow one packet, hop by hop
-  | trace(network: cli.FileOrDash, from: Text, to: Text, Choice, Extras)
-  // print one router's label and table
-  | table(network: cli.FileOrDash, router: Text, Choice, Extras)
-  | landmarks(network: cli.FileOrDash, Choice)  // list the landmarks, as --at-file reads them
-  | change(network: cli.FileOrDash, Choice)  // show what --add and --drop do to tables and routes
-  | generate(Blueprint)  // print a made-up network, whose SHAPE is grid or internet
-
-data Choice {
-  landmarks: Size?,  // how many landmarks to pick, by default the root of the router count
-  // how to pick them, by default balanced, which may add more
-  pick: Method?,
-  at: List<Text>,                   // make this router a landmark, in place of picking any
-  at_file: cli.FileOrDash? = none,  // do that for each router in this file, one on each line
-  add: List<Text> = [],             // add this router to the landmarks that the other options give
-  drop: List<Text> = [],            // drop this router from them
-  seed: Int = 1,                    // another seed makes other random choices
-}
-  where at.is_empty() or (landmarks is none and pick is none),
-    "--at can't go with --landmarks or --pick",
-    at_file is none or (landmarks is none and pick is none),
-    "--at-file can't go with --landmarks or --pick"
-
-fn Choice.is_named(self) -> Bool { not @at.is_empty() or @at_file is not none }
-
-fn Choice.has_changes(self) -> Bool { not @add.is_empty() or not @drop.is_empty() }
-
-fn Choice.method(self) -> Method { @pick else :balanced }
-
-data Sweep {
-  landmarks: List<Size>,               // a number of landmarks to try, by default a range of them
-  pick: List<Method>,                  // a way of picking them to try, by default balanced
-  at_file: List<cli.FileOrDash> = [],  // a file of landmarks to try, with a name on each line
-  seed: Int = 1,                       // another seed makes other random choices
-}
-
-// Files take the place of the usual rows, unless an option asks for picked ones too.
-fn Sweep.methods(self) -> List<Method> {
-  if not @pick.is_empty() { return @pick }
-  if @landmarks.is_empty() and not @at_file.is_empty() { [] } else { [:balanced] }
-}
-
-data Traffic {
-  packets: PacketCount = 10_000,  // how many packets to send, at most
-}
-
-data Extras {
-  neighbors: Bool = false,  // add each router's neighbors to its cluster
-}
-
-data Blueprint {
-  shape: Shape,
-  routers: RouterCount,
-  longest: Length = 1,  // give the links random lengths from 1 to N
-  seed: Int = 1,        // another seed gives another network
-}
-
-Command is cli.Cli
-
-Choice is cli.Cli {
-  landmarks as "-k --landmarks",
-  pick as "--pick",
-  at as "--at ROUTER",
-  at_file as "--at-file FILE",
-  add as "--add ROUTER",
-  drop as "--drop ROUTER"
-}
-
-Sweep is cli.Cli {
-  landmarks as "-k --landmarks", pick as "--pick", at_file as "--at-file FILE"
-}
-
-Traffic is cli.Cli
-Extras is cli.Cli
-Blueprint is cli.Cli { shape as "SHAPE", routers as "ROUTERS" }
-
-// Input that the user has to mend.
-type Refusal { message: Text }
-
-// Whichever input came second would find standard input empty.
-fn check_inputs(files: [cli.FileOrDash]) fails Refusal {
-  if files.count(file => file.file() is none) > 1 {
-    fail Refusal { message: "only one input can be -, for standard input" }
-  }
-}
-
-// cli keeps only the last of several files, which would silently lose the others' landmarks. A List
-// would show them all, but the help would then say that the option can be repeated.
-fn check_one_landmark_file() fails Refusal {
-  args = Env.args()
-  options = args[..args.find_where(arg => arg == "--") else args.size]
-  if options.count(arg => arg.cut('=').0 == "--at-file") > 1 {
-    fail Refusal { message: "--at-file can only be given once, except to compare" }
-  }
-}
-
-fn read_network_for(choice: Choice, file: cli.FileOrDash) -> Network fails Refusal {
-  if choice.at_file is some(landmark_file) {
-    check_one_landmark_file()
-    check_inputs([file, landmark_file])
-  }
-
-  read_network(file)
-}
-
-fn read_network(file: cli.FileOrDash) -> Network fails Refusal {
-  var list = LinkList()
-  io.reader_or_stdin(file.path()).each_line(line => list.add_line(line)) catch e {
-    message = match e {
-      BadLine(bad) => bad.message()
-      io.Error(reason) => "{reason}"
-    }
-
-    fail Refusal { message }
-  }
-
-  network = list.network()
-  if network.link_count() == 0 { fail Refusal { message: "the network has no links" } }
-  network
-}
-
-fn read_landmarks(network: Network, file: cli.FileOrDash) -> List<Router> fails Refusal {
-  listed = routers_listed_in(network, file) catch e {
-    message = match e {
-      BadLine(bad) => "{file.text()}: {bad.message()}"
-      io.Error(reason) => "{reason}"
-    }
-
-    fail Refusal { message }
-  }
-
-  // No bytes at all is what's left of a file that the shell has emptied, or of a pipe's failure.
-  listed else fail Refusal { message: "{file.text()}: the list of landmarks is empty" }
-}
-
-// Returns none if the file has no bytes.
-fn routers_listed_in(network: Network, file: cli.FileOrDash) -> List<Router>? {
-  var input = io.reader_or_stdin(file.path())
-  if input.fill(1) == 0 { return none }
-
-  var list = LandmarkList(network)
-  input.each_line(line => list.add_line(line))
-  list.routers
-}
-
-fn find_router(network: Network, name: Str) -> Router fails Refusal {
-  network.find(name) else fail Refusal { message: Problem.no_such_router(name).message() }
-}
 
 fn check_landmark_count(network: Network, count: Size) fails Refusal {
   if count > network.size() {
@@ -346,10 +189,8 @@ fn run(command: Command) -> u8 {
   match command {
     :summary(file, choice, traffic, extras) =>
       io.write_stdout(summary(read_network_for(choice, file), choice, traffic, extras))
-    :compare(file, sweep, traffic, extras) => {
-      check_inputs([file] + sweep.at_file)
-      io.write_stdout(comparison(read_network(file), sweep, traffic, extras))
-    }
+    :compare(file, sweep, traffic, extras) =>
+      io.write_stdout(comparison(read_network_to_compare(sweep, file), sweep, traffic, extras))
     :trace(file, from, to, choice, extras) =>
       return print_trace(read_network_for(choice, file), from, to, choice, extras)
     :table(file, name, choice, extras) =>

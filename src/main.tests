@@ -2,7 +2,7 @@
 // network. Those that run the real main are in end_to_end/.
 import random
 import tasks
-import ./network { Cable }
+import ./network { Cable, Length }
 import ./route { every_route }
 import ./samples { network_of, numbered, routers, star }
 
