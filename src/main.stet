@@ -70,6 +70,11 @@ fn change_report(network: Network, choice: Choice) -> Text {
   report.before_and_after(network, before, after, change.effect(network, before, after))
 }
 
+fn list_landmarks(network: Network, choice: Choice) -> Text {
+  chosen = Plan(network, choice).sets(network).changed
+  report.landmark_list(network, chosen, landmarks.nearest_counts(network, chosen))
+}
+
 fn router_table(network: Network, name: Str, choice: Choice, extras: Extras) -> Text {
   router = find_router(network, name)
   report.router_table(network, build_scheme(network, choice, extras), router)
@@ -95,13 +100,8 @@ fn run(command: Command) -> u8 {
       return print_trace(read_network_for(choice, file), from, to, choice, extras)
     :table(file, name, choice, extras) =>
       io.write_stdout(router_table(read_network_for(choice, file), name, choice, extras))
-    :landmarks(file, choice) => {
-      network = read_network_for(choice, file)
-      chosen = Plan(network, choice).sets(network).changed
-      io.write_stdout(
-        report.landmark_file(network, chosen, landmarks.nearest_counts(network, chosen))
-      )
-    }
+    :landmarks(file, choice) =>
+      io.write_stdout(list_landmarks(read_network_for(choice, file), choice))
     :change(file, choice) => {
       if not choice.has_changes() {
         fail Refusal { message: "change needs an --add or a --drop" }
@@ -109,8 +109,9 @@ fn run(command: Command) -> u8 {
 
       io.write_stdout(change_report(read_network_for(choice, file), choice))
     }
-    :generate(plan) => {
-      cables = generate.cables(plan.shape, plan.routers, plan.longest, plan.seed)
+    :generate(blueprint) => {
+      cables =
+        generate.cables(blueprint.shape, blueprint.routers, blueprint.longest, blueprint.seed)
       io.write_stdout(generate.link_list(cables))
     }
   }

@@ -26,7 +26,7 @@ pub fn memory_warning(landmark_count: Size, bytes: F64) -> Text {
 
 pub fn summary(network: Network, scheme: Scheme, memory: Memory, detours: Detours) -> Text {
   overview(network)
-    + "Landmarks: {landmark_list(network, scheme.landmarks)}\n"
+    + landmarks_line(network, scheme.landmarks)
     + "Clusters: {per_router(network, memory.cluster_entries)} routers on average, and {memory.largest_cluster.with_commas()} at most\n"
     + "Labels: {counted(memory.label_bits, "bit")}\n\n"
     + memory_section(network, memory)
@@ -34,8 +34,8 @@ pub fn summary(network: Network, scheme: Scheme, memory: Memory, detours: Detour
     + detour_section(network, detours)
 }
 
-// Lists the landmarks as landmark_list reads them, each with how many routers it's nearest to.
-pub fn landmark_file(network: Network, landmarks: [Router], counts: [Int]) -> Text {
+// Lists the landmarks as LandmarkList reads them, each with how many routers it's nearest to.
+pub fn landmark_list(network: Network, landmarks: [Router], counts: [Int]) -> Text {
   // An empty list is taken for one that was lost.
   claim not result.is_empty()
 
@@ -140,7 +140,7 @@ fn shift_figures(network: Network, shifts: Shifts) -> Text {
 }
 
 pub fn trace(network: Network, scheme: Scheme, traced: Trace) -> Text {
-  heading = "Landmarks: {landmark_list(network, scheme.landmarks)}\n"
+  heading = landmarks_line(network, scheme.landmarks)
     + label_line(network, scheme, traced.destination)
     + "\n"
   :arrived(taken, best, best_path) = traced.outcome
@@ -235,10 +235,10 @@ fn binary(value: Int, width: Width) -> Text {
 
 const landmarks_worth_naming = 8
 
-fn landmark_list(network: Network, landmarks: [Router]) -> Text {
+fn landmarks_line(network: Network, landmarks: [Router]) -> Text {
   count = landmarks.size.with_commas()
-  if not 1 <= landmarks.size <= landmarks_worth_naming { return count }
-  "{count} ({landmarks.map(landmark => network.names[landmark]).join(", ")})"
+  if not 1 <= landmarks.size <= landmarks_worth_naming { return "Landmarks: {count}\n" }
+  "Landmarks: {count} ({landmarks.map(landmark => network.names[landmark]).join(", ")})\n"
 }
 
 fn memory_section(network: Network, memory: Memory) -> Text {

@@ -115,15 +115,16 @@ test "each row of a comparison has its own trial's figures" {
 
 test "up to eight landmarks are named" {
   network = network_of("a b, b c, c d, d e, e f, f g, g h, h i")
-  expect landmark_list(network, routers(network)[..8]) == "8 (a, b, c, d, e, f, g, h)"
-  expect landmark_list(network, routers(network)) == "9" and landmark_list(network, []) == "0"
+  expect landmarks_line(network, routers(network)[..8]) == "Landmarks: 8 (a, b, c, d, e, f, g, h)\n"
+  expect landmarks_line(network, routers(network)) == "Landmarks: 9\n"
+  expect landmarks_line(network, []) == "Landmarks: 0\n"
 }
 
 test "a list of landmarks has the plain version's counts, and reads back" (seed: u32) {
   (network, landmarks) = tangle(seed)
   atlas = Atlas(network)
   homes = routers(network).filter_map(router => atlas.home(network, landmarks, router))
-  printed = landmark_file(network, landmarks, nearest_counts(network, landmarks))
+  printed = landmark_list(network, landmarks, nearest_counts(network, landmarks))
   for number, line in printed.lines().first_items(landmarks.size) {
     expect line.words().get(4) == "{homes.count(home => home.landmark == number)}"
   }
