@@ -11,7 +11,7 @@ import ./frontier { Frontier, Visit }
 import ./label { Home, Label }
 import ./network { Link, Network, Port, Router }
 import ./paths { distance, is_relaxed, leads, unreachable }
-import ./routing_table { Entry, is_rising }
+import ./routing_table { Entry, is_sorted_by_destination }
 
 // Routers are shared out to the cores in this many runs, each with its own scratch space.
 const run_count = 32
@@ -53,7 +53,9 @@ pub spec fn Regions.is_ready(self, search: Search) -> Bool { search.is_idle(@rad
 
 pub fn Regions.cluster(self, network: Network, router: Router, edit search: Search) -> List<Entry> {
   proved require @are_for(network) and @is_ready(search)
-  claim is_cluster(network, @landmarks, router, result) and is_rising(result) and @is_ready(search)
+  claim is_cluster(network, @landmarks, router, result)
+    and is_sorted_by_destination(result)
+    and @is_ready(search)
 
   proof radii_are_bounds(network, @landmarks, @radii)
   if not search.run(network, [router], network.size()) { panic("a search reached a router twice") }

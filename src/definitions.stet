@@ -137,9 +137,9 @@ pub spec fn is_stranger(
   not landmarks.has(destination) and not is_in_cluster(network, landmarks, router, destination)
 }
 
-// Whether each is a real link from a stranger, and is no longer than the stranger's route without
-// it.
-pub spec fn are_allowed(
+// Whether each in `direct` is a real link from a stranger, and is no longer than the stranger's
+// route without it.
+pub spec fn has_only_allowed_links(
   network: Network,
   landmarks: [Router],
   nearest: Router?,
@@ -157,8 +157,8 @@ pub spec fn are_allowed(
   }
 }
 
-// Whether each link from a stranger is among them, unless it's longer than that route.
-pub spec fn are_all_allowed(
+// Whether each link from a stranger is in `direct`, unless it's longer than that route.
+pub spec fn has_every_allowed_link(
   network: Network,
   landmarks: [Router],
   nearest: Router?,

@@ -1,7 +1,7 @@
 // Thorup and Zwick's theorem, for the tables that this program builds and the code that forwards
 // its packets. Nothing here is built into the program.
 import ./definitions {
-  are_allowed, is_in_cluster, is_label, is_wider_cluster, knows_landmarks, route_length,
+  has_only_allowed_links, is_in_cluster, is_label, is_wider_cluster, knows_landmarks, route_length,
 }
 import ./forwarding
 import ./network { Length, Link, Network, Router }
@@ -114,7 +114,13 @@ proof fn budget_is_within_route(
   decreases distance(network, at, landmark)
 
   unfold is_label(network, scheme.landmarks, destination, scheme.labels[destination])
-  unfold are_allowed(network, scheme.landmarks, landmark, scheme.directs[destination], destination)
+  unfold has_only_allowed_links(
+    network,
+    scheme.landmarks,
+    landmark,
+    scheme.directs[destination],
+    destination,
+  )
   unfold budget(network, scheme, destination, at)
   if at == landmark { return }
   link = paths.lowest_link(network, at, landmark)
@@ -222,7 +228,7 @@ pub proof fn route_length_is_right(
   require forwarding.look_up(scheme.tables[at], label) returns _,
     decision == forwarding.choose(lookup, label),
     budget(network, scheme, destination, at) < unreachable,
-    scheme.is_plain()
+    scheme.has_no_direct_links()
 
   claim route_length(network, nearest, at, destination) == match decision {
     :send(port, _) => {

@@ -5,7 +5,7 @@
 part proofs/neighbors
 
 import parallel
-import ./definitions { are_all_allowed, are_allowed, is_stranger, route_length }
+import ./definitions { has_every_allowed_link, has_only_allowed_links, is_stranger, route_length }
 import ./guarantee { longest_path }
 import ./label { Home }
 import ./network { Length, Link, Network, Router }
@@ -15,7 +15,7 @@ import ./routing_table { has_no_repeats }
 import ./scheme { Scheme }
 
 pub fn introduce(network: Network, edit scheme: Scheme) {
-  proved require scheme.is_for(network) and scheme.is_plain()
+  proved require scheme.is_for(network) and scheme.has_no_direct_links()
   claim scheme.landmarks == old scheme.landmarks and scheme.labels == old scheme.labels
 
   // This is all that guarantee.stet needs, so every packet still arrives within three times.
@@ -32,7 +32,13 @@ pub fn introduce(network: Network, edit scheme: Scheme) {
 
   // A neighbor is only left out if its link is longer than the route that it would replace.
   claim every to in 0..network.size() {
-    are_all_allowed(network, scheme.landmarks, scheme.home_of(to), scheme.directs[to], Router(to))
+    has_every_allowed_link(
+      network,
+      scheme.landmarks,
+      scheme.home_of(to),
+      scheme.directs[to],
+      Router(to),
+    )
   }
 
   // No table has two entries for one router, both in its cluster or one as a landmark.
@@ -48,10 +54,12 @@ pub fn introduce(network: Network, edit scheme: Scheme) {
 
 // Returns the neighbors that are to get an entry for the destination, with their links' lengths.
 fn direct_links(network: Network, scheme: Scheme, destination: Router) -> Map<Router, Length> {
-  proved require scheme.is_for(network) and scheme.is_plain() and destination < network.size()
+  proved require scheme.is_for(network)
+    and scheme.has_no_direct_links()
+    and destination < network.size()
   spec nearest = scheme.home_of(destination)
-  claim are_allowed(network, scheme.landmarks, nearest, result, destination)
-  claim are_all_allowed(network, scheme.landmarks, nearest, result, destination)
+  claim has_only_allowed_links(network, scheme.landmarks, nearest, result, destination)
+  claim has_every_allowed_link(network, scheme.landmarks, nearest, result, destination)
 
   var direct = Map<Router, Length>()
   proof strangers_are_known(network, scheme, destination)
@@ -88,7 +96,9 @@ fn is_within_route(
   radius: Int,
   link: Link,
 ) -> Bool {
-  proved require scheme.is_for(network) and scheme.is_plain() and destination < network.size()
+  proved require scheme.is_for(network)
+    and scheme.has_no_direct_links()
+    and destination < network.size()
   proved require scheme.labels[destination].home == home
     and 0 <= home.landmark < scheme.landmarks.size
   spec landmark = scheme.landmarks[home.landmark]

@@ -56,7 +56,7 @@ pub fn follow(network: Network, scheme: Scheme, source: Router, destination: Rou
     result.length <= route_length(network, nearest, source, destination)
   }
 
-  claim if shortest <= longest_path and scheme.is_plain() {
+  claim if shortest <= longest_path and scheme.has_no_direct_links() {
     result.length == route_length(network, nearest, source, destination)
   }
 
@@ -80,7 +80,7 @@ pub fn follow(network: Network, scheme: Scheme, source: Router, destination: Rou
         and hops.size + routers_left(network, scheme, destination, at) <= network.size()
     }
 
-    invariant if shortest <= longest_path and scheme.is_plain() {
+    invariant if shortest <= longest_path and scheme.has_no_direct_links() {
       length + route_length(network, nearest, at, destination)
         == route_length(network, nearest, source, destination)
     }
@@ -89,7 +89,7 @@ pub fn follow(network: Network, scheme: Scheme, source: Router, destination: Rou
 
     decision = forwarding.decide(scheme.tables[at], label)
     proof guarantee.decision_is_right(network, scheme, destination, at, decision)
-    proof if shortest <= longest_path and scheme.is_plain() {
+    proof if shortest <= longest_path and scheme.has_no_direct_links() {
       guarantee.route_length_is_right(network, scheme, destination, at, decision)
     }
 

@@ -65,9 +65,10 @@ pub type Table { bits: Bits, pub readonly contents: ProofOnly<Contents> }
   claim has_cluster(@bits, @contents.header, @contents.cluster)
   claim has_ports(@bits, @contents.header, @contents.landmark_ports)
   claim @bits.size == port_start(@contents.header, @contents.landmark_ports.size)
-  claim @contents.cluster.size == @contents.header.cluster_size and is_rising(@contents.cluster)
+  claim @contents.cluster.size == @contents.header.cluster_size
+    and is_sorted_by_destination(@contents.cluster)
 
-pub spec fn is_rising(cluster: [Entry]) -> Bool {
+pub spec fn is_sorted_by_destination(cluster: [Entry]) -> Bool {
   every j in 0..cluster.size {
     every i in 0..j { cluster[i].destination <= cluster[j].destination }
   }
@@ -87,7 +88,7 @@ pub spec fn Table.is_complete(self) -> Bool {
 // `add_landmark_ports` then completes the table.
 pub fn Table.new(header: Header, cluster: [Entry]) -> Table {
   require cluster.size == header.cluster_size
-  proved require is_rising(cluster)
+  proved require is_sorted_by_destination(cluster)
   claim result.contents.header == header and result.contents.cluster == cluster
   claim result.contents.landmark_ports.is_empty()
 
@@ -151,7 +152,7 @@ inline fn Table.add_landmark_port(edit self, port: Port, port_width: Width) {
 pub fn Table.with_cluster(self, cluster: [Entry]) -> Table {
   // No router may have two entries.
   require every i in 1..cluster.size { cluster[i - 1].destination < cluster[i].destination }
-  proved require @is_complete() and is_rising(cluster)
+  proved require @is_complete() and is_sorted_by_destination(cluster)
   claim result.contents.header == Header { ..@contents.header, cluster_size: cluster.size }
   claim result.contents.cluster == cluster and has_no_repeats(cluster)
   claim result.contents.landmark_ports == @contents.landmark_ports

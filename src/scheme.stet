@@ -5,7 +5,7 @@ import parallel
 import ./bits { width_for }
 import ./clusters { Regions }
 import ./definitions {
-  are_allowed, is_cluster, is_label, is_table, is_wider_cluster, knows_landmarks,
+  has_only_allowed_links, is_cluster, is_label, is_table, is_wider_cluster, knows_landmarks,
 }
 import ./flood
 import ./label { Label }
@@ -37,19 +37,25 @@ pub spec fn Scheme.is_for(self, network: Network) -> Bool {
       is_wider_cluster(network, @landmarks, @directs, Router(router), contents.cluster)
         and knows_landmarks(network, @landmarks, router, contents)
         and is_label(network, @landmarks, router, @labels[router])
-        and are_allowed(network, @landmarks, @home_of(router), @directs[router], Router(router))
+        and has_only_allowed_links(
+          network,
+          @landmarks,
+          @home_of(router),
+          @directs[router],
+          Router(router),
+        )
     }
 }
 
-// Whether it has only Thorup and Zwick's own entries.
-pub spec fn Scheme.is_plain(self) -> Bool {
+// Whether it has only Thorup and Zwick's own entries, and none that --neighbors adds.
+pub spec fn Scheme.has_no_direct_links(self) -> Bool {
   every direct in @directs { direct.is_empty() }
 }
 
 // The landmarks have to be in rising order.
 pub fn Scheme.new(network: Network, landmarks: [Router]) -> Scheme {
   require every i in 1..landmarks.size { landmarks[i - 1] < landmarks[i] }
-  claim result.landmarks == landmarks and result.is_for(network) and result.is_plain()
+  claim result.landmarks == landmarks and result.is_for(network) and result.has_no_direct_links()
 
   regions = Regions(network, landmarks)
   var tables = begin_tables(network, landmarks, regions)
@@ -76,7 +82,7 @@ pub fn Scheme.new(network: Network, landmarks: [Router]) -> Scheme {
     directs: proof_only(range_list(0, network.size()).map(_ => Map<Router, Length>())),
   }
 
-  proof plain_scheme_is_for(network, scheme)
+  proof new_scheme_is_for(network, scheme)
   scheme
 }
 
@@ -96,7 +102,7 @@ pub fn Scheme.nearest_landmark(self, router: Router) -> Router? {
 // `directs` has, for each destination, the neighbors that get an entry with the port of their link
 // to it. Each table is replaced as soon as it's packed again, so that there's never a second set.
 pub fn Scheme.add_direct_links(edit self, network: Network, directs: [Map<Router, Length>]) {
-  proved require @is_for(network) and @is_plain() and @allows(network, directs)
+  proved require @is_for(network) and @has_no_direct_links() and @allows(network, directs)
   claim @landmarks == old @landmarks and @labels == old @labels and identical(@directs, directs)
   claim @is_for(network)
   claim every table in @tables { has_no_repeats(table.contents.cluster) }
@@ -114,7 +120,7 @@ pub fn Scheme.add_direct_links(edit self, network: Network, directs: [Map<Router
 
 pub spec fn Scheme.allows(self, network: Network, directs: [Map<Router, Length>]) -> Bool {
   directs.size == network.size() and every to in 0..network.size() {
-    are_allowed(network, @landmarks, @home_of(to), directs[to], Router(to))
+    has_only_allowed_links(network, @landmarks, @home_of(to), directs[to], Router(to))
   }
 }
 
@@ -144,7 +150,7 @@ fn with_direct_links(
 fn begin_tables(network: Network, landmarks: [Router], regions: Regions) -> List<Table> {
   proved require regions.are_for(network)
     and regions.landmarks == landmarks
-    and are_rising(landmarks)
+    and are_strictly_rising(landmarks)
   claim result.size == network.size() and are_begun(network, landmarks, 0, result)
 
   size = clusters.run_size(network.size())
@@ -173,7 +179,7 @@ fn begin_run(
   require first <= end
   proved require regions.are_for(network)
     and regions.landmarks == landmarks
-    and are_rising(landmarks)
+    and are_strictly_rising(landmarks)
   claim result.size == end - first and are_begun(network, landmarks, first, result)
 
   var search = regions.new_search(network), tables = List<Table>()
@@ -187,7 +193,7 @@ fn begin_run(
 }
 
 fn landmarks_in(part: Part, landmarks: [Router]) -> LandmarkRange {
-  claim if are_rising(landmarks) { is_range(landmarks, part, result) }
+  claim if are_strictly_rising(landmarks) { is_range(landmarks, part, result) }
 
   first = landmarks.partition_point(landmark => landmark < part.first)
   end = landmarks.partition_point(landmark => landmark < part.end)
@@ -195,7 +201,7 @@ fn landmarks_in(part: Part, landmarks: [Router]) -> LandmarkRange {
 }
 
 fn header_for(network: Network, landmarks: [Router], router: Router, cluster_size: Size) -> Header {
-  claim if are_rising(landmarks) { is_header(network, landmarks, router, result) }
+  claim if are_strictly_rising(landmarks) { is_header(network, landmarks, router, result) }
 
   place = landmarks.partition_point(landmark => landmark < router)
   Header {

@@ -1,7 +1,7 @@
 part of neighbors
 
 proof fn strangers_are_known(network: Network, scheme: Scheme, destination: Router) {
-  require scheme.is_for(network), scheme.is_plain(), destination < network.size()
+  require scheme.is_for(network), scheme.has_no_direct_links(), destination < network.size()
 
   nearest = scheme.home_of(destination)
   links = network.rows()[destination]
@@ -27,7 +27,7 @@ proof fn strangers_are_known(network: Network, scheme: Scheme, destination: Rout
 }
 
 proof fn stranger_is_known(network: Network, scheme: Scheme, destination: Router, link: Link) {
-  require scheme.is_for(network), scheme.is_plain(), destination < network.size()
+  require scheme.is_for(network), scheme.has_no_direct_links(), destination < network.size()
   require network.rows()[destination].has(link)
 
   nearest = scheme.home_of(destination)
@@ -68,6 +68,12 @@ proof fn entry_is_no_landmark(network: Network, scheme: Scheme, router: Router, 
   paths.only_itself_is_at_zero(network, to, to)
   paths.same_both_ways(network, router, to)
   if to < network.size() {
-    unfold are_allowed(network, scheme.landmarks, scheme.home_of(to), scheme.directs[to], to)
+    unfold has_only_allowed_links(
+      network,
+      scheme.landmarks,
+      scheme.home_of(to),
+      scheme.directs[to],
+      to,
+    )
   }
 }

@@ -2,7 +2,7 @@ part of scheme
 
 // Headers
 
-spec fn are_rising(landmarks: [Router]) -> Bool {
+spec fn are_strictly_rising(landmarks: [Router]) -> Bool {
   every j in 0..landmarks.size {
     every i in 0..j { landmarks[i] < landmarks[j] }
   }
@@ -246,9 +246,9 @@ proof fn tables_are_complete(network: Network, landmarks: [Router], tables: [Tab
   claim every router in 0..tables.size { tables[router].is_complete() }
 }
 
-proof fn plain_scheme_is_for(network: Network, scheme: Scheme) {
+proof fn new_scheme_is_for(network: Network, scheme: Scheme) {
   require are_done_up_to(network, scheme.landmarks, scheme.tables, network.size())
-  require scheme.is_plain(), scheme.directs.size == network.size()
+  require scheme.has_no_direct_links(), scheme.directs.size == network.size()
   require scheme.labels.size == network.size()
   require every router, label in scheme.labels {
     is_label(network, scheme.landmarks, router, label)
@@ -334,7 +334,7 @@ proof fn direct_link_is_own(
   claim every other in network.rows()[router] { other.to != to or other == link }
   claim not definitions.is_in_cluster(network, scheme.landmarks, router, to)
 
-  unfold are_allowed(network, scheme.landmarks, scheme.home_of(to), directs[to], to)
+  unfold has_only_allowed_links(network, scheme.landmarks, scheme.home_of(to), directs[to], to)
 
   // The link was judged from the destination's end, and it's the same link from the router's.
   network.link_is_mirrored(to, Link { to: router, length: link.length })
@@ -347,7 +347,7 @@ proof fn table_is_widened(
   router: Router,
   table: Table,
 ) {
-  require scheme.is_for(network), scheme.is_plain(), scheme.allows(network, directs)
+  require scheme.is_for(network), scheme.has_no_direct_links(), scheme.allows(network, directs)
   require router < network.size()
 
   before = scheme.tables[router].contents
