@@ -9,8 +9,13 @@ pub type Reason = cluster | up | down
 
 pub type Decision = deliver | send(port: Port, reason: Reason) | drop
 
-// What a table has to say about one label. The destination's landmark is called its home.
-pub data Lookup { is_destination: Bool, cluster_port: Port?, is_home: Bool, home_port: Port? }
+// What a table has to say about one label. The landmark is the one that the label names.
+pub data Lookup {
+  is_destination: Bool,
+  cluster_port: Port?,
+  is_landmark: Bool,
+  landmark_port: Port?,
+}
 
 pub fn decide(table: Table, label: Label) -> Decision uses nothing {
   choose(look_up(table, label), label)
@@ -20,8 +25,8 @@ pub fn choose(lookup: Lookup, label: Label) -> Decision {
   if lookup.is_destination { return :deliver }
   if lookup.cluster_port is some(port) { return :send(port, :cluster) }
   home = label.home else return :drop
-  if lookup.is_home { return :send(home.port_down, :down) }
-  port = lookup.home_port else return :drop
+  if lookup.is_landmark { return :send(home.port_down, :down) }
+  port = lookup.landmark_port else return :drop
   :send(port, :up)
 }
 
@@ -30,8 +35,8 @@ pub spec fn is_lookup(contents: Contents, label: Label, lookup: Lookup) -> Bool 
   lookup.is_destination == (contents.header.router == label.router)
     and contents.is_cluster_port(label.router, lookup.cluster_port)
     and if label.home is some(home) {
-      lookup.is_home == (contents.header.own_landmark == home.landmark)
-        and lookup.home_port == contents.port_toward(home.landmark)
+      lookup.is_landmark == (contents.header.own_landmark == home.landmark)
+        and lookup.landmark_port == contents.port_toward(home.landmark)
     }
 }
 
@@ -42,7 +47,7 @@ pub fn look_up(table: Table, label: Label) -> Lookup {
   Lookup {
     is_destination: header.router == label.router,
     cluster_port: table.cluster_port(label.router),
-    is_home: label.home is some(home) and header.own_landmark == home.landmark,
-    home_port: if label.home is some(home) { table.landmark_port(home.landmark) } else { none },
+    is_landmark: label.home is some(home) and header.own_landmark == home.landmark,
+    landmark_port: if label.home is some(home) { table.landmark_port(home.landmark) } else { none },
   }
 }

@@ -43,14 +43,14 @@ pub spec fn budget(network: Network, scheme: Scheme, destination: Router, at: Ro
   opaque
 
   claim result >= 0
-  decreases distance(network, at, scheme.home_of(destination) else 0)
+  decreases distance(network, at, scheme.nearest_to(destination) else 0)
 
   if at == destination or is_in_cluster(network, scheme.landmarks, at, destination) {
     return distance(network, at, destination)
   }
 
   if scheme.directs.get(destination)?.get(at) is some(length) { return length }
-  landmark = scheme.home_of(destination) else return unreachable
+  landmark = scheme.nearest_to(destination) else return unreachable
   if at == landmark { return distance(network, at, destination) }
   if distance(network, at, landmark) == unreachable { return unreachable }
   link = paths.lowest_link(network, at, landmark)
@@ -70,13 +70,13 @@ pub proof fn budget_starts_within_three(
     distance(network, source, destination) <= longest_path
   claim budget(network, scheme, destination, source) <= 3 * distance(network, source, destination)
   claim budget(network, scheme, destination, source)
-    <= route_length(network, scheme.home_of(destination), source, destination)
+    <= route_length(network, scheme.nearest_to(destination), source, destination)
 
   if source == destination or is_in_cluster(network, scheme.landmarks, source, destination) {
     return
   }
 
-  landmark = scheme.home_of(destination) else never
+  landmark = scheme.nearest_to(destination) else never
   paths.triangle(network, source, destination, landmark)
   paths.same_both_ways(network, destination, landmark)
   route_is_between(network, landmark, source, destination)
@@ -108,7 +108,7 @@ proof fn budget_is_within_route(
   at: Router,
 ) {
   require scheme.is_for(network), destination < network.size()
-  require scheme.home_of(destination) == landmark, distance(network, at, landmark) < unreachable
+  require scheme.nearest_to(destination) == landmark, distance(network, at, landmark) < unreachable
   claim budget(network, scheme, destination, at) <= route_length(network, landmark, at, destination)
 
   decreases distance(network, at, landmark)
@@ -223,7 +223,7 @@ pub proof fn route_length_is_right(
 
   label = scheme.labels[destination]
   lookup = forwarding.look_up(scheme.tables[at], label)
-  nearest = scheme.home_of(destination)
+  nearest = scheme.nearest_to(destination)
 
   require forwarding.look_up(scheme.tables[at], label) returns _,
     decision == forwarding.choose(lookup, label),

@@ -35,7 +35,7 @@ pub fn introduce(network: Network, edit scheme: Scheme) {
     has_every_allowed_link(
       network,
       scheme.landmarks,
-      scheme.home_of(to),
+      scheme.nearest_to(to),
       scheme.directs[to],
       Router(to),
     )
@@ -57,7 +57,7 @@ fn direct_links(network: Network, scheme: Scheme, destination: Router) -> Map<Ro
   proved require scheme.is_for(network)
     and scheme.has_no_direct_links()
     and destination < network.size()
-  spec nearest = scheme.home_of(destination)
+  spec nearest = scheme.nearest_to(destination)
   claim has_only_allowed_links(network, scheme.landmarks, nearest, result, destination)
   claim has_every_allowed_link(network, scheme.landmarks, nearest, result, destination)
 
@@ -69,7 +69,7 @@ fn direct_links(network: Network, scheme: Scheme, destination: Router) -> Map<Ro
   landmark = scheme.landmarks[home.landmark]
   if landmark == destination { return direct }
 
-  radius = distance_to_home(network, scheme, home, destination)
+  radius = distance_to_landmark(network, scheme, home, destination)
   for done, link in network.links(destination) {
     invariant every i in 0..done {
       seen = network.rows()[destination][i]
@@ -117,11 +117,11 @@ fn is_within_route(
   // The route is at least the radius, and at most the way through the landmark. Those settle most
   // links, and cost less to find than following a packet does.
   if link.length <= radius { return true }
-  if link.length > distance_to_home(network, scheme, home, link.to) + radius { return false }
+  if link.length > distance_to_landmark(network, scheme, home, link.to) + radius { return false }
   link.length <= route.follow(network, scheme, link.to, destination).length
 }
 
-fn distance_to_home(network: Network, scheme: Scheme, home: Home, from: Router) -> Int {
+fn distance_to_landmark(network: Network, scheme: Scheme, home: Home, from: Router) -> Int {
   proved require scheme.is_for(network) and 0 <= home.landmark < scheme.landmarks.size
   spec landmark = scheme.landmarks[home.landmark]
   proved require distance(network, from, landmark) < unreachable

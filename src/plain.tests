@@ -86,9 +86,9 @@ fn Atlas.route_length(
 ) -> Int? {
   var at = source, length = 0
   while not @knows(landmarks, at, destination) {
-    home = landmarks[(try @home(network, landmarks, destination)).landmark]
-    if at == home { break }
-    link = network.links(at)[try @port(network, at, home)]
+    landmark = landmarks[(try @home(network, landmarks, destination)).landmark]
+    if at == landmark { break }
+    link = network.links(at)[try @port(network, at, landmark)]
     length += link.length
     at = link.to
   }

@@ -45,7 +45,7 @@ spec fn is_decided_locally(scheme: Scheme, destination: Router, hops: [Hop]) -> 
 
 pub fn follow(network: Network, scheme: Scheme, source: Router, destination: Router) -> Route {
   spec shortest = distance(network, source, destination)
-  spec nearest = scheme.home_of(destination)
+  spec nearest = scheme.nearest_to(destination)
   proved require scheme.is_for(network)
   claim is_walk(network, source, result.hops)
     and is_decided_locally(scheme, destination, result.hops)

@@ -40,7 +40,7 @@ pub spec fn Scheme.is_for(self, network: Network) -> Bool {
         and has_only_allowed_links(
           network,
           @landmarks,
-          @home_of(router),
+          @nearest_to(router),
           @directs[router],
           Router(router),
         )
@@ -86,14 +86,14 @@ pub fn Scheme.new(network: Network, landmarks: [Router]) -> Scheme {
   scheme
 }
 
-// The landmark that the router's label names.
-pub spec fn Scheme.home_of(self, router: Int) -> Router? {
+// The router's nearest landmark, as a router. Its label's `Home` has that landmark's number.
+pub spec fn Scheme.nearest_to(self, router: Int) -> Router? {
   home = try @labels.get(router)?.home
   @landmarks.get(home.landmark)
 }
 
 pub fn Scheme.nearest_landmark(self, router: Router) -> Router? {
-  claim result == @home_of(router)
+  claim result == @nearest_to(router)
 
   home = try @labels[router].home
   @landmarks[home.landmark]
@@ -120,7 +120,7 @@ pub fn Scheme.add_direct_links(edit self, network: Network, directs: [Map<Router
 
 pub spec fn Scheme.allows(self, network: Network, directs: [Map<Router, Length>]) -> Bool {
   directs.size == network.size() and every to in 0..network.size() {
-    has_only_allowed_links(network, @landmarks, @home_of(to), directs[to], Router(to))
+    has_only_allowed_links(network, @landmarks, @nearest_to(to), directs[to], Router(to))
   }
 }
 

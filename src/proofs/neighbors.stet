@@ -3,7 +3,7 @@ part of neighbors
 proof fn strangers_are_known(network: Network, scheme: Scheme, destination: Router) {
   require scheme.is_for(network), scheme.has_no_direct_links(), destination < network.size()
 
-  nearest = scheme.home_of(destination)
+  nearest = scheme.nearest_to(destination)
   links = network.rows()[destination]
   claim (nearest is none) == (scheme.labels[destination].home is none)
   claim if nearest is some(landmark) {
@@ -30,7 +30,7 @@ proof fn stranger_is_known(network: Network, scheme: Scheme, destination: Router
   require scheme.is_for(network), scheme.has_no_direct_links(), destination < network.size()
   require network.rows()[destination].has(link)
 
-  nearest = scheme.home_of(destination)
+  nearest = scheme.nearest_to(destination)
   claim link.to < network.size()
   claim is_stranger(network, scheme.landmarks, link.to, destination)
     == (nearest is not none
@@ -71,7 +71,7 @@ proof fn entry_is_no_landmark(network: Network, scheme: Scheme, router: Router, 
     unfold has_only_allowed_links(
       network,
       scheme.landmarks,
-      scheme.home_of(to),
+      scheme.nearest_to(to),
       scheme.directs[to],
       to,
     )

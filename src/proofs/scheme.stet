@@ -334,7 +334,7 @@ proof fn direct_link_is_own(
   claim every other in network.rows()[router] { other.to != to or other == link }
   claim not definitions.is_in_cluster(network, scheme.landmarks, router, to)
 
-  unfold has_only_allowed_links(network, scheme.landmarks, scheme.home_of(to), directs[to], to)
+  unfold has_only_allowed_links(network, scheme.landmarks, scheme.nearest_to(to), directs[to], to)
 
   // The link was judged from the destination's end, and it's the same link from the router's.
   network.link_is_mirrored(to, Link { to: router, length: link.length })
