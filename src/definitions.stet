@@ -1,4 +1,5 @@
-// Thorup and Zwick's definitions, for claims to name. Nothing here runs.
+// Thorup and Zwick's definitions, for claims to name. Nothing here runs. `Scheme.is_for` puts them
+// together, as the promise about finished tables and labels.
 import ./label { Label }
 import ./network { Length, Link, Network, Router }
 import ./paths { distance, is_way, leads, leads_first, unreachable }
@@ -47,20 +48,8 @@ pub spec fn is_label(network: Network, landmarks: [Router], router: Int, label: 
   }
 }
 
-// Whether a table has the router's cluster, the lowest port that starts a shortest path to each
-// landmark in reach, and no more.
-pub spec fn is_table(
-  network: Network,
-  landmarks: [Router],
-  router: Int,
-  contents: Contents,
-) -> Bool {
-  opaque
-  is_cluster(network, landmarks, router, contents.cluster)
-    and knows_landmarks(network, landmarks, router, contents)
-}
-
-// What `is_table` says of all but the cluster.
+// Whether a table knows whose it is, and has the lowest port that starts a shortest path to each
+// landmark in reach.
 pub spec fn knows_landmarks(
   network: Network,
   landmarks: [Router],

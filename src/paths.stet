@@ -1,5 +1,5 @@
 // What a path and a distance are, for claims to name. Nothing here runs.
-import ./network { Link, Network, Part, Port, is_split, is_two_way, no_link_crosses }
+import ./network { Link, Network, Part, Port, is_split, no_link_crosses }
 
 // Whether some path from one router to the other is no longer than `allowance`.
 pub spec fn has_path(network: Network, from: Int, to: Int, allowance: Int) -> Bool {
@@ -149,20 +149,6 @@ pub proof fn triangle(network: Network, from: Int, via: Int, to: Int) {
     triangle(network, link.to, via, to)
     link_is_no_shortcut(network, from, link, to)
   }
-}
-
-// The way back over a link.
-pub spec fn back_link(network: Network, from: Int, link: Link) -> Link {
-  opaque
-
-  require 0 <= from < network.size(), network.rows()[from].has(link)
-  claim link.to < network.size() and network.rows()[link.to].has(result)
-  claim result.to == from and result.length <= link.length
-
-  proof unfold is_two_way(network.rows())
-
-  network.rows()[link.to].first_where(back => back.to == from and back.length <= link.length)
-    else never
 }
 
 pub proof fn link_joins_its_ends(network: Network, from: Int, link: Link) {

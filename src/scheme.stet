@@ -5,7 +5,7 @@ import parallel
 import ./bits { width_for }
 import ./clusters { Regions }
 import ./definitions {
-  has_only_allowed_links, is_cluster, is_label, is_table, is_wider_cluster, knows_landmarks,
+  has_only_allowed_links, is_cluster, is_label, is_wider_cluster, knows_landmarks,
 }
 import ./flood
 import ./label { Label }

@@ -158,10 +158,17 @@ spec fn are_begun(network: Network, landmarks: [Router], first: Int, tables: [Ta
   every i in 0..tables.size { is_begun(network, landmarks, first + i, tables[i].contents) }
 }
 
+// Whether `Scheme.new` has finished with this table.
+spec fn is_done(network: Network, landmarks: [Router], router: Int, contents: Contents) -> Bool {
+  opaque
+  is_cluster(network, landmarks, router, contents.cluster)
+    and knows_landmarks(network, landmarks, router, contents)
+}
+
 spec fn are_done_up_to(network: Network, landmarks: [Router], tables: [Table], end: Int) -> Bool {
   tables.size == network.size() and every router in 0..tables.size {
     if router < end {
-      is_table(network, landmarks, router, tables[router].contents)
+      is_done(network, landmarks, router, tables[router].contents)
     } else {
       is_begun(network, landmarks, router, tables[router].contents)
     }
@@ -186,7 +193,7 @@ proof fn table_is_done(
     after,
     landmarks[range.first..range.first + range.count],
   )
-  claim is_table(network, landmarks, router, after)
+  claim is_done(network, landmarks, router, after)
 
   own = before.header.landmarks
   count_is_unique(landmarks, part.first, own.first, range.first)
@@ -227,7 +234,7 @@ proof fn part_is_done(
   claim are_done_up_to(network, landmarks, after, part.end)
 
   prove every router in part.first..part.end {
-    is_table(network, landmarks, router, after[router].contents)
+    is_done(network, landmarks, router, after[router].contents)
   } by {
     table_is_done(
       network,
@@ -261,7 +268,7 @@ proof fn new_scheme_is_for(network: Network, scheme: Scheme) {
     is_wider_cluster(network, scheme.landmarks, scheme.directs, Router(router), contents.cluster)
       and knows_landmarks(network, scheme.landmarks, router, contents)
   } by {
-    unfold is_table(network, scheme.landmarks, router, scheme.tables[router].contents)
+    unfold is_done(network, scheme.landmarks, router, scheme.tables[router].contents)
   }
 }
 
