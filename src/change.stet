@@ -5,7 +5,6 @@
 part proofs/change
 
 import parallel
-import ./clusters
 import ./definitions { route_length }
 import ./guarantee { longest_path }
 import ./lengths { Climb }
@@ -15,6 +14,7 @@ import ./paths { distance, unreachable }
 import ./route
 import ./scheme { Scheme }
 import ./shortest
+import ./workload
 
 // What's kept of a set of landmarks once its tables are gone.
 pub data Snapshot { landmark_count: Size, memory: Memory, nearest: List<Router?> }
@@ -105,7 +105,7 @@ pub fn effect(network: Network, before: Snapshot, after: Snapshot) -> Effect {
     (before.nearest[router] else 0, after.nearest[router] else 0)
   })
 
-  size = clusters.run_size(destinations.size)
+  size = workload.run_size(destinations.size)
   runs = parallel.filled_by(destinations.size.ceil_div(size), run => {
     effect_on_run(
       network,

@@ -12,9 +12,7 @@ import ./label { Home, Label }
 import ./network { Link, Network, Port, Router }
 import ./paths { distance, is_relaxed, leads, unreachable }
 import ./routing_table { Entry, is_sorted_by_destination }
-
-// Routers are shared out to the cores in this many runs, each with its own scratch space.
-const run_count = 32
+import ./workload
 
 pub type Regions {
   radii: List<Int>,
@@ -76,7 +74,7 @@ pub fn Regions.crowded(self, network: Network, suspects: [Router], limit: Size) 
 
   // A cluster is at most the rest of its router's part, so only a larger part needs searching.
   in_doubt = suspects.filter(suspect => network.part_of(suspect).size() - 1 > limit)
-  runs = parallel.map(in_doubt.chunks(run_size(in_doubt.size)).list(), run => {
+  runs = parallel.map(in_doubt.chunks(workload.run_size(in_doubt.size)).list(), run => {
     var search = @new_search(network), crowded = List<Router>()
     proof radii_are_bounds(network, @landmarks, @radii)
     for suspect in run {
@@ -92,8 +90,6 @@ pub fn Regions.crowded(self, network: Network, suspects: [Router], limit: Size) 
 
   runs.flat_map(crowded => crowded)
 }
-
-pub fn run_size(router_count: Size) -> Size { max(router_count.ceil_div(run_count), 1) }
 
 // The best path so far to a router. Its origin has the number of its source in the high half and
 // the port by which it leaves there in the low half, so that one `min` breaks a tie.

@@ -13,6 +13,7 @@ import ./network { Length, Link, Network, Part, Port, Router, end_of, is_split }
 import ./paths { distance, is_first_way, unreachable }
 import ./routing_table { Contents, Entry, Header, LandmarkRange, Table, has_no_repeats }
 import ./shortest
+import ./workload
 
 // A search gives one landmark's entry in every table. Doing this many searches before writing means
 // that each table is fetched from memory once for all of them.
@@ -153,7 +154,7 @@ fn begin_tables(network: Network, landmarks: [Router], regions: Regions) -> List
     and are_strictly_rising(landmarks)
   claim result.size == network.size() and are_begun(network, landmarks, 0, result)
 
-  size = clusters.run_size(network.size())
+  size = workload.run_size(network.size())
   runs = parallel.filled_by(network.size().ceil_div(size), run => {
     begin_run(network, landmarks, regions, run * size, min((run + 1) * size, network.size()))
   })
