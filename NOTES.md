@@ -65,9 +65,8 @@
 - A closed output pipe, as with `| head`, ends the program quietly with 141.
 
 ### The memory warning
-- If the tables are forecast to take 4 GB or more, a warning goes to standard error and the work goes
-  on. The forecast comes from a sample of 64 routers. It leaves out the entries that `--neighbors` adds,
-  which take less memory than the network's own links.
+- The warning goes to standard error, and the work goes on. Its sample is of 64 routers. It leaves out
+  the entries that `--neighbors` adds, which take less memory than the network's own links.
 - Each set that tables are built for is judged by itself, so `compare` and `change` don't warn of their
   sum, and `generate` and `landmarks` never warn. With `--add` or `--drop`, only `change` warns of the
   starting set.

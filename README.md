@@ -1,18 +1,65 @@
 # Small Tables, Short Detours
 
-`detours` builds Thorup-Zwick routing tables for a network, and shows how much memory they save in
-return for routes that are at most three times as long as the shortest.
+A router in a large network can't keep an entry for every destination. `detours` is a command for
+networking students that builds Thorup and Zwick's smaller routing tables for a network. It shows how
+much memory they save, in return for routes that are at most three times as long as the shortest.
 
-Some routers are *landmarks*. A router's table has entries for only the landmarks and its *cluster*,
-which is the routers that are closer to it than to any landmark. A destination's *label* names its
-nearest landmark, and that landmark's port toward it. A packet heads for the label's landmark until
-it meets a router that knows the destination. Its *stretch* is its route's length over the shortest.
+## Weighing the memory against the detours
+Build the program, make up a city's grid of 20,000 routers, and ask for a summary:
 
-## Running it
-Build it with `stet build -o detours`. A network is a text file, or `-` for standard input, with a
-line `ROUTER ROUTER [LENGTH]` for each two-way link, and `#` before a comment.
+    $ stet build -o detours
+    $ ./detours generate grid 20000 --longest 10 > city.txt
+    $ ./detours summary city.txt
+    Network: 20,000 routers and 39,717 links
+    Landmarks: 141
+    Clusters: 127.8 routers on average, and 337 at most
+    Labels: 25 bits
 
-Follow a packet, and look inside a router:
+    Bits in a table      average  largest  all routers
+    Thorup-Zwick         2,543.7    6,100   50,874,531
+      header                89.0             1,780,000
+      landmark entries     282.0             5,639,295
+      cluster entries    2,172.8            43,455,236
+    Full table          39,993.0   39,998  799,860,005
+    That saves 93.6% of the memory.
+
+    Packets: 10,000, between random routers. All arrived.
+    On a shortest path: 35.1%
+    Average length: 305.68, against 296.36 for shortest paths
+    Average stretch: 1.041
+    Worst stretch seen: 1.968, from r3177 to r922 (122 against 62)
+
+These tables take 93.6% less memory than full ones, which have a packed port for every destination and
+nothing else. The price is the *stretch*, which is a route's length over that of a shortest path. Here
+the routes are about 4% longer on average, and the worst that was seen is nearly twice as long.
+
+The saving comes from making a few routers *landmarks*. A router's table has entries for only the
+landmarks and its *cluster*, which is the routers that are closer to it than to any landmark. A
+destination's *label* names its nearest landmark, and that landmark's port toward it. A packet heads for
+the label's landmark until it meets a router that knows the destination.
+
+`compare` shows how the figures change with the number of landmarks:
+
+    $ ./detours compare city.txt
+    Network: 20,000 routers and 39,717 links
+    Packets: 10,000, between random routers. All arrived.
+
+                Landmarks  Landmarks     Average     Largest  Memory  Label  Average  Average    Worst
+    Pick        asked for     picked  table bits  table bits   saved   bits   length  stretch  stretch
+    balanced           70         70     4,656.9      10,361   88.3%     24   308.61    1.050    2.030
+    balanced          141        141     2,543.7       6,100   93.6%     25   305.68    1.041    1.968
+    balanced          282        282     1,715.4       4,036   95.7%     26   303.12    1.030    1.968
+    balanced          564        564     1,729.7       3,053   95.6%     27   301.23    1.022    1.951
+    balanced        1,128      1,128     2,594.8       3,535   93.5%     28   299.77    1.015    1.742
+    full table                          39,993.0      39,998             15   296.36    1.000    1.000
+
+## Following a packet
+A network is a text file, or `-` for standard input, with a line `ROUTER ROUTER [LENGTH]` for each
+two-way link. A word that starts with `#` begins a comment. You can write your own, or have `generate`
+make up a `grid` or an `internet`.
+
+The campus in networks/campus.txt is too small to save anything, but it's easy to follow. `trace` shows
+each hop of one packet, and `table` looks inside a router:
 
     $ ./detours trace networks/campus.txt chem math --at north --at south --at east
     Landmarks: 3 (north, east, south)
@@ -43,25 +90,6 @@ Follow a packet, and look inside a router:
     Landmarks: 3 x 1 = 3 bits
     Cluster: 3 x (5 + 1) = 18 bits
     In all: 60 bits, against 17 for a full table
-
-A campus is too small to save anything, so make up a larger `grid` or `internet`. The full table
-here is the smallest plain one: a packed port for every destination, and nothing else.
-
-    $ ./detours generate grid 20000 --longest 10 > city.txt
-    $ ./detours compare city.txt
-    Network: 20,000 routers and 39,717 links
-    Packets: 10,000, between random routers. All arrived.
-
-                Landmarks  Landmarks     Average     Largest  Memory  Label  Average  Average    Worst
-    Pick        asked for     picked  table bits  table bits   saved   bits   length  stretch  stretch
-    balanced           70         70     4,656.9      10,361   88.3%     24   308.61    1.050    2.030
-    balanced          141        141     2,543.7       6,100   93.6%     25   305.68    1.041    1.968
-    balanced          282        282     1,715.4       4,036   95.7%     26   303.12    1.030    1.968
-    balanced          564        564     1,729.7       3,053   95.6%     27   301.23    1.022    1.951
-    balanced        1,128      1,128     2,594.8       3,535   93.5%     28   299.77    1.015    1.742
-    full table                          39,993.0      39,998             15   296.36    1.000    1.000
-
-`./detours summary city.txt` shows one choice of landmarks in more detail.
 
 ## Knowing the neighbors
 The campus packet took four hops, though a link joins chem to math. With `--neighbors`, a router's
@@ -97,7 +125,8 @@ without the option. If the two are equal, it gets the entry. Each direction is j
 landmarks follow the same rule. Nothing is printed about a link that's left out.
 
 So no route is longer with `--neighbors` than without it, and the bound of three still holds. On
-`generate internet 600 --longest 100`, 6,342 routes get shorter.
+`generate internet 600 --longest 100`, 6,342 routes get shorter. The new entries don't count toward the
+limit that `--pick balanced` sets on a cluster, so they can take a cluster past it.
 
 ## Changing the landmarks
 Save a run's landmarks, add one, and see what that did:
@@ -149,7 +178,7 @@ before `detours` read it, and nothing can bring the list back. So that you notic
 a list of no bytes at all, even beside `--at`, `--add` or another list. A list of only comments or blank
 lines names no landmarks, and when there are none, `landmarks` prints the one line `# no landmarks`.
 
-## Options and costs
+## Options
 | Option | Meaning |
 |-|-|
 | `-k N` | How many landmarks to pick. The default is the square root of the number of routers. |
@@ -166,6 +195,17 @@ lines names no landmarks, and when there are none, `landmarks` prints the one li
 the picked ones, and with only files there are no picked rows. The exit code is 1 if a traced packet
 has no path, 2 for a mistake in the input, and 3 if the output couldn't be written.
 
+## Limits to know about
+- A heading such as `source target` is read as a link between two routers with those names. Put `#`
+  before it, and check the counts of routers and links on a summary's first line.
+- A slip in a name makes another router, with no warning. In `a b#slow`, the second router is `b#slow`,
+  where `a b #slow` would be a link to `b` and a comment.
+- Figures from random packets are estimates, and the share on a shortest path can be a few points off.
+  With enough `--packets` for every pair of routers, they're exact.
+- The program warns if the tables may need 4 GB or more, but the warning comes from a sample of the
+  routers, and can miss. One network took 5.7 GB with no warning.
+
+## Time and memory
 Every command but `generate` and `landmarks` builds all the tables in memory. On four cores, `summary`
 takes 1 to 11 seconds for a generated network of 200,000 routers. For a million it takes 15 seconds to
 2 minutes, and up to 4 GB. Far fewer landmarks, or far more, take much more memory, and so do landmarks
@@ -191,91 +231,46 @@ with as many long backup links between random routers, it adds 10 to 20 seconds.
 More packets cost time, and hardly any memory, since they're sent about 250,000 at a time. On a grid
 of 5,000 routers, `summary` sends one for every pair, 25 million in all, in about 20 seconds and 31 MB.
 
-## What's proved, checked and tested
-**Proved,** for every network and every choice of landmarks, with or without `--neighbors`
-- If a path joins two routers, a packet gets from one to the other, by a route at most three times as
-  long as that path, and forwarding it can't crash or loop (src/guarantee.stet). This is about the
-  code that the commands call, on the packed tables that they build.
-- A route follows the network's own links, and its length is the sum of theirs. Each hop is what that
-  router decides from its table and the destination's label (src/route.stet).
-- A table has an entry for each landmark in reach, and for each router that's closer to the table's
-  owner than to any landmark. Those entries' ports start shortest paths, and toward a landmark it's the
-  lowest port that does. Without `--neighbors`, the cluster lists no other router (src/definitions.stet,
-  src/scheme.stet).
-- A label names a nearest landmark, and a shortest way down from it (src/scheme.stet).
-- `--neighbors` adds an entry, with the link's port, for each neighbor that isn't a landmark or in the
-  cluster already. It leaves one out just when the link is longer than the router's route to that
-  neighbor without the option. It adds nothing else, and changes no landmark or label
-  (src/neighbors.stet).
-- Where a path joins two routers, their route is no longer with `--neighbors` than without it
-  (src/neighbors.stet).
-- The lengths that the searches find, and that routes are measured against, are those of the shortest
-  paths (src/shortest.stet, src/measure.stet).
-- A report counts as many packets as were asked for, or as there are pairs if that's fewer, and every
-  one of them arrived (src/measure.stet). Working out the number of pairs, and which routers each
-  packet joins, are only tested.
-- A packed table gives back what was put in it. Its bits are its header and its entries, and nothing
-  more, and they're stored in as few 64-bit words as will hold them (src/routing_table.stet,
-  src/bits.stet).
-- A report's total and largest table bits are those of the stored tables (src/measure.stet). That a
-  table uses the fewest bits that will do for a router's number and for a port is only tested.
-- The network has just the routers and links that were read, and each link goes both ways. Of several
-  links between two routers, only the shortest is kept, and none from a router to itself. A router
-  that's named on the command line is found by its exact name (src/network.stet).
-- `--pick hubs` never passes over a router for one with fewer links, and it and `random` give a list of
-  exactly N (src/landmarks.stet). That none is listed twice, and that ties are drawn fairly, is only
-  tested.
-- A changed set has just the starting landmarks that weren't dropped and those that were added, each
-  once and in order. It's refused just when an added router is in the starting set, or a dropped one
-  isn't (src/landmarks.stet).
-- An average of lengths is their total over their number, to the nearest hundredth, and an exact half
-  rounds up (src/report.stet). Adding up the packets' lengths, and printing the digits, are only tested.
-- `landmarks` never prints an empty list (src/report.stet).
-- `change` counts every route that gets shorter or longer, and no other, with the lengths of the routes
-  that `trace` follows without `--neighbors`. It adds up their differences exactly, and names the routes
-  that shrank and grew the most. A tie goes to the lowest destination, and then the lowest source
-  (src/change.stet, src/lengths.stet). Subtracting for "Same length" is only tested.
+## What's proved and what's only tested
+`stet prove --thorough` checks the proofs, and `stet test --thorough --scripts` runs the tests.
 
-**Where the proofs stop**
-- Forwarding a packet is proved to finish without a crash. For the other jobs, such as building the
-  tables, adding neighbors and `change`, what's proved is that the answer is right if there is one. That
-  they finish is only tested, and nothing is proved about how long they take.
-- Delivery, that `--neighbors` lengthens no route, and that `change` has the lengths that `trace` has,
-  are proved for paths of up to 2^63 / 3, which is over 700 million links of the greatest length.
-- The proofs start once the files and options are read, and end before the report is worded. That each
-  command acts on its options, such as `--neighbors`, is only tested.
+### Proved
+The proofs are about the code that the commands run. They hold for every network and every choice of
+landmarks, though those about routes stop at paths of 2^63 / 3, which is over 700 million links of the
+greatest length.
 
-**Enforced by the compiler**
-- The function that decides a hop is given one table and one label, and can reach nothing else
-  (src/forwarding.stet).
-- The program can't read the clock, or draw a random number that doesn't come from the seed
-  (src/main.stet).
+- If a path joins two routers, a packet gets from one to the other without a crash or a loop, by a route
+  at most three times as long as that path (src/guarantee.stet). It follows real links, and each hop
+  comes from that router's table and the destination's label (src/route.stet).
+- A table has an entry for each landmark in reach and each router in its cluster, and a label names a
+  nearest landmark. Their ports start shortest paths (src/scheme.stet).
+- `--neighbors` adds just the entries that are described above, and makes no route longer. The bound of
+  three still holds, and no landmark or label changes (src/neighbors.stet).
+- A packed table gives back what was put in it, and the total and largest table bits are those of the
+  stored tables (src/routing_table.stet, src/memory.stet).
+- Every packet that's counted has arrived, and is measured against the true length of a shortest path
+  (src/packets.stet, src/detours.stet).
+- `change` counts just the routes that get shorter or longer, adds up their differences exactly, and
+  names those that changed the most (src/change.stet).
+- `--pick hubs` never passes over a router for one with fewer links, and `--add` and `--drop` change just
+  the landmarks that they name (src/landmarks.stet).
 
-**Checked as it runs,** besides being proved: each packet that has a path has to arrive within three
-times the shortest length, or the program stops without a report. `change` sends no packets.
+The compiler also makes sure that deciding a hop can reach nothing but one table and one label, and that
+the program reads no clock and draws no random number except from the seed. As it runs, the program
+checks again that each packet with a path arrives within the bound, and stops if one doesn't.
 
-**Checked as it runs,** and not proved: with `--neighbors`, no cluster lists a router twice. That none
-lists a landmark is proved, so no table has two entries for one router.
+### Only tested
+- The proofs start once the files and options are read, and end before a report is worded. Reading,
+  wording, the memory warning and whether each command acts on its options are only tested.
+- Apart from forwarding a packet, a job is only proved to be right if it finishes. That it does finish,
+  and the time and memory that it takes, are only tested.
+- The other figures are only tested. They include the saving, the sizes of clusters, labels and full
+  tables, the averages, the worst stretch, and the shortest path that `trace` names.
+- So are the random draws of landmarks and packets, the limit on a balanced cluster, most ties, dropping
+  a packet that has no path, and reading a saved list back as the same landmarks.
+- That no table has two entries for one router is tested, and with `--neighbors` it's also checked on
+  every run.
 
-**Only tested**
-- That a tie goes to the lowest landmark, and to the lowest port in a cluster or a label, and that no
-  table has an entry twice without `--neighbors`, or one for another part of the network. Tables and
-  labels are compared with a slow version written from the definitions (src/plain.tests), on generated
-  networks, with and without `--neighbors`.
-- Reading landmark files and refusing an empty one, the counts that `landmarks` prints, and that its
-  list reads back as the same landmarks, tables and routes.
-- That `change` holds one set of tables at a time. Its figures are also compared with sending a packet
-  between every two routers, before and after, on generated networks.
-- That a packet with no path is dropped where it starts, and the shortest path that `trace` names.
-- The sizes of clusters, labels and full tables, the saving, the memory warning and the wording.
-- The packets' total lengths, the other averages, the share of packets on a shortest path, and which
-  stretch is the worst, and that sending packets in batches changes none of them.
-- That memory doesn't grow with the number of packets.
-- Reading networks, the options, picking landmarks and packets, and that a seed repeats a run.
-- The limit on a balanced cluster. It doesn't count the entries that `--neighbors` adds, so those can
-  take a cluster past it.
-- A packet is sent between every two routers of generated networks, and of every one with four
-  routers and lengths 1 or 2. test/large.sh runs each command on 90,000 routers, and slow/million.sh
-  on a million. test/packets.sh sends 25 million packets.
-- How long `--neighbors` takes, and picking four landmarks or fewer. test/waits.sh times both, on
-  networks of many kinds.
+The tests compare tables, labels and routes with a slow version that's written from the definitions
+(src/plain.tests), on generated networks. Those in src/end_to_end/ run whole commands. The scripts in
+test/ run the built program on large networks, and slow/million.sh runs it on a million routers.
